@@ -1,0 +1,22 @@
+# Notes
+
+## Open questions
+- **Can a change cost more in one direction than in the other?** Not here. The spec says that trees
+  that differ only in rooting count as one, and a one-way cost would give them different scores.
+- **What if a change costs more than a detour through other values?** The detour is taken, and the
+  change says which values it went through. A branch may stand for many lost copies, so the detour
+  is a possible history. Charging the direct cost would let an item with an unknown value alter a
+  score, just by giving the detour a place to stop.
+- **What if millions of trees tie?** The caller says how many to keep. Past that number, a tree is
+  kept only if it breaks a grouping that all the kept ones share, and the result says that it may
+  not have every tie.
+
+## What must always hold
+1. Every item is a leaf of every tree, exactly once.
+2. A tree's score is the sum of the changes marked on its branches, and no other choice of
+   ancestral values explains that tree more cheaply.
+3. An unknown value never forces a change.
+4. Trees that differ only in drawing order or rooting count as one.
+5. A grouping is reported exactly when every tree that's returned has it.
+6. When the search says that its score is the lowest, no tree is cheaper. When it says that it has
+   all the best trees, none is missing.

@@ -1,0 +1,2 @@
+# parsimony
+Finds the family trees that explain a set of variants with the fewest changes.
