@@ -1,0 +1,65 @@
+import ./traits { Price, max_cost }
+
+fn priced(prices: [Price], cost: Cost = 1) -> Trait {
+  Trait { name: "word", values: ["a", "b", "c", "d"], cost, prices }
+}
+
+test "a price holds in both directions, and other changes have the trait's cost" {
+  costs = CostTable(priced([Price { between: ("c", "a"), cost: 3 }], cost: 2)).costs
+  expect costs == [[0, 2, 3, 2], [2, 0, 2, 2], [3, 2, 0, 2], [2, 2, 2, 0]]
+}
+
+test "a change takes a detour only if that's cheaper" {
+  steps = [("a", "b"), ("b", "c"), ("c", "d")].map(pair => Price { between: pair, cost: 2 })
+  cheap = CostTable(priced(steps, cost: 9))
+  expect cheap.costs[3][0] == 6 and cheap.stops(3, 0) == [2, 1]
+
+  tied = CostTable(priced(steps, cost: 6))
+  expect tied.costs[3][0] == 6 and tied.stops(3, 0) == []
+}
+
+test "an ordered trait charges for each step" {
+  costs = CostTable(Trait.ordered("size", ["small", "medium", "large"], step: 5)).costs
+  expect costs == [[0, 5, 10], [5, 0, 5], [10, 5, 0]]
+  expect Trait.ordered("size", ["s", "m", "l"], step: max_cost) fails :too_costly("size")
+}
+
+test "a pair may be priced twice, but not differently" {
+  forward = Price { between: ("a", "b"), cost: 0 }
+  expect CostTable(priced([forward, Price { between: ("b", "a"), cost: 0 }])).costs[0][1] == 0
+  expect CostTable(priced([
+    forward,
+    Price { between: ("b", "a"), cost: 1 },
+  ])) fails :conflicting_prices(_)
+}
+
+test "a trait that makes no sense is refused" {
+  expect CostTable(Trait { name: "word", values: [] }) fails :no_values("word")
+  expect CostTable(Trait { name: "word", values: ["a", "a"] }) fails :repeated_value(_)
+  expect CostTable(priced([Price { between: ("a", "z"), cost: 1 }])) fails :undeclared_value(_)
+  expect CostTable(priced([Price { between: ("a", "a"), cost: 1 }])) fails :price_of_no_change(_)
+}
+
+test "every cost is that of its stops, and no detour beats it" (drawn: [u8; 15]) {
+  values: List<Text> = ["a", "b", "c", "d", "e", "f"]
+  var prices = List<Price>()
+  for high in 0..6 {
+    for low in 0..high {
+      prices.push(Price { between: (values[low], values[high]), cost: drawn[prices.size] % 8 })
+    }
+  }
+
+  source = Trait { name: "word", values, prices }
+  direct = direct_costs(source)
+  table = CostTable(source)
+  for from in 0..6 {
+    for to in 0..6 {
+      way = [Size(from)] + table.stops(from, to) + [Size(to)]
+      var total = 0
+      for step in 1..way.size { total += direct[way[step - 1]][way[step]] }
+
+      expect total == table.costs[from][to] == table.costs[to][from]
+      for stop in 0..6 { expect total <= table.costs[from][stop] + direct[stop][to] }
+    }
+  }
+}
