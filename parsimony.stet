@@ -3,6 +3,7 @@
 pub module
 
 import ./core/traits
+import ./core/tree
 
 pub const max_cost = traits.max_cost
 
@@ -17,3 +18,6 @@ pub type InputError = traits.InputError
 pub type TraitValue = traits.TraitValue
 pub type TraitPair = traits.TraitPair
 pub type ValueCount = traits.ValueCount
+
+// What's found. core/tree.stet describes this.
+pub type Tree = tree.Tree

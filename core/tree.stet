@@ -1,0 +1,127 @@
+// A tree without a root, in a standard form, so that two trees are equal exactly when they group
+// the items in the same way.
+
+import bitset { BitSet }
+
+// The items are nodes 0 and up, in the caller's order, and their ancestors follow. The tree hangs
+// from the ancestor beside the first item. That's called its top, and is the last node.
+pub type Tree {
+  names: Frozen<List<Text>>,
+  // The parent of each node but the top.
+  pub readonly parents: List<Size>,
+}
+  where 0 < names.size <= parents.size,
+    // No item is a parent, so each is a leaf. Parents come later, so each node leads to the top.
+    every node, parent in parents { node < parent and names.size <= parent <= parents.size }
+
+pub Tree is Equal
+
+// Builds a tree from the pairs of nodes that its branches join. The ancestors may be numbered in
+// any order, and so may the branches and their ends.
+internal fn Tree.of_branches(take names: Frozen<List<Text>>, branches: [(Size, Size)]) -> Tree {
+  item_count = names.size
+  var neighbors = List.filled(branches.size + 1, List<Size>())
+  for (a, b) in branches {
+    neighbors[a].push(b)
+    neighbors[b].push(a)
+  }
+
+  if neighbors[..item_count].any(each => each.size != 1) { panic("an item has to be a leaf") }
+
+  (top_down, parents) = hang_from(neighbors[0][0], neighbors)
+  order = standard_order(item_count, top_down, parents)
+  var numbers = List.filled(order.size, Size(0))
+  for number, node in order { numbers[node] = number }
+
+  Tree { names, parents: order[..branches.size].map(node => numbers[parents[node]]) }
+}
+
+// Returns the nodes with each parent before its children, and the parent of each. The top is given
+// as its own parent.
+fn hang_from(top: Size, neighbors: [List<Size>]) -> (List<Size>, List<Size>) {
+  var top_down: List<Size> = [top], parents = List.filled(neighbors.size, top)
+  for visited in 0..neighbors.size {
+    node = top_down.get(visited) else panic("a tree has to be connected")
+    for neighbor in neighbors[node] {
+      if neighbor == parents[node] { continue }
+      parents[neighbor] = node
+      top_down.push(neighbor)
+    }
+  }
+
+  if top_down.size != neighbors.size { panic("a tree can't have a loop") }
+  (top_down, parents)
+}
+
+// Sorts the nodes by how many items descend from each, and then by the first of those. That depends
+// only on the groupings, and not on how the nodes were numbered.
+fn standard_order(item_count: Size, top_down: [Size], parents: [Size]) -> List<Size> {
+  var order = List.filled_by(parents.size, node => Size(node))
+  var counts = order.map(node => Int(node < item_count)), firsts = copy order
+  for node in reverse top_down[1..] {
+    parent = parents[node]
+    counts[parent] += counts[node]
+    firsts[parent] = min(firsts[parent], firsts[node])
+  }
+
+  order[item_count..].sort_by(node => (counts[node], firsts[node]))
+  order
+}
+
+// The items' names. An item's position here is its node.
+pub fn Tree.items(self) -> [Text] { @names }
+
+pub fn Tree.top(self) -> Size { @parents.size }
+
+// The children of each node.
+pub fn Tree.children(self) -> List<List<Size>> {
+  var children = List.filled(@top() + 1, List<Size>())
+  for node, parent in @parents { children[parent].push(node) }
+
+  children
+}
+
+// The items below each ancestor apart from the top, in the ancestors' order.
+internal fn Tree.groups(self) -> List<BitSet> {
+  item_count = @names.size
+  var groups = List.filled(@top() - item_count, BitSet())
+  for node, parent in @parents {
+    if parent == @top() { continue }
+    if node < item_count {
+      groups[parent - item_count].add(node)
+    } else {
+      groups.edit_two(
+        parent - item_count,
+        node - item_count,
+        (above, below) => above.add_all(below),
+      )
+    }
+  }
+
+  groups
+}
+
+// The groupings, smallest first. Each is a branch that splits the items into two sides of two or
+// more, and is given as the side that doesn't have the first item.
+pub fn Tree.groupings(self) -> List<List<Text>> {
+  @groups().map(group => group.list().map(item => @names[item]))
+}
+
+// The tree as Newick text, such as "(a,b,(c,d));", which other programs for trees can read.
+pub fn Tree.newick(self) -> Text {
+  var parts = @names.map(name => newick_label(name))
+  for children in @children()[@names.size..] {
+    inside = children.map(child => replace(edit parts[child], "")).join(",")
+    parts.push("({inside})")
+  }
+
+  "{parts[@top()]};"
+}
+
+// An underscore isn't here, since Newick reads one as a space unless it's in quotes.
+const plain_label = ascii_set_where(c => c is 'a'..='z' | 'A'..='Z' | '0'..='9' | '-' | '.')
+
+fn newick_label(name: Str) -> Text {
+  is_plain = not name.is_empty() and name.skip(0, plain_label) == name.size
+  if is_plain { name } else { "'{name.replace("'", "''")}'" }
+}

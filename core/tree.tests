@@ -1,0 +1,49 @@
+import random
+import ./model { Branches, letter_names }
+
+test "one, two or three items make a star, with no groupings" {
+  (count, expected) = each((1, "(a);"), (2, "(a,b);"), (3, "(a,b,c);"))
+  tree = Tree.of_branches(letter_names(count), model.all_trees(count)[0])
+  expect tree.newick() == expected and tree.groupings().is_empty()
+}
+
+test "a tree hangs from beside its first item" {
+  branches: Branches = [(1, 5), (4, 5), (5, 7), (2, 7), (7, 6), (0, 6), (3, 6)]
+  tree = Tree.of_branches(letter_names(5), branches)
+  expect tree.newick() == "(a,d,(c,(b,e)));"
+  expect tree.groupings() == [["b", "e"], ["b", "c", "e"]]
+}
+
+test "Newick quotes the names that would be misread" {
+  names: List<Text> = ["St John's (2)", "", "a_b"]
+  tree = Tree.of_branches(Frozen.of(names), model.all_trees(3)[0])
+  expect tree.newick() == "('St John''s (2)','','a_b');"
+}
+
+// The same tree, with its ancestors renumbered and its branches shuffled and turned around.
+fn redrawn(branches: Branches, item_count: Size, edit rng: random.Rng) -> Branches {
+  var numbers = List.filled_by(branches.size + 1, node => Size(node))
+  rng.shuffle(edit numbers[item_count..])
+  var result = branches.map(((a, b)) => {
+    if rng.chance(0.5) { (numbers[a], numbers[b]) } else { (numbers[b], numbers[a]) }
+  })
+
+  rng.shuffle(edit result)
+  result
+}
+
+test "drawing order and rooting make no difference" (seed: Int) {
+  var rng = random.new(seed)
+  names = letter_names(rng.between(1, 20))
+  branches = model.random_tree(names.size, edit rng)
+  tree = Tree.of_branches(names, branches)
+  expect tree == Tree.of_branches(names, redrawn(branches, names.size, edit rng))
+  expect tree.groupings().sorted() == model.groupings(branches, names)
+  for name in names { expect tree.newick().count(name) == 1 }
+}
+
+test "different trees stay different" {
+  trees = model.all_trees(7).map(branches => Tree.of_branches(letter_names(7), branches))
+  expect Set.of(trees.map(tree => tree.parents)).size == 945
+  expect Set.of(trees.map(tree => tree.newick())).size == 945
+}
