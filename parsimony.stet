@@ -2,6 +2,7 @@
 
 pub module
 
+import ./core/history
 import ./core/traits
 import ./core/tree
 
@@ -19,5 +20,8 @@ pub type TraitValue = traits.TraitValue
 pub type TraitPair = traits.TraitPair
 pub type ValueCount = traits.ValueCount
 
-// What's found. core/tree.stet describes this.
+// What's found. core/tree.stet and core/history.stet describe these.
 pub type Tree = tree.Tree
+pub type History = history.History
+pub type Change = history.Change
+pub type Estimate = history.Estimate

@@ -1,6 +1,7 @@
 // Slow and plain versions of the spec's ideas, which share no code with the package.
 
 import random
+import ./traits { Item, Price, Trait, max_cost }
 
 // A tree is a list of branches. The items are the lowest nodes.
 pub type Branches = List<(Size, Size)>
@@ -64,4 +65,76 @@ pub fn groupings(branches: Branches, names: [Text]) -> List<List<Text>> {
   }
 
   found.sorted()
+}
+
+// Draws traits of every kind: with one cost or many, with detours, and with free or huge changes.
+pub fn random_traits(count: Size, most_values: Size, edit rng: random.Rng) -> List<Trait> {
+  var traits = List<Trait>()
+  unit = if rng.chance(0.2) { max_cost / 5 } else { 1 }
+  for position in 0..count {
+    values = List.filled_by(rng.between(1, most_values), value => "v{value}")
+    var prices = List<Price>()
+    if rng.chance(0.5) {
+      for high in 0..values.size {
+        for low in 0..high {
+          if rng.chance(0.3) { continue }
+          prices.push(Price { between: (values[low], values[high]), cost: rng.below(6) * unit })
+        }
+      }
+    }
+
+    traits.push(Trait { name: "t{position}", values, cost: rng.below(4) * unit, prices })
+  }
+
+  traits
+}
+
+pub fn random_items(count: Size, traits: [Trait], edit rng: random.Rng) -> List<Item> {
+  letter_names(count).map(name => {
+    values = traits.map(source => if rng.chance(0.15) { none } else { rng.choice(source.values) })
+    Item { name, values }
+  })
+}
+
+// What the caller says that one step from one value to another costs.
+pub fn listed_cost(source: Trait, from: Str, to: Str) -> Int {
+  if from == to { return 0 }
+  for price in source.prices {
+    (a, b) = price.between
+    if (a == from and b == to) or (a == to and b == from) { return price.cost }
+  }
+
+  source.cost
+}
+
+// The least that any series of steps costs, from each value to each other.
+pub fn cheapest_costs(source: Trait) -> List<List<Int>> {
+  listed = source.values.map(from => source.values.map(to => listed_cost(source, from, to)))
+  var costs = copy listed
+  for _ in source.values {
+    costs = costs.map(row => {
+      List.filled_by(
+        row.size,
+        to => least(List.filled_by(row.size, by => row[by] + listed[by][to])),
+      )
+    })
+  }
+
+  costs
+}
+
+pub fn least(numbers: [Int]) -> Int { numbers.min() else panic("there's at least one number") }
+
+// Every way to give each node a state, in which the items have the values that they're known to.
+pub fn all_assignments(node_count: Size, source: Trait, known: [Text?]) -> List<List<Size>> {
+  var assignments: List<List<Size>> = [[]]
+  for node in 0..node_count {
+    allowed = List.filled_by(source.values.size, state => Size(state)).filter(state => {
+      node >= known.size or known[node] is none or known[node] == source.values[state]
+    })
+
+    assignments = assignments.flat_map(start => allowed.map(state => start + [state]))
+  }
+
+  assignments
 }

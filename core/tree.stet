@@ -81,6 +81,24 @@ pub fn Tree.children(self) -> List<List<Size>> {
   children
 }
 
+// The lowest node that all of the named items descend from, which for one name is that item. It's
+// none if there are no names, or if one isn't an item's.
+pub fn Tree.common_ancestor(self, names: [Str]) -> Size? {
+  var found: Size? = none
+  for name in names {
+    var a = try @names.find_where(each => each == name), b = found else a
+
+    // A parent comes after its children, so the earlier of two nodes isn't above the other.
+    while a != b {
+      if a < b { a = @parents[a] } else { b = @parents[b] }
+    }
+
+    found = a
+  }
+
+  found
+}
+
 // The items below each ancestor apart from the top, in the ancestors' order.
 internal fn Tree.groups(self) -> List<BitSet> {
   item_count = @names.size

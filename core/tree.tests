@@ -12,6 +12,9 @@ test "a tree hangs from beside its first item" {
   tree = Tree.of_branches(letter_names(5), branches)
   expect tree.newick() == "(a,d,(c,(b,e)));"
   expect tree.groupings() == [["b", "e"], ["b", "c", "e"]]
+  expect tree.common_ancestor(["e", "b"]) == 5 and tree.common_ancestor(["b", "c", "e"]) == 6
+  expect tree.common_ancestor(["a", "e"]) == tree.top() and tree.common_ancestor(["c"]) == 2
+  expect tree.common_ancestor([]) is none and tree.common_ancestor(["a", "z"]) is none
 }
 
 test "Newick quotes the names that would be misread" {
