@@ -138,3 +138,42 @@ pub fn all_assignments(node_count: Size, source: Trait, known: [Text?]) -> List<
 
   assignments
 }
+
+// The least that the changes on a tree can cost. `costs` has each trait's cheapest_costs.
+pub fn score(branches: Branches, traits: [Trait], costs: [List<List<Int>>], items: [Item]) -> Int {
+  var total = 0
+  for position, source in traits {
+    known = items.map(item => item.values[position])
+    total += least(subtree_costs(branches, 0, 0, source, costs[position], known))
+  }
+
+  total
+}
+
+// More than any real score.
+const impossible = 1 << 50
+
+// For each value that a node might have, the least that the part of the tree beyond it can cost.
+fn subtree_costs(
+  branches: Branches,
+  node: Size,
+  barrier: Size,
+  source: Trait,
+  costs: [List<Int>],
+  known: [Text?],
+) -> List<Int> {
+  var totals = source.values.map(value => {
+    if node >= known.size or known[node] is none or known[node] == value { 0 } else { impossible }
+  })
+
+  for (a, b) in branches {
+    next = if a == node { b } else if b == node { a } else { continue }
+    if next == barrier { continue }
+    beyond = subtree_costs(branches, next, node, source, costs, known)
+    for from in 0..totals.size {
+      totals[from] += least(List.filled_by(beyond.size, to => costs[from][to] + beyond[to]))
+    }
+  }
+
+  totals
+}

@@ -1,0 +1,156 @@
+// Fast scoring for the search. A profile sums up a subtree as it looks from the branch that leads
+// to it, and three profiles say exactly what it costs to graft a subtree onto a branch.
+//
+// Traits whose changes all cost the same use Fitch's algorithm, 256 at a time. The others use
+// Sankoff's, 8 at a time.
+
+// A bit for each of 256 traits.
+pub type Bits = [u64; 4]
+
+// A cost for each of 8 traits. None is above max_cost, so the sum of three never wraps.
+pub type Lanes = [u32; 8]
+
+pub const traits_per_bit_block = 256
+pub const traits_per_lane_block = 8
+
+// Each list has a row for each state of each block. A bit says that the state is among the cheapest
+// for the subtree's root. A lane says how much more the subtree and its branch cost than they have
+// to, if the far end of the branch has that state.
+pub data Profile { bits: List<Bits> = [], lanes: List<Lanes> = [] }
+
+pub data BitBlock { state_count: Size, cost: Int }
+
+// Its costs have a row for each pair of states.
+pub data LaneBlock { state_count: Size, costs: List<Lanes> }
+
+// What a profile's rows mean.
+pub data Layout { bit_blocks: List<BitBlock> = [], lane_blocks: List<LaneBlock> = [] }
+
+// Sets `out` to the profile of the subtree whose two halves are `a` and `b`.
+pub simd fn Layout.join(self, a: Profile, b: Profile, edit out: Profile) {
+  var start = 0
+  for block in @bit_blocks {
+    end = start + block.state_count
+    join_bits(a.bits[start..end], b.bits[start..end], edit out.bits[start..end])
+    start = end
+  }
+
+  start = 0
+  for block in @lane_blocks {
+    end = start + block.state_count
+    join_lanes(block.costs, a.lanes[start..end], b.lanes[start..end], edit out.lanes[start..end])
+    start = end
+  }
+}
+
+// What it adds to the score to graft `piece` onto the branch between `a` and `b`. Once that's known
+// to be above `limit`, it may return any number above `limit`.
+pub simd fn Layout.graft_cost(self, a: Profile, b: Profile, piece: Profile, limit: Int) -> Int {
+  var total = 0, start = 0
+  for block in @bit_blocks {
+    end = start + block.state_count
+    count = count_misfits(a.bits[start..end], b.bits[start..end], piece.bits[start..end])
+    total += count * block.cost
+    if total > limit { return total }
+    start = end
+  }
+
+  start = 0
+  for block in @lane_blocks {
+    end = start + block.state_count
+    total += lane_cost(a.lanes[start..end], b.lanes[start..end], piece.lanes[start..end])
+    if total > limit { return total }
+    start = end
+  }
+
+  total
+}
+
+// Where the halves agree on some states, those are the cheapest. Elsewhere, either half's will do.
+inline fn join_bits(a: [Bits], b: [Bits], edit out: [Bits]) {
+  require b.size == a.size, out.size == a.size
+
+  var agree: Bits = [0; 4]
+  for state in 0..a.size {
+    for k in 0..4 { agree[k] |= a[state][k] & b[state][k] }
+  }
+
+  for state in 0..a.size {
+    var row: Bits = [0; 4]
+    for k in 0..4 {
+      row[k] = (a[state][k] & b[state][k]) | (~agree[k] & (a[state][k] | b[state][k]))
+    }
+
+    out[state] = row
+  }
+}
+
+// The number of traits in which the piece has no state in common with the join of `a` and `b`.
+inline fn count_misfits(a: [Bits], b: [Bits], piece: [Bits]) -> Int {
+  require b.size == a.size, piece.size == a.size
+
+  var agree: Bits = [0; 4], fits_both: Bits = [0; 4], fits_either: Bits = [0; 4]
+  for state in 0..a.size {
+    for k in 0..4 {
+      both = a[state][k] & b[state][k]
+      agree[k] |= both
+      fits_both[k] |= both & piece[state][k]
+      fits_either[k] |= (a[state][k] | b[state][k]) & piece[state][k]
+    }
+  }
+
+  var count = 0
+  for k in 0..4 {
+    count += (~(fits_both[k] | (~agree[k] & fits_either[k]))).count_ones()
+  }
+
+  count
+}
+
+inline fn join_lanes(costs: [Lanes], a: [Lanes], b: [Lanes], edit out: [Lanes]) {
+  require b.size == a.size, out.size == a.size
+
+  lowest = lowest_sum(a, b)
+  for from in 0..a.size {
+    costs_from = costs[from * a.size..][..a.size]
+    var row: Lanes = [u32.max_value(); 8]
+    for to in 0..a.size {
+      for k in 0..8 {
+        row[k] = min(row[k], costs_from[to][k] +% a[to][k] +% b[to][k])
+      }
+    }
+
+    for k in 0..8 { row[k] = row[k] -% lowest[k] }
+
+    out[from] = row
+  }
+}
+
+inline fn lane_cost(a: [Lanes], b: [Lanes], piece: [Lanes]) -> Int {
+  require b.size == a.size, piece.size == a.size
+
+  var before: Lanes = [u32.max_value(); 8], after: Lanes = [u32.max_value(); 8]
+  for state in 0..a.size {
+    for k in 0..8 {
+      both = a[state][k] +% b[state][k]
+      before[k] = min(before[k], both)
+      after[k] = min(after[k], both +% piece[state][k])
+    }
+  }
+
+  var total = 0
+  for k in 0..8 { total += after[k] -% before[k] }
+
+  total
+}
+
+inline fn lowest_sum(a: [Lanes], b: [Lanes]) -> Lanes {
+  require b.size == a.size
+
+  var lowest: Lanes = [u32.max_value(); 8]
+  for state in 0..a.size {
+    for k in 0..8 { lowest[k] = min(lowest[k], a[state][k] +% b[state][k]) }
+  }
+
+  lowest
+}
