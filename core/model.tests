@@ -177,3 +177,8 @@ fn subtree_costs(
 
   totals
 }
+
+// The branches of a tree that's given by each node's parent.
+pub fn branches_of(parents: [Size]) -> Branches {
+  List.filled_by(parents.size, node => (Size(node), parents[node]))
+}

@@ -1,0 +1,136 @@
+// The tree that a search works on. Pieces can be cut off and grafted on in constant time.
+//
+// A branch has two ends. End i belongs to item i, and after those come three ends for each fork,
+// which is an ancestor. A branch is named by either of its ends.
+
+import ./packing { Packed }
+import ./profiles { Layout, Profile }
+import ./tree { Tree }
+
+pub type End = Size
+
+pub type Draft {
+  names: Frozen<List<Text>>,
+  pub readonly layout: Layout,
+  // The other end of each end's branch.
+  pub readonly across: List<End>,
+  // For each end, the profile of everything on its side of the branch, as of the last `refresh`.
+  pub readonly views: List<Profile>,
+  // One end of each branch, as of the last `refresh`.
+  pub readonly branches: List<End>,
+}
+
+// A draft that has no branches yet.
+pub fn Draft.new(take names: Frozen<List<Text>>, packed: Packed) -> Draft {
+  require names.size >= 3
+
+  var views = copy packed.items
+  views.grow_by(3 * (names.size - 2), packed.items[0])
+  across = List.filled(views.size, End(0))
+  Draft { names, layout: packed.layout, across, views, branches: [] }
+}
+
+pub fn Draft.item_count(self) -> Size { @names.size }
+
+pub fn Draft.is_item(self, end: End) -> Bool { end < @item_count() }
+
+// The node that an end belongs to.
+pub fn Draft.node(self, end: End) -> Size {
+  if @is_item(end) { end } else { @item_count() + (end - @item_count()) / 3 }
+}
+
+// The two other ends of a fork.
+pub fn Draft.others(self, end: End) -> (End, End) {
+  match (end - @item_count()) % 3 {
+    0 => (end + 1, end + 2)
+    1 => (end + 1, end - 1)
+    else => (end - 2, end - 1)
+  }
+}
+
+fn Draft.link(edit self, a: End, b: End) {
+  @across[a] = b
+  @across[b] = a
+}
+
+// Starts again, from a tree with one branch.
+pub fn Draft.start_with(edit self, a: Size, b: Size) { @link(a, b) }
+
+// Adds an item to a tree that has `placed` items. Returns the new fork's end that leads to it.
+pub fn Draft.add_item(edit self, item: Size, placed: Size, branch: End) -> ignorable End {
+  stem = @item_count() + 3 * (placed - 2)
+  @link(stem, item)
+  @graft(stem, branch)
+  stem
+}
+
+// Takes the stem's fork out of the tree, along with the piece that the stem leads to. Returns the
+// branch that closes the gap, so grafting there undoes this exactly.
+pub fn Draft.prune(edit self, stem: End) -> ignorable End {
+  (left, right) = @others(stem)
+  gap = @across[left]
+  @link(gap, @across[right])
+  gap
+}
+
+// Puts the stem's fork in the middle of a branch.
+pub fn Draft.graft(edit self, stem: End, branch: End) {
+  (left, right) = @others(stem)
+  @link(right, @across[branch])
+  @link(left, branch)
+}
+
+// Brings the branches and views up to date. The item can be any that's in the tree.
+pub fn Draft.refresh(edit self, item: Size) {
+  // Each branch is listed by its end that's further from the item, after those that lead to it.
+  @branches.clear()
+  @branches.push(@across[item])
+  var visited = 0
+  while @branches.get(visited) is some(end) {
+    visited += 1
+    if @is_item(end) { continue }
+    (left, right) = @others(end)
+    @branches.push(@across[left])
+    @branches.push(@across[right])
+  }
+
+  for position in reverse 0..@branches.size { @update_view(@branches[position]) }
+  for position in 0..@branches.size { @update_view(@across[@branches[position]]) }
+}
+
+fn Draft.update_view(edit self, end: End) {
+  if @is_item(end) { return }
+  (left, right) = @others(end)
+  @views.edit_three(@across[left], @across[right], end, (a, b, out) => @layout.join(a, b, edit out))
+}
+
+// What it adds to the score to graft a piece, given by its end, onto a branch. If that's above
+// `limit`, this returns some number above `limit`.
+pub fn Draft.graft_cost(self, piece: End, branch: End, limit: Int = Int.max_value()) -> Int {
+  @layout.graft_cost(@views[branch], @views[@across[branch]], @views[piece], limit)
+}
+
+// The draft has to have all of its items.
+pub fn Draft.tree(self) -> Tree {
+  var branches = List<(Size, Size)>()
+  for end, other in @across {
+    if end < other { branches.push((@node(end), @node(other))) }
+  }
+
+  Tree.of_branches(@names, branches)
+}
+
+// Becomes a copy of a tree whose ancestors each have three branches. Nodes keep their numbers.
+pub fn Draft.load(edit self, tree: Tree) {
+  var free_ends = List.filled_by(tree.top() + 1, node => {
+    if @is_item(node) { End(node) } else { End(@item_count() + 3 * (node - @item_count())) }
+  })
+
+  for node, parent in tree.parents {
+    @link(free_ends[node], free_ends[parent])
+    free_ends[node] += 1
+    free_ends[parent] += 1
+  }
+
+  @refresh(0)
+}

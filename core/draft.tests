@@ -1,0 +1,39 @@
+import random
+import ./model
+import ./packing
+import ./study { Study }
+
+test "grafts' costs add up to the model's score, wherever the items go" (seed: Int) {
+  var rng = random.new(seed)
+  traits = model.random_traits(rng.below(12), 5, edit rng)
+  items = model.random_items(rng.between(3, 12), traits, edit rng)
+  study = Study(traits, items)
+  packed = packing.pack(study)
+  var order = List.filled_by(items.size, item => Size(item))
+  rng.shuffle(edit order)
+
+  var draft = Draft(study.names, packed), score = packed.pair_score(order[0], order[1])
+  draft.start_with(order[0], order[1])
+  for placed in 2..order.size {
+    draft.refresh(order[0])
+    expect draft.branches.size == 2 * placed - 3
+    branch = draft.branches[rng.below(draft.branches.size)]
+    score += draft.graft_cost(order[placed], branch)
+    draft.add_item(order[placed], placed, branch)
+  }
+
+  costs = traits.map(source => model.cheapest_costs(source))
+  expect score == model.score(model.branches_of(draft.tree().parents), traits, costs, items)
+}
+
+test "a loaded tree comes back, even after each piece is pruned and put back" (seed: Int) {
+  var rng = random.new(seed)
+  study = Study([], model.random_items(rng.between(3, 15), [], edit rng))
+  tree = Tree.of_branches(study.names, model.random_tree(study.item_count(), edit rng))
+  var draft = Draft(study.names, packing.pack(study))
+  draft.load(tree)
+  before = draft.across
+  for stem in study.item_count()..before.size { draft.graft(stem, draft.prune(stem)) }
+
+  expect draft.across == before and draft.tree() == tree
+}
