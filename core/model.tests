@@ -67,6 +67,11 @@ pub fn groupings(branches: Branches, names: [Text]) -> List<List<Text>> {
   found.sorted()
 }
 
+pub fn shared_groupings(trees: [Branches], names: [Text]) -> List<List<Text>> {
+  all = trees.map(tree => groupings(tree, names))
+  all[0].filter(grouping => all.all(others => others.has(grouping)))
+}
+
 // Draws traits of every kind: with one cost or many, with detours, and with free or huge changes.
 pub fn random_traits(count: Size, most_values: Size, edit rng: random.Rng) -> List<Trait> {
   var traits = List<Trait>()

@@ -16,6 +16,9 @@ pub type Tree {
 
 pub Tree is Equal
 
+// A set of items, as the words of a BitSet, which can't be a key itself.
+internal type Group = List<u64>
+
 // Builds a tree from the pairs of nodes that its branches join. The ancestors may be numbered in
 // any order, and so may the branches and their ends.
 internal fn Tree.of_branches(take names: Frozen<List<Text>>, branches: [(Size, Size)]) -> Tree {
@@ -100,7 +103,7 @@ pub fn Tree.common_ancestor(self, names: [Str]) -> Size? {
 }
 
 // The items below each ancestor apart from the top, in the ancestors' order.
-internal fn Tree.groups(self) -> List<BitSet> {
+internal fn Tree.groups(self) -> List<Group> {
   item_count = @names.size
   var groups = List.filled(@top() - item_count, BitSet())
   for node, parent in @parents {
@@ -116,13 +119,36 @@ internal fn Tree.groups(self) -> List<BitSet> {
     }
   }
 
-  groups
+  groups.map(group => copy group.key())
+}
+
+// Divides the tree into regions, by cutting the branch above each item and each of the given
+// groups. Returns the highest node in each node's region.
+internal fn Tree.regions(self, groups: [Group]) -> List<Size> {
+  cuts = Set.of(groups)
+  var regions = List.filled_by(@top() + 1, node => Size(node))
+  for position, group in reverse @groups() {
+    node = @names.size + position
+    if not cuts.has(group) { regions[node] = regions[@parents[node]] }
+  }
+
+  regions
+}
+
+// Returns the tree without its other groupings, so an ancestor may have many branches.
+internal fn Tree.with_only(self, groups: [Group]) -> Tree {
+  regions = @regions(groups)
+  kept = List.filled_by(@top(), node => Size(node)).filter(node => regions[node] == node)
+
+  // The nodes that are left are still in the standard order.
+  parents = kept.map(node => Size(kept.partition_point(other => other < regions[@parents[node]])))
+  Tree { names: @names, parents }
 }
 
 // The groupings, smallest first. Each is a branch that splits the items into two sides of two or
 // more, and is given as the side that doesn't have the first item.
 pub fn Tree.groupings(self) -> List<List<Text>> {
-  @groups().map(group => group.list().map(item => @names[item]))
+  @groups().map(group => BitSet.of_words(group).list().map(item => @names[item]))
 }
 
 // The tree as Newick text, such as "(a,b,(c,d));", which other programs for trees can read.

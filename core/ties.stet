@@ -1,0 +1,48 @@
+// The best trees that a search has met so far, and the groupings that they share.
+
+import ./tree { Group, Tree }
+
+pub type Ties {
+  limit: Size,
+  pub readonly score: Int,
+  pub readonly trees: Set<Tree>,
+  // The groups that all of the trees have, smallest first.
+  pub readonly shared: List<Group>,
+  // Whether more than `limit` different trees with this score have been offered.
+  pub readonly is_overflowing: Bool,
+}
+
+pub fn Ties.new(limit: Size, take tree: Tree, score: Int) -> Ties {
+  shared = tree.groups()
+  Ties { limit, score, trees: Set.of([tree]), shared, is_overflowing: false }
+}
+
+// Returns whether the tree was kept. Past the limit, a tie is kept only if it breaks a shared
+// grouping, since dropping it would make that grouping look certain.
+pub fn Ties.offer(edit self, take tree: Tree, score: Int) -> ignorable Bool {
+  if score < @score {
+    self = Ties(@limit, tree, score)
+    return true
+  }
+
+  if score > @score or @trees.has(tree) { return false }
+
+  groups = Set.of(tree.groups())
+  if @trees.size >= @limit {
+    @is_overflowing = true
+    if @shared.all(group => groups.has(group)) { return false }
+  }
+
+  @shared.retain(group => groups.has(group))
+  @trees.add(tree)
+  true
+}
+
+// The highest score that's still worth looking for. Ties may be countless, so once they overflow,
+// only a better tree is.
+pub fn Ties.wanted_score(self) -> Int {
+  if @is_overflowing { @score - 1 } else { @score }
+}
+
+// The tree that has just the shared groupings.
+pub fn Ties.consensus(self) -> Tree { @trees.keys()[0].with_only(@shared) }
