@@ -67,6 +67,25 @@ pub fn groupings(branches: Branches, names: [Text]) -> List<List<Text>> {
   found.sorted()
 }
 
+// Every tree that's made by cutting a piece off and grafting it onto another branch.
+pub fn regrafts(branches: Branches, item_count: Size) -> List<Branches> {
+  var trees = List<Branches>()
+  for (piece, fork) in branches + branches.map(((a, b)) => (b, a)) {
+    if fork < item_count { continue }
+    moved = side(branches, piece, fork)
+    neighbors =
+      branches.filter_map(((a, b)) => if a == fork { b } else if b == fork { a } else { none })
+    ends = neighbors.filter(node => node != piece)
+    rest = branches.filter(((a, b)) => a != fork and b != fork) + [(ends[0], ends[1])]
+    for position, (a, b) in rest {
+      if moved.has(a) { continue }
+      trees.push(rest[..position] + rest[position + 1..] + [(a, fork), (b, fork), (piece, fork)])
+    }
+  }
+
+  trees
+}
+
 pub fn shared_groupings(trees: [Branches], names: [Text]) -> List<List<Text>> {
   all = trees.map(tree => groupings(tree, names))
   all[0].filter(grouping => all.all(others => others.has(grouping)))

@@ -18,6 +18,11 @@ pub const traits_per_lane_block = 8
 // to, if the far end of the branch has that state.
 pub data Profile { bits: List<Bits> = [], lanes: List<Lanes> = [] }
 
+pub fn Profile.copy_from(edit self, other: Profile) {
+  @bits.copy_from(other.bits)
+  @lanes.copy_from(other.lanes)
+}
+
 pub data BitBlock { state_count: Size, cost: Int }
 
 // Its costs have a row for each pair of states.

@@ -1,0 +1,198 @@
+// Searches among many items, by pruning a piece of a tree and regrafting it elsewhere.
+
+import random
+import ./draft { Draft, End }
+import ./packing { Packed }
+import ./profiles { Profile }
+import ./ties { Ties }
+import ./tree { Tree }
+
+// Regrafting the piece that `stem` leads to onto `branch` would take `saving` off the score. Of the
+// branch's two ends, it's the one nearer to the stem.
+type Move { stem: End, branch: End, saving: Int }
+
+// A branch that's yet to be tried, the other one that leaves its fork, and how far off that fork
+// is.
+type Visit { branch: End, sibling: End, depth: Size }
+
+type Climber {
+  draft: Draft,
+  score: Int,
+  // At each depth of a walk away from a pruned piece, the profile of the tree that's behind it.
+  behind: List<Profile>,
+  visits: List<Visit> = [],
+}
+
+fn Climber.new(names: Frozen<List<Text>>, packed: Packed) -> Climber {
+  Climber {
+    draft: Draft(names, packed),
+    score: 0,
+    behind: List.filled(names.size, packed.items[0]),
+  }
+}
+
+// Builds `starts` trees, improves each as far as it will go, and returns the best of them.
+pub fn climb_from_random_starts(
+  names: Frozen<List<Text>>,
+  packed: Packed,
+  starts: Size,
+  tie_limit: Size,
+  edit rng: random.Rng,
+) -> Ties {
+  require starts > 0
+
+  var climber = Climber(names, packed)
+  climber.start_afresh(packed, edit rng)
+  var ties = Ties(tie_limit, climber.draft.tree(), climber.score)
+  for _ in 1..starts {
+    climber.start_afresh(packed, edit rng)
+    ties.offer(climber.draft.tree(), climber.score)
+  }
+
+  ties
+}
+
+// Adds the items in a random order, each where it costs least, and then climbs.
+fn Climber.start_afresh(edit self, packed: Packed, edit rng: random.Rng) {
+  var order = List.filled_by(@draft.item_count(), item => Size(item))
+  rng.shuffle(edit order)
+  @draft.start_with(order[0], order[1])
+  @score = packed.pair_score(order[0], order[1])
+  for placed in 2..order.size {
+    @draft.refresh(order[0])
+    (branch, cost) = cheapest_graft(@draft, order[placed])
+    @draft.add_item(order[placed], placed, branch)
+    @score += cost
+  }
+
+  @draft.refresh(0)
+  @climb()
+}
+
+fn cheapest_graft(draft: Draft, item: Size) -> (End, Int) {
+  var best = draft.branches[0], lowest = Int.max_value()
+  for branch in draft.branches {
+    cost = draft.graft_cost(item, branch, limit: lowest - 1)
+    if cost < lowest { (best, lowest) = (branch, cost) }
+  }
+
+  (best, lowest)
+}
+
+// Moves each piece in turn to its best place, until no move lowers the score.
+fn Climber.climb(edit self) {
+  first_stem = @draft.item_count()
+  stem_count = @draft.across.size - first_stem
+  var turn = 0, tried_in_vain = 0
+  while tried_in_vain < stem_count {
+    moves = @moves(first_stem + turn, least_saving: 1)
+    if moves.max_by(move => move.saving) is some(move) {
+      @make(move)
+      tried_in_vain = 0
+    }
+
+    tried_in_vain += 1
+    turn = (turn + 1) % stem_count
+  }
+}
+
+fn Climber.make(edit self, move: Move) {
+  @draft.prune(move.stem)
+  @draft.graft(move.stem, move.branch)
+  @draft.refresh(0)
+  @score -= move.saving
+}
+
+// The other places for the piece that a stem leads to, where it would save at least this much.
+//
+// The piece isn't really pruned. Views that face away from it don't include it, and a walk outward
+// from its fork works out the others.
+fn Climber.moves(edit self, stem: End, least_saving: Int) -> List<Move> {
+  var moves = List<Move>()
+  (left, right) = @draft.others(stem)
+  (a, b) = (@draft.across[left], @draft.across[right])
+  piece = @draft.views[@draft.across[stem]]
+  cost_now = @draft.layout.graft_cost(@draft.views[a], @draft.views[b], piece, Int.max_value())
+  limit = cost_now - least_saving
+  if limit < 0 { return moves }
+
+  for (ahead, other) in [(a, b), (b, a)] {
+    @behind[0].copy_from(@draft.views[other])
+    plan_visits(@draft, ahead, 0, edit @visits)
+    while @visits.pop() is some(Visit { branch, sibling, depth }) {
+      beside = @draft.views[@draft.across[sibling]]
+      @draft.layout.join(@behind[depth], beside, edit @behind[depth + 1])
+      far_end = @draft.across[branch]
+      cost = @draft.layout.graft_cost(@behind[depth + 1], @draft.views[far_end], piece, limit)
+      if cost <= limit { moves.push(Move { stem, branch, saving: cost_now - cost }) }
+      plan_visits(@draft, far_end, depth + 1, edit @visits)
+    }
+  }
+
+  moves
+}
+
+fn plan_visits(draft: Draft, arrival: End, depth: Size, edit visits: List<Visit>) {
+  if draft.is_item(arrival) { return }
+  (left, right) = draft.others(arrival)
+  visits.push(Visit { branch: left, sibling: right, depth })
+  visits.push(Visit { branch: right, sibling: left, depth })
+}
+
+// Tries every move of the best trees, to find more that tie, and better ones beyond those. It looks
+// at up to `tie_limit` trees of each score. The newest comes first, since that leads furthest away.
+pub fn explore_ties(names: Frozen<List<Text>>, packed: Packed, tie_limit: Size, edit ties: Ties) {
+  var climber = Climber(names, packed), waiting = ties.trees.keys(), explored = 0
+  while explored < tie_limit and waiting.pop() is some(tree) {
+    score = ties.score
+    kept = climber.explore(tree, edit ties)
+    explored += 1
+    if ties.score < score {
+      waiting.clear()
+      explored = 0
+    }
+
+    waiting.append(kept)
+  }
+}
+
+// Offers the trees that are one move from a best tree. Returns those that `ties` took and still
+// has.
+fn Climber.explore(edit self, tree: Tree, edit ties: Ties) -> List<Tree> {
+  @draft.load(tree)
+  @score = ties.score
+  var kept = List<Tree>(), regions = tree.regions(ties.shared)
+  for stem in @draft.item_count()..@draft.across.size {
+    for move in @moves(stem, least_saving: 0) {
+      if move.saving > 0 {
+        @make(move)
+        @climb()
+        ties.offer(@draft.tree(), @score)
+        return ties.trees.keys()
+      }
+
+      // A move breaks just the groupings that it crosses. Ties can be very many, so this is much
+      // quicker than building each one for `offer` to refuse.
+      breaks_nothing_shared = regions[@draft.node(stem)] == regions[@draft.node(move.branch)]
+      if ties.is_overflowing and breaks_nothing_shared { continue }
+
+      neighbor = @tree_after(move)
+      if ties.offer(neighbor, @score) {
+        kept.push(neighbor)
+        regions = tree.regions(ties.shared)
+      }
+    }
+  }
+
+  kept
+}
+
+// This leaves the draft as it was, so its views stay right.
+fn Climber.tree_after(edit self, move: Move) -> Tree {
+  gap = @draft.prune(move.stem)
+  @draft.graft(move.stem, move.branch)
+  tree = @draft.tree()
+  @draft.prune(move.stem)
+  @draft.graft(move.stem, gap)
+  tree
+}

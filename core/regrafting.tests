@@ -1,0 +1,69 @@
+import ./model
+import ./packing
+import ./study { Study }
+import ./traits { Item, Trait }
+
+// The model's score for each tree that's one move from this one.
+fn neighbors(tree: Tree, traits: [Trait], items: [Item]) -> List<(Tree, Int)> {
+  costs = traits.map(source => model.cheapest_costs(source))
+  model.regrafts(model.branches_of(tree.parents), items.size).map(branches => {
+    (
+      Tree.of_branches(model.letter_names(items.size), branches),
+      model.score(branches, traits, costs, items),
+    )
+  })
+}
+
+test "a climb ends with the right score, where no move would lower it" (seed: Int) {
+  var rng = random.new(seed)
+  traits = model.random_traits(rng.below(8), 4, edit rng)
+  items = model.random_items(rng.between(3, 9), traits, edit rng)
+  study = Study(traits, items)
+  ties = climb_from_random_starts(study.names, packing.pack(study), 1, 1, edit rng)
+
+  // Putting a piece back where it was is one of the model's moves.
+  tree = ties.trees.keys()[0]
+  scored = neighbors(tree, traits, items)
+  expect scored.has((tree, ties.score)) and scored.all(((_, score)) => score >= ties.score)
+}
+
+test "exploring keeps every tie that's one move away, or else all that they say" (seed: Int) {
+  var rng = random.new(seed)
+  traits = model.random_traits(rng.below(8), 4, edit rng)
+  items = model.random_items(rng.between(4, 8), traits, edit rng)
+  study = Study(traits, items)
+  packed = packing.pack(study)
+  limit = rng.between(1, 12)
+  var ties = climb_from_random_starts(study.names, packed, 1, limit, edit rng)
+  tree = ties.trees.keys()[0]
+  var climber = Climber(study.names, packed)
+  _ = climber.explore(tree, edit ties)
+
+  tied =
+    neighbors(tree, traits, items).filter(((_, score)) => score == ties.score).map(pair => pair.0)
+  expect ties.is_overflowing == (Set.of(tied).size > limit)
+  expect if ties.is_overflowing {
+    Set.of(tied).has_all(ties.trees)
+  } else {
+    Set.of(tied) == ties.trees
+  }
+
+  shared = model.shared_groupings(tied.map(each => model.branches_of(each.parents)), study.names)
+  expect ties.consensus().groupings().sorted() == shared
+}
+
+test "exploring from a poor tree moves on to better ones" (seed: Int) {
+  var rng = random.new(seed)
+  traits = model.random_traits(8, 4, edit rng)
+  items = model.random_items(7, traits, edit rng)
+  study = Study(traits, items)
+  costs = traits.map(source => model.cheapest_costs(source))
+  start = model.random_tree(7, edit rng)
+  var ties = Ties(3, Tree.of_branches(study.names, start), model.score(start, traits, costs, items))
+  explore_ties(study.names, packing.pack(study), 3, edit ties)
+
+  expect neighbors(ties.trees.keys()[0], traits, items).all(((_, score)) => score >= ties.score)
+  for tree in ties.trees {
+    expect model.score(model.branches_of(tree.parents), traits, costs, items) == ties.score
+  }
+}
