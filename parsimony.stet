@@ -2,7 +2,13 @@
 
 pub module
 
+import random
+import ./core/branch_and_bound
 import ./core/history
+import ./core/packing
+import ./core/regrafting
+import ./core/study { Study }
+import ./core/ties { Ties }
 import ./core/traits
 import ./core/tree
 
@@ -25,3 +31,100 @@ pub type Tree = tree.Tree
 pub type History = history.History
 pub type Change = history.Change
 pub type Estimate = history.Estimate
+
+pub type Positive = Size where it >= 1
+
+pub data Options {
+  // Up to this many items are searched by branch and bound, which is sure to find the lowest score.
+  // Each further item can make that take ten times as long.
+  exact_up_to: Size = 12,
+  // How many tied trees to keep. Past this, one is kept only if it breaks a shared grouping.
+  tie_limit: Positive = 100,
+  // How many trees to build in a random order, and improve by pruning and regrafting.
+  starts: Positive = 10,
+  // The same input and options always give the same findings.
+  seed: Int = 0,
+}
+
+pub type Certainty =
+  // No tree is cheaper, and no other tree ties.
+  | all_best_trees
+  // No tree is cheaper, but more than `tie_limit` tie. One that wasn't found may break a grouping.
+  | lowest_score
+  // There were more items than `exact_up_to`, so a cheaper tree may exist.
+  | best_found
+
+pub type Findings {
+  study: Study,
+  // What the changes on each of the trees cost in all.
+  pub readonly score: Int,
+  // The best trees that were found, which are all different.
+  pub readonly trees: List<Tree>,
+  // The tree that has just the groupings that all of those share.
+  pub readonly consensus: Tree,
+  pub readonly certainty: Certainty,
+}
+
+// Finds the trees that explain the items' values most cheaply. Trees have no root, but they're
+// shown as growing from beside the first item, so put the oldest or most distant item first.
+pub fn search(traits: [Trait], items: [Item], options: Options = Options {}) -> Findings
+    fails InputError {
+  study = Study(traits, items)
+
+  // Up to three items have only one tree.
+  is_exact = items.size <= max(options.exact_up_to, 3)
+  best = if items.size <= 3 { only_tree(study) } else { best_trees(study, is_exact, options) }
+
+  Findings {
+    study: study,
+    score: best.score,
+    trees: best.trees.keys().sorted_by(each => each.parents),
+    consensus: best.consensus(),
+    certainty: certainty_of(is_exact, best.is_overflowing),
+  }
+}
+
+fn only_tree(study: Study) -> Ties {
+  star = tree.star(study.names)
+  Ties(1, star, history.reconstruct(study, star).score)
+}
+
+fn best_trees(study: Study, is_exact: Bool, options: Options) -> Ties {
+  Options { tie_limit, starts, seed, .. } = options
+  names = study.names
+  packed = packing.pack(study)
+  var rng = random.new(seed)
+  var best = regrafting.climb_from_random_starts(names, packed, starts, tie_limit, edit rng)
+  if is_exact { branch_and_bound.offer_best_trees(names, packed, edit best) }
+
+  // Unless every tie is known by now, those nearby may break some groupings.
+  if not is_exact or best.is_overflowing {
+    regrafting.explore_ties(names, packed, tie_limit, edit best)
+  }
+
+  best
+}
+
+table certainty_of(is_exact: Bool, is_overflowing: Bool) -> Certainty {
+  true  | false => :all_best_trees
+  true  | true  => :lowest_score
+  false | _     => :best_found
+}
+
+// The groupings that all of the trees share, smallest first. Each is the side of a branch that
+// doesn't have the first item.
+pub fn Findings.groupings(self) -> List<List<Text>> { @consensus.groupings() }
+
+// The ancestors' likely values and the changes on each branch, for one of `trees`.
+pub fn Findings.history(self, position: Size = 0) -> History {
+  require position < @trees.size
+
+  claim result.score == @score
+
+  found = history.reconstruct(@study, @trees[position])
+  if found.score != @score {
+    panic("the search and the history should agree on a tree's score")
+  }
+
+  found
+}

@@ -71,6 +71,12 @@ fn standard_order(item_count: Size, top_down: [Size], parents: [Size]) -> List<S
   order
 }
 
+// The tree in which all the items have one parent.
+pub fn star(take names: Frozen<List<Text>>) -> Tree {
+  parents = List.filled(names.size, Size(names.size))
+  Tree { names, parents }
+}
+
 // The items' names. An item's position here is its node.
 pub fn Tree.items(self) -> [Text] { @names }
 

@@ -1,0 +1,120 @@
+import ./core/model
+
+fn sites(count: Size) -> List<Trait> {
+  List.filled_by(count, n => Trait { name: "site {n}", values: ["A", "C", "G", "T"] })
+}
+
+// The items are named a, b, c and so on.
+fn sequences(rows: [Str]) -> List<Item> {
+  names = model.letter_names(rows.size)
+  List.filled_by(rows.size, item => Item.of_letters(names[item], rows[item]))
+}
+
+fn newicks(found: Findings) -> List<Text> { found.trees.map(each => each.newick()) }
+
+test "traits that agree give one tree" {
+  found = search(sites(3), sequences(["AAA", "CCA", "AAA", "CCT", "CAA"]))
+  expect found.score == 3 and found.certainty == :all_best_trees
+  expect newicks(found) == ["(a,c,(e,(b,d)));"]
+  expect found.groupings() == [["b", "d"], ["b", "d", "e"]]
+}
+
+test "traits that conflict give a tie, which costs can settle" {
+  items = sequences(["AAA", "AAA", "CCA", "CCC", "CAC"])
+  found = search(sites(3), items)
+  expect found.score == 4 and newicks(found) == ["(a,b,(e,(c,d)));", "(a,b,(c,(d,e)));"]
+  expect found.consensus.newick() == "(a,b,(c,d,e));"
+
+  var weighted = sites(3)
+  weighted[2].cost = 5
+  expect newicks(search(weighted, items)) == ["(a,b,(c,(d,e)));"]
+}
+
+test "one, two or three items have one tree" {
+  (rows, score) = each((1, 0), (2, 1), (3, 2))
+  found = search(sites(1), sequences(["A", "C", "G"][..rows]), Options { exact_up_to: 0 })
+  expect found.trees == [found.consensus] and found.certainty == :all_best_trees
+  expect found.score == score and found.history().changes.size == score
+}
+
+test "items that nothing tells apart tie in every tree, and share no grouping" {
+  rows = List.filled(6, each("A", "?"))
+  found = search(sites(1), sequences(rows), Options { tie_limit: 105 })
+  expect found.trees.size == 105 and found.certainty == :all_best_trees
+  expect found.score == 0 and found.groupings().is_empty()
+}
+
+test "countless ties end quickly, and leave only the grouping that has support" {
+  count = each(12, 26)
+  rows = List.filled(count - 2, "A") + ["C", "C"]
+  found = search(sites(1), sequences(rows), Options { tie_limit: 2 })
+  expect found.certainty == if count == 12 { Certainty.lowest_score } else { Certainty.best_found }
+  expect found.score == 1 and found.groupings() == [model.letter_names(count)[count - 2..]]
+}
+
+test "bad input is refused" {
+  expect search(sites(1), []) fails :no_items
+  expect search(sites(1), sequences(["A", "U"])) fails :undeclared_value(_)
+}
+
+test "a search agrees with trying every tree" (seed: Int) {
+  var rng = random.new(seed)
+  traits = model.random_traits(rng.below(10), 4, edit rng)
+  items = model.random_items(rng.between(1, 6), traits, edit rng)
+  options = Options { exact_up_to: rng.below(9), tie_limit: rng.between(1, 20), starts: 2, seed }
+  expect_agreement(traits, items, options)
+}
+
+test "a search of eight items agrees with trying all 10,395 trees" {
+  var rng = random.new(8)
+  traits = model.random_traits(6, 3, edit rng)
+  expect_agreement(traits, model.random_items(8, traits, edit rng), Options { tie_limit: 20_000 })
+}
+
+fn expect_agreement(traits: [Trait], items: [Item], options: Options) {
+  names = model.letter_names(items.size)
+  costs = traits.map(source => model.cheapest_costs(source))
+  scored = model.all_trees(items.size).map(each => (each, model.score(each, traits, costs, items)))
+  lowest = model.least(scored.map(pair => pair.1))
+
+  found = search(traits, items, options)
+  tied = scored.filter(pair => pair.1 == found.score).map(pair => model.groupings(pair.0, names))
+  trees = found.trees.map(each => model.branches_of(each.parents))
+  shapes = Set.of(trees.map(each => model.groupings(each, names)))
+  expect shapes.size == trees.size and Set.of(tied).has_all(shapes)
+  expect found.groupings().sorted() == model.shared_groupings(trees, names)
+  for position in 0..trees.size {
+    expect found.history(position).changes.sum(change => change.cost) == found.score
+  }
+
+  match found.certainty {
+    :all_best_trees => expect found.score == lowest and trees.size == tied.size
+    :lowest_score => expect found.score == lowest and tied.size > options.tie_limit
+    :best_found => expect items.size > options.exact_up_to
+  }
+}
+
+test "an item with nothing known costs nothing, and can go on any branch" (seed: Int) {
+  var rng = random.new(seed)
+  traits = model.random_traits(rng.below(10), 4, edit rng)
+  items = model.random_items(5, traits, edit rng)
+  var more = copy items
+  more.insert(rng.below(6), Item { name: "lost", values: List.filled(traits.size, none) })
+
+  options = Options { tie_limit: 105 }
+  (before, after) = (search(traits, items, options), search(traits, more, options))
+  expect after.score == before.score and after.trees.size == 7 * before.trees.size
+}
+
+test "the order of the items changes neither the score nor the number of trees" (seed: Int) {
+  var rng = random.new(seed)
+  traits = model.random_traits(20, 4, edit rng)
+  items = model.random_items(7, traits, edit rng)
+  var shuffled = copy items
+  rng.shuffle(edit shuffled)
+
+  options = Options { tie_limit: 945, starts: 1 }
+  (before, after) = (search(traits, items, options), search(traits, shuffled, options))
+  expect after.score == before.score and after.trees.size == before.trees.size
+  expect after.groupings().size == before.groupings().size
+}
