@@ -36,8 +36,10 @@ pub type Positive = Size where it >= 1
 
 pub data Options {
   // Up to this many items are searched by branch and bound, which is sure to find the lowest score.
-  // Each further item can make that take ten times as long.
-  exact_up_to: Size = 12,
+  exact_up_to: Size = 20,
+  // How many times branch and bound may try an item on a branch, before it gives way to pruning and
+  // regrafting. Noisy values need far more tries. The default is enough for any ten items.
+  try_limit: Size = 20_000_000,
   // How many tied trees to keep. Past this, one is kept only if it breaks a shared grouping.
   tie_limit: Positive = 100,
   // How many trees to build in a random order, and improve by pruning and regrafting.
@@ -51,7 +53,7 @@ pub type Certainty =
   | all_best_trees
   // No tree is cheaper, but more than `tie_limit` tie. One that wasn't found may break a grouping.
   | lowest_score
-  // There were more items than `exact_up_to`, so a cheaper tree may exist.
+  // The search went past `exact_up_to` or `try_limit`, so a cheaper tree may exist.
   | best_found
 
 pub type Findings {
@@ -70,10 +72,11 @@ pub type Findings {
 pub fn search(traits: [Trait], items: [Item], options: Options = Options {}) -> Findings
     fails InputError {
   study = Study(traits, items)
-
-  // Up to three items have only one tree.
-  is_exact = items.size <= max(options.exact_up_to, 3)
-  best = if items.size <= 3 { only_tree(study) } else { best_trees(study, is_exact, options) }
+  (best, is_exact) = if items.size <= 3 {
+    (only_tree(study), true)
+  } else {
+    best_trees(study, options)
+  }
 
   Findings {
     study: study,
@@ -84,25 +87,28 @@ pub fn search(traits: [Trait], items: [Item], options: Options = Options {}) -> 
   }
 }
 
+// Up to three items have only one tree.
 fn only_tree(study: Study) -> Ties {
   star = tree.star(study.names)
   Ties(1, star, history.reconstruct(study, star).score)
 }
 
-fn best_trees(study: Study, is_exact: Bool, options: Options) -> Ties {
-  Options { tie_limit, starts, seed, .. } = options
+// Also returns whether their score is known to be the lowest.
+fn best_trees(study: Study, options: Options) -> (Ties, Bool) {
+  Options { exact_up_to, try_limit, tie_limit, starts, seed } = options
   names = study.names
   packed = packing.pack(study)
   var rng = random.new(seed)
   var best = regrafting.climb_from_random_starts(names, packed, starts, tie_limit, edit rng)
-  if is_exact { branch_and_bound.offer_best_trees(names, packed, edit best) }
+  is_exact = names.size <= exact_up_to
+    and branch_and_bound.offer_best_trees(names, packed, try_limit, edit best)
 
   // Unless every tie is known by now, those nearby may break some groupings.
   if not is_exact or best.is_overflowing {
     regrafting.explore_ties(names, packed, tie_limit, edit best)
   }
 
-  best
+  (best, is_exact)
 }
 
 table certainty_of(is_exact: Bool, is_overflowing: Bool) -> Certainty {

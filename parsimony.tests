@@ -52,6 +52,17 @@ test "countless ties end quickly, and leave only the grouping that has support" 
   expect found.score == 1 and found.groupings() == [model.letter_names(count)[count - 2..]]
 }
 
+test "a search that runs out of tries doesn't claim to be certain" (seed: Int) {
+  var rng = random.new(seed)
+  traits = model.random_traits(10, 4, edit rng)
+  items = model.random_items(7, traits, edit rng)
+  expect search(traits, items, Options { try_limit: 0 }).certainty == :best_found
+
+  full = search(traits, items, Options { tie_limit: 945 })
+  cut = search(traits, items, Options { tie_limit: 945, starts: 1, try_limit: rng.below(1500) })
+  expect cut.certainty == :best_found or (cut.score == full.score and cut.trees == full.trees)
+}
+
 test "bad input is refused" {
   expect search(sites(1), []) fails :no_items
   expect search(sites(1), sequences(["A", "U"])) fails :undeclared_value(_)

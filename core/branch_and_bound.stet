@@ -16,18 +16,28 @@ type Search {
   // For each number of items placed, the ways to add the next one.
   placements: List<List<Placement>>,
   candidate: List<Placement> = [],
+  // How many more times it may try an item on a branch. It's negative once the search has given up.
+  tries_left: Int,
 }
 
-// Offers `ties` every tree that it wants. The better its score is at first, the sooner this ends.
-pub fn offer_best_trees(names: Frozen<List<Text>>, packed: Packed, edit ties: Ties) {
+// Offers `ties` every tree that it wants, and returns true, unless that would take more than
+// `try_limit` tries. The better its score is at first, the fewer are needed.
+pub fn offer_best_trees(
+  names: Frozen<List<Text>>,
+  packed: Packed,
+  try_limit: Size,
+  edit ties: Ties,
+) -> Bool {
   var search = Search {
     draft: Draft(names, packed),
     order: List.filled_by(names.size, item => Size(item)),
     placements: List.filled(names.size, List<Placement>()),
+    tries_left: try_limit,
   }
 
   search.draft.start_with(0, 1)
   search.grow(2, packed.pair_score(0, 1), edit ties)
+  search.tries_left >= 0
 }
 
 fn Search.grow(edit self, placed: Size, score: Int, edit ties: Ties) {
@@ -43,7 +53,7 @@ fn Search.grow(edit self, placed: Size, score: Int, edit ties: Ties) {
   @placements[placed].sort_by(placement => placement.cost)
   for position in 0..@placements[placed].size {
     Placement { branch, cost } = @placements[placed][position]
-    if score + cost > ties.wanted_score() { break }
+    if score + cost > ties.wanted_score() or @tries_left < 0 { break }
     stem = @draft.add_item(@order[placed], placed, branch)
     @grow(placed + 1, score + cost, edit ties)
     @draft.prune(stem)
@@ -56,6 +66,7 @@ fn Search.choose_next(edit self, placed: Size, budget: Int) {
   var highest = -1
   for position in placed..@order.size {
     list_placements(@draft, @order[position], budget, edit @candidate)
+    @tries_left -= @draft.branches.size
     cheapest = @candidate.min_by(placement => placement.cost)?.cost
     if cheapest is some(cost) and cost <= highest { continue }
 
