@@ -1,6 +1,6 @@
 // Packs a study's traits into profiles, leaving out whatever costs the same in every tree.
 
-import ./profiles { BitBlock, Bits, LaneBlock, Lanes, Layout, Profile }
+import ./profiles { BitBlock, Bits, LaneBlock, Lanes, Layout, Profile, bit_count, lane_count }
 import ./study { Column, Study }
 
 pub data Packed {
@@ -37,13 +37,11 @@ pub fn pack(study: Study) -> Packed {
   // A block has as many rows as its widest trait, so traits of like width go together.
   for cost, traits in even_by_cost {
     by_width = traits.sorted_by(even => even.state_count)
-    for block in by_width.chunks(profiles.traits_per_bit_block) {
-      packed.add_bit_block(block, cost)
-    }
+    for block in by_width.chunks(bit_count) { packed.add_bit_block(block, cost) }
   }
 
   uneven.sort_by(column => column.table.state_count())
-  for block in uneven.chunks(profiles.traits_per_lane_block) { packed.add_lane_block(block) }
+  for block in uneven.chunks(lane_count) { packed.add_lane_block(block) }
 
   packed
 }
@@ -108,7 +106,7 @@ fn Packed.add_bit_block(edit self, traits: [EvenTrait], cost: Int) {
 // with too few states is filled up with copies of its last, which changes no score.
 fn Packed.add_lane_block(edit self, columns: [Column]) {
   state_count = columns[columns.size - 1].table.state_count()
-  var costs = List.filled<Lanes>(state_count * state_count, [0; 8])
+  var costs = List.filled<Lanes>(state_count * state_count, [0; lane_count])
   for lane, column in columns {
     last = column.table.state_count() - 1
     for from in 0..state_count {
@@ -120,7 +118,7 @@ fn Packed.add_lane_block(edit self, columns: [Column]) {
   }
 
   for item in 0..@items.size {
-    var rows = List.filled<Lanes>(state_count, [0; 8])
+    var rows = List.filled<Lanes>(state_count, [0; lane_count])
     for lane, column in columns {
       known = column.observed[item] else continue
       for from in 0..state_count { rows[from][lane] = costs[from * state_count + known][lane] }

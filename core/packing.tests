@@ -24,7 +24,7 @@ fn expect_ladder_score(traits: [Trait], items: [Item]) {
 
 test "profiles give the model's score" (seed: Int) {
   var rng = random.new(seed)
-  traits = model.random_traits(rng.below(30), 6, edit rng)
+  traits = model.random_traits(rng.below(100), 6, edit rng)
   expect_ladder_score(traits, model.random_items(rng.between(3, 12), traits, edit rng))
 }
 

@@ -2,16 +2,17 @@
 // to it, and three profiles say exactly what it costs to graft a subtree onto a branch.
 //
 // Traits whose changes all cost the same use Fitch's algorithm, 256 at a time. The others use
-// Sankoff's, 8 at a time.
+// Sankoff's, 16 at a time.
 
-// A bit for each of 256 traits.
+// How many traits a block of each kind holds.
+pub const bit_count = 256
+pub const lane_count = 16
+
+// A bit for each trait of a block.
 pub type Bits = [u64; 4]
 
-// A cost for each of 8 traits. None is above max_cost, so the sum of three never wraps.
-pub type Lanes = [u32; 8]
-
-pub const traits_per_bit_block = 256
-pub const traits_per_lane_block = 8
+// A cost for each trait of a block. None is above max_cost, so the sum of three never wraps.
+pub type Lanes = [u32; lane_count]
 
 // Each list has a row for each state of each block. A bit says that the state is among the cheapest
 // for the subtree's root. A lane says how much more the subtree and its branch cost than they have
@@ -118,14 +119,14 @@ inline fn join_lanes(costs: [Lanes], a: [Lanes], b: [Lanes], edit out: [Lanes]) 
   lowest = lowest_sum(a, b)
   for from in 0..a.size {
     costs_from = costs[from * a.size..][..a.size]
-    var row: Lanes = [u32.max_value(); 8]
+    var row: Lanes = [u32.max_value(); lane_count]
     for to in 0..a.size {
-      for k in 0..8 {
+      for k in 0..lane_count {
         row[k] = min(row[k], costs_from[to][k] +% a[to][k] +% b[to][k])
       }
     }
 
-    for k in 0..8 { row[k] = row[k] -% lowest[k] }
+    for k in 0..lane_count { row[k] = row[k] -% lowest[k] }
 
     out[from] = row
   }
@@ -134,9 +135,9 @@ inline fn join_lanes(costs: [Lanes], a: [Lanes], b: [Lanes], edit out: [Lanes]) 
 inline fn lane_cost(a: [Lanes], b: [Lanes], piece: [Lanes]) -> Int {
   require b.size == a.size, piece.size == a.size
 
-  var before: Lanes = [u32.max_value(); 8], after: Lanes = [u32.max_value(); 8]
+  var before: Lanes = [u32.max_value(); lane_count], after: Lanes = [u32.max_value(); lane_count]
   for state in 0..a.size {
-    for k in 0..8 {
+    for k in 0..lane_count {
       both = a[state][k] +% b[state][k]
       before[k] = min(before[k], both)
       after[k] = min(after[k], both +% piece[state][k])
@@ -144,7 +145,7 @@ inline fn lane_cost(a: [Lanes], b: [Lanes], piece: [Lanes]) -> Int {
   }
 
   var total = 0
-  for k in 0..8 { total += after[k] -% before[k] }
+  for k in 0..lane_count { total += after[k] -% before[k] }
 
   total
 }
@@ -152,9 +153,9 @@ inline fn lane_cost(a: [Lanes], b: [Lanes], piece: [Lanes]) -> Int {
 inline fn lowest_sum(a: [Lanes], b: [Lanes]) -> Lanes {
   require b.size == a.size
 
-  var lowest: Lanes = [u32.max_value(); 8]
+  var lowest: Lanes = [u32.max_value(); lane_count]
   for state in 0..a.size {
-    for k in 0..8 { lowest[k] = min(lowest[k], a[state][k] +% b[state][k]) }
+    for k in 0..lane_count { lowest[k] = min(lowest[k], a[state][k] +% b[state][k]) }
   }
 
   lowest

@@ -1,0 +1,62 @@
+// Times searches of made-up gene sequences.
+
+import parsimony { Item, Options, Price, Trait }
+import random
+
+const bases = "ACGT"
+
+// `mutation` is the chance that a site is redrawn when a sequence is copied, so 1.0 is pure noise.
+// If it's priced, some changes cost less than others, which takes the slower kind of scoring.
+data Case { items: Size, sites: Size, mutation: F64, is_priced: Bool }
+
+fn sites(case: Case) -> List<Trait> {
+  var prices = List<Price>()
+  if case.is_priced {
+    prices = [Price { between: ("A", "G"), cost: 1 }, Price { between: ("C", "T"), cost: 1 }]
+  }
+
+  List.filled_by(case.sites, n => Trait {
+    name: "{n}",
+    values: ["A", "C", "G", "T"],
+    cost: 2,
+    prices,
+  })
+}
+
+// One sequence after another is replaced by two imperfect copies.
+fn evolve(case: Case) -> List<Item> {
+  var rng = random.new(1)
+  var sequences: List<List<u8>> = [List.filled_by(case.sites, _ => bases[rng.below(4)])]
+  while sequences.size < case.items {
+    original = sequences.swap_remove(rng.below(sequences.size))
+    for _ in 0..2 {
+      sequences.push(original.map(base => if rng.chance(case.mutation) {
+        bases[rng.below(4)]
+      } else {
+        base
+      }))
+    }
+  }
+
+  List.filled_by(case.items, n => Item.of_letters("item{n}", sequences[n].utf8_lossy()))
+}
+
+fn time(case: Case) {
+  (traits, items) = (sites(case), evolve(case))
+  start = Clock.monotonic()
+  found = parsimony.search(traits, items)
+  _ = found.history()
+  elapsed = Clock.monotonic() - start
+  Console.print("{case}: {elapsed.ms()} ms, {found.trees.size} trees, {found.certainty}")
+  _ = Stdout.flush()
+}
+
+fn main() {
+  for is_priced in [false, true] {
+    time(Case { items: 20, sites: 1000, mutation: 0.05, is_priced })
+    time(Case { items: 20, sites: 1000, mutation: 1.0, is_priced })
+    time(Case { items: 100, sites: 1000, mutation: 0.05, is_priced })
+    time(Case { items: 500, sites: 1000, mutation: 0.02, is_priced })
+    time(Case { items: 1000, sites: 100, mutation: 0.01, is_priced })
+  }
+}
