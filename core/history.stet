@@ -26,6 +26,13 @@ pub data Change {
   cost: Cost,
 }
 
+pub Change is Shown {
+  fn text(self) -> Text {
+    way = ([@from] + @via + [@to]).join(" → ")
+    "{@trait_name}: {way} ({@cost})"
+  }
+}
+
 // A node's value for one trait.
 pub data Estimate {
   trait_name: Text,
@@ -84,4 +91,16 @@ fn TraitHistory.estimate(self, node: Size) -> Estimate {
   }
 
   Estimate { trait_name: @name, value: @values[chosen], alternatives }
+}
+
+// The tree as lines of text, with each branch's changes and their costs beside the node below it.
+pub fn History.drawing(self) -> Text {
+  var notes = List.filled<Text>(@tree.top() + 1, "")
+  for change in @changes {
+    edit note = notes[change.node]
+    note.add(if note.is_empty() { "   " } else { ", " })
+    note.add(change.text())
+  }
+
+  @tree.drawing_with(notes)
 }

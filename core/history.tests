@@ -38,6 +38,7 @@ test "a detour is shown, and an unknown item doesn't change its cost" {
   prices = [("x", "y"), ("y", "z")].map(pair => Price { between: pair, cost: 1 })
   history = history_of(Trait { ..site(), prices }, each("xxzz", "xxz?", "x??z"))
   expect history.score == 2 and history.changes.map(change => change.via) == [["y"]]
+  expect history.drawing().count("   site: x → y → z (2)") == 1
 }
 
 test "a history is the cheapest of all, and marks exactly what changes" (seed: Int) {

@@ -157,6 +157,29 @@ pub fn Tree.groupings(self) -> List<List<Text>> {
   @groups().map(group => BitSet.of_words(group).list().map(item => @names[item]))
 }
 
+// The tree as lines of text, with each ancestor shown by its node, as in "#7".
+pub fn Tree.drawing(self) -> Text { @drawing_with(List.filled<Text>(@top() + 1, "")) }
+
+// Each node's line ends with its note.
+internal fn Tree.drawing_with(self, notes: [Text]) -> Text {
+  children = @children()
+  var lines = List<Text>()
+
+  // A node that's waiting has the start of its own line, and of the lines that hang from it.
+  var waiting: List<(Size, Text, Text)> = [(@top(), "", "")]
+  while waiting.pop() is some((node, lead, indent)) {
+    label: Text = if node < @names.size { @names[node] } else { "#{node}" }
+    lines.push("{lead}{label}{notes[node]}")
+    for position, child in reverse children[node] {
+      is_last = position == children[node].size - 1
+      (joint, rail) = if is_last { ("└─ ", "   ") } else { ("├─ ", "│  ") }
+      waiting.push((child, "{indent}{joint}", "{indent}{rail}"))
+    }
+  }
+
+  lines.join("\n")
+}
+
 // The tree as Newick text, such as "(a,b,(c,d));", which other programs for trees can read.
 pub fn Tree.newick(self) -> Text {
   var parts = @names.map(name => newick_label(name))

@@ -17,6 +17,22 @@ test "a tree hangs from beside its first item" {
   expect tree.common_ancestor([]) is none and tree.common_ancestor(["a", "z"]) is none
 }
 
+test "a drawing joins each node to its parent" {
+  branches: Branches = [(0, 6), (6, 7), (6, 8), (1, 7), (2, 7), (3, 8), (8, 9), (4, 9), (5, 9)]
+  expect Tree.of_branches(letter_names(6), branches).drawing() == """
+    #9
+    ├─ a
+    ├─ #6
+    │  ├─ b
+    │  └─ c
+    └─ #8
+       ├─ d
+       └─ #7
+          ├─ e
+          └─ f
+    """
+}
+
 test "Newick quotes the names that would be misread" {
   names: List<Text> = ["St John's (2)", "", "a_b"]
   tree = Tree.of_branches(Frozen.of(names), model.all_trees(3)[0])
@@ -42,7 +58,9 @@ test "drawing order and rooting make no difference" (seed: Int) {
   tree = Tree.of_branches(names, branches)
   expect tree == Tree.of_branches(names, redrawn(branches, names.size, edit rng))
   expect tree.groupings().sorted() == model.groupings(branches, names)
-  for name in names { expect tree.newick().count(name) == 1 }
+  for name in names {
+    expect tree.newick().count(name) == 1 and tree.drawing().count(name) == 1
+  }
 }
 
 test "different trees stay different" {
