@@ -1,42 +1,96 @@
 // Chooses one trait's states for a tree's ancestors, by Sankoff's algorithm.
 
+part proofs/ancestors
+
 import ./costs { CostTable }
+import ./study { Column }
 import ./tree { Tree }
 
-// For each node and each state that it might have, the least that the branches below it can cost.
-type Subtotals = List<List<Int>>
+// Whether `states` gives each node a state, and each item the one that it's known to have.
+pub spec fn is_assignment(tree: Tree, column: Column, states: [Size]) -> Bool {
+  states.size == tree.parents.size + 1
+    and (every state in states { state < column.table.costs.size })
+    and every item, known in column.observed {
+      if known is some(state) { states.get(item) == state }
+    }
+}
 
-// A state for each node that makes the changes as cheap as they can be. Among equal choices, the
-// top agrees with the first item and each other node with its parent.
-pub fn cheapest_states(tree: Tree, table: CostTable, observed: [Size?]) -> List<Size> {
-  below = subtotals(tree, table, observed)
-  var states = List.filled(tree.top() + 1, top_state(below[tree.top()], observed[0] else 0))
+// What the changes cost on the branches above the first `count` nodes.
+pub spec fn cost_up_to(tree: Tree, column: Column, states: [Size], count: Int) -> Int {
+  if not is_assignment(tree, column, states) or not 0 < count <= tree.parents.size { return 0 }
+
+  node = count - 1
+  cost_up_to(tree, column, states, node)
+    + column.table.costs[states[tree.parents[node]]][states[node]]
+}
+
+pub spec fn total_cost(tree: Tree, column: Column, states: [Size]) -> Int {
+  cost_up_to(tree, column, states, tree.parents.size)
+}
+
+// A state for each node. Among equally cheap choices, the top agrees with the first item and each
+// other node with its parent.
+pub fn cheapest_states(tree: Tree, column: Column) -> List<Size> {
+  require column.observed.size == tree.items().size
+
+  claim is_assignment(tree, column, result)
+  claim every other: [Size] {
+    if is_assignment(tree, column, other) {
+      total_cost(tree, column, result) <= total_cost(tree, column, other)
+    }
+  }
+
+  claim every item, known in column.observed {
+    if known is none { result[item] == result[tree.parents[item]] }
+  }
+
+  below = subtotals(tree, column)
+  top = top_state(below[tree.top()], column.observed[0] else 0)
+  var states = List.filled(tree.top() + 1, top)
   for node, parent in reverse tree.parents {
-    states[node] = child_state(table, states[parent], below[node], known_state(observed, node))
+    invariant states.size == tree.top() + 1 and states[tree.top()] == top
+    invariant every state in states { state < column.table.costs.size }
+    invariant every done in node..tree.top() { follows_parent(tree, column, below, states, done) }
+    invariant every item in node..column.observed.size {
+      if column.observed[item] is none { states[item] == states[tree.parents[item]] }
+    }
+
+    states[node] = child_state(column.table, states[parent], below[node], known_state(column, node))
+  }
+
+  prove is_assignment(tree, column, states)
+  prove is_bounded(tree, column, below, states, tree.top())
+  prove total_cost(tree, column, states) == below[tree.top()][top]
+  prove every other: [Size] {
+    if is_assignment(tree, column, other) {
+      is_bounded(tree, column, below, other, tree.top())
+        and total_cost(tree, column, other) >= below[tree.top()][other[tree.top()]]
+    }
   }
 
   states
 }
 
-// For each node and each state, whether any of the cheapest histories gives the node that state.
-pub fn possible_states(tree: Tree, table: CostTable, observed: [Size?]) -> List<List<Bool>> {
-  below = subtotals(tree, table, observed)
+// For each node and each state, whether any of the cheapest assignments gives the node that state.
+pub fn possible_states(tree: Tree, column: Column) -> List<List<Bool>> {
+  table = column.table
+  below = subtotals(tree, column)
   at_top = below[tree.top()]
   lowest = at_top[top_state(at_top, 0)]
   var possible = List.filled(tree.top(), List.filled(table.state_count(), false))
   possible.push(at_top.map(cost => cost == lowest))
 
   for node, parent in reverse tree.parents {
-    if known_state(observed, node) is some(state) {
+    if known_state(column, node) is some(state) {
       possible[node][state] = true
       continue
     }
 
-    for from in 0..table.state_count() {
+    for from, costs in table.costs {
       if not possible[parent][from] { continue }
-      least = branch_cost(table, from, below[node], none)
-      for to, cost in table.costs[from] {
-        if cost + below[node][to] == least { possible[node][to] = true }
+      best = child_state(table, from, below[node], none)
+      for to, cost in costs {
+        if cost + below[node][to] == costs[best] + below[node][best] { possible[node][to] = true }
       }
     }
   }
@@ -44,29 +98,74 @@ pub fn possible_states(tree: Tree, table: CostTable, observed: [Size?]) -> List<
   possible
 }
 
-fn subtotals(tree: Tree, table: CostTable, observed: [Size?]) -> Subtotals {
-  var below: Subtotals = List.filled(tree.top() + 1, List.filled(table.state_count(), 0))
+// For each node and each state that it might have, the least that the branches below it can cost.
+fn subtotals(tree: Tree, column: Column) -> List<List<Int>> {
+  claim has_shape(tree, column, result)
+  claim every item in 0..tree.items().size {
+    every cost in result[item] { cost == 0 }
+  }
+
+  claim every states: [Size] { is_bounded(tree, column, result, states, tree.top()) }
+
+  var below = List.filled(tree.top() + 1, List.filled(column.table.state_count(), 0))
+  prove every states: [Size] { is_bounded(tree, column, below, states, 0) } by {
+    bounded_at_first(tree, column, below, states)
+  }
+
   for node, parent in tree.parents {
-    for state in 0..table.state_count() {
-      below[parent][state] += branch_cost(table, state, below[node], known_state(observed, node))
+    invariant has_shape(tree, column, below)
+    invariant every item in 0..tree.items().size {
+      every cost in below[item] { cost == 0 }
+    }
+
+    invariant every states: [Size] { is_bounded(tree, column, below, states, node) }
+
+    spec before = below
+    below[parent] = with_branch(below[parent], column.table, below[node], known_state(column, node))
+    prove every states: [Size] { is_bounded(tree, column, below, states, node + 1) } by {
+      stays_bounded(tree, column, before, below, states, node)
     }
   }
 
   below
 }
 
+// Adds to each of a parent's subtotals the least that a child, and the branch to it, can cost.
+fn with_branch(parent: [Int], table: CostTable, child: [Int], known: Size?) -> List<Int> {
+  require parent.size == table.costs.size, child.size == table.costs.size
+
+  claim result.size == parent.size
+  claim every from in 0..parent.size {
+    is_least(table, from, child, known, result[from] - parent[from])
+  }
+
+  var sums = List<Int>()
+  for from, subtotal in parent {
+    invariant sums.size == from
+    invariant every done in 0..from {
+      is_least(table, done, child, known, sums[done] - parent[done])
+    }
+
+    to = child_state(table, from, child, known)
+    sums.push(subtotal + table.costs[from][to] + child[to])
+  }
+
+  sums
+}
+
 // An ancestor is as free to take any state as an item whose value is unknown.
-fn known_state(observed: [Size?], node: Size) -> Size? {
-  if node < observed.size { observed[node] } else { none }
+fn known_state(column: Column, node: Size) -> Size? {
+  if node < column.observed.size { column.observed[node] } else { none }
 }
 
-// The least that a node's branch and all below it can cost, if its parent has the state `from`.
-fn branch_cost(table: CostTable, from: Size, below: [Int], known: Size?) -> Int {
-  to = child_state(table, from, below, known)
-  table.costs[from][to] + below[to]
-}
-
+// The cheapest state for a node whose parent has the state `from`.
 fn child_state(table: CostTable, from: Size, below: [Int], known: Size?) -> Size {
+  require from < table.costs.size, below.size == table.costs.size
+  require (known else 0) < table.costs.size
+
+  claim is_best(table, from, below, known, result)
+  claim if known is none and (every cost in below { cost == 0 }) { result == from }
+
   if known is some(state) { return state }
 
   costs = table.costs[from]
@@ -79,6 +178,10 @@ fn child_state(table: CostTable, from: Size, below: [Int], known: Size?) -> Size
 }
 
 fn top_state(below: [Int], preferred: Size) -> Size {
+  require preferred < below.size
+
+  claim result < below.size and every cost in below { below[result] <= cost }
+
   var best = preferred
   for state, cost in below {
     if cost < below[best] { best = state }

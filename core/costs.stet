@@ -9,7 +9,7 @@ pub type CostTable {
   pub readonly costs: List<List<Cost>>,
   // The first state that the cheapest way from one state to another reaches.
   first_steps: List<List<Size>>,
-} where costs.size > 0 and costs.all(row => row.size == costs.size)
+} where costs.size > 0 and every state, row in costs { row.size == costs.size and row[state] == 0 }
 
 pub fn CostTable.new(source: Trait) -> CostTable {
   var costs = direct_costs(source)

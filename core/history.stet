@@ -47,8 +47,8 @@ type TraitHistory { name: Text, values: List<Text>, states: List<Size>, possible
 pub fn reconstruct(study: Study, take tree: Tree) -> History {
   var changes = List<Change>(), traits = List<TraitHistory>()
   for column in study.columns {
-    states = ancestors.cheapest_states(tree, column.table, column.observed)
-    possible = ancestors.possible_states(tree, column.table, column.observed)
+    states = ancestors.cheapest_states(tree, column)
+    possible = ancestors.possible_states(tree, column)
     changes.append(marked_changes(tree, column, states))
     traits.push(TraitHistory { name: column.name, values: column.values, states, possible })
   }

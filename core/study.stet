@@ -5,6 +5,7 @@ import ./traits { InputError, Item, Trait, ValueCount }
 
 // One trait, with the state that each item has, if it's known.
 pub data Column { name: Text, values: List<Text>, table: CostTable, observed: List<Size?> }
+  where values.size == table.costs.size and every known in observed { (known else 0) < values.size }
 
 pub data Study { names: Frozen<List<Text>>, columns: List<Column> }
 
