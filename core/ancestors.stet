@@ -28,18 +28,20 @@ pub spec fn total_cost(tree: Tree, column: Column, states: [Size]) -> Int {
   cost_up_to(tree, column, states, tree.parents.size)
 }
 
+pub spec fn is_cheapest(tree: Tree, column: Column, states: [Size]) -> Bool {
+  is_assignment(tree, column, states) and every other: [Size] {
+    if is_assignment(tree, column, other) {
+      total_cost(tree, column, states) <= total_cost(tree, column, other)
+    }
+  }
+}
+
 // A state for each node. Among equally cheap choices, the top agrees with the first item and each
 // other node with its parent.
 pub fn cheapest_states(tree: Tree, column: Column) -> List<Size> {
   require column.observed.size == tree.items().size
 
-  claim is_assignment(tree, column, result)
-  claim every other: [Size] {
-    if is_assignment(tree, column, other) {
-      total_cost(tree, column, result) <= total_cost(tree, column, other)
-    }
-  }
-
+  claim is_cheapest(tree, column, result)
   claim every item, known in column.observed {
     if known is none { result[item] == result[tree.parents[item]] }
   }

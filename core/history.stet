@@ -1,7 +1,7 @@
 // What happened along a tree's branches: the ancestors' likely values, and the changes between
 // them.
 
-import ./ancestors
+import ./ancestors { cost_up_to, is_assignment, is_cheapest, total_cost }
 import ./study { Column, Study }
 import ./traits { Cost }
 import ./tree { Tree }
@@ -10,10 +10,10 @@ import ./tree { Tree }
 pub type History {
   pub readonly tree: Tree,
   pub readonly changes: List<Change>,
-  // The sum of the changes' costs.
   pub readonly score: Int,
   traits: List<TraitHistory>,
 }
+  claim @score == @changes.sum(change => change.cost)
 
 // A change on the branch that leads down to `node` from its parent.
 pub data Change {
@@ -44,9 +44,37 @@ pub data Estimate {
 
 type TraitHistory { name: Text, values: List<Text>, states: List<Size>, possible: List<List<Bool>> }
 
-pub fn reconstruct(study: Study, take tree: Tree) -> History {
+pub fn reconstruct(study: Study, tree: Tree) -> History {
+  claim identical(result.tree, tree) and result.traits.size == study.columns.size
+
+  // No other values for the ancestors, or for what's unknown, would cost less.
+  claim every position, column in study.columns {
+    is_cheapest(tree, column, result.traits[position].states)
+  }
+
+  claim result.score == cost_of_traits(tree, study.columns, result.traits)
+  claim every change in result.changes {
+    any position, column in study.columns {
+      is_real(change, tree, column, result.traits[position].states)
+        and not is_to_unknown(change, column)
+    }
+  }
+
   var changes = List<Change>(), traits = List<TraitHistory>()
-  for column in study.columns {
+  for done, column in study.columns {
+    invariant traits.size == done
+    invariant every position in 0..done {
+      is_cheapest(tree, study.columns[position], traits[position].states)
+    }
+
+    invariant changes.sum(change => change.cost) == cost_of_traits(tree, study.columns, traits)
+    invariant every change in changes {
+      any position in 0..done {
+        is_real(change, tree, study.columns[position], traits[position].states)
+          and not is_to_unknown(change, study.columns[position])
+      }
+    }
+
     states = ancestors.cheapest_states(tree, column)
     possible = ancestors.possible_states(tree, column)
     changes.append(marked_changes(tree, column, states))
@@ -57,9 +85,41 @@ pub fn reconstruct(study: Study, take tree: Tree) -> History {
   History { tree, changes, score, traits }
 }
 
+spec fn cost_of_traits(tree: Tree, columns: [Column], traits: [TraitHistory]) -> Int {
+  if not 0 < traits.size <= columns.size { return 0 }
+
+  last = traits.size - 1
+  cost_of_traits(tree, columns, traits[..last])
+    + total_cost(tree, columns[last], traits[last].states)
+}
+
+// Whether the change is what happens to this trait on its branch, at the right cost.
+spec fn is_real(change: Change, tree: Tree, column: Column, states: [Size]) -> Bool {
+  if not is_assignment(tree, column, states) or change.node >= tree.parents.size { return false }
+
+  (from, to) = (states[tree.parents[change.node]], states[change.node])
+  from != to
+    and change.trait_name == column.name
+    and change.from == column.values[from]
+    and change.to == column.values[to]
+    and change.cost == column.table.costs[from][to]
+}
+
+spec fn is_to_unknown(change: Change, column: Column) -> Bool {
+  change.node < column.observed.size and column.observed[change.node] is none
+}
+
 fn marked_changes(tree: Tree, column: Column, states: [Size]) -> List<Change> {
+  proved require is_assignment(tree, column, states)
+
+  claim every change in result { is_real(change, tree, column, states) }
+  claim result.sum(change => change.cost) == total_cost(tree, column, states)
+
   var changes = List<Change>()
   for node, parent in tree.parents {
+    invariant every change in changes { is_real(change, tree, column, states) }
+    invariant changes.sum(change => change.cost) == cost_up_to(tree, column, states, node)
+
     (from, to) = (states[parent], states[node])
     if from == to { continue }
     changes.push(Change {

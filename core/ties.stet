@@ -11,6 +11,10 @@ pub type Ties {
   // Whether more than `limit` different trees with this score have been offered.
   pub readonly is_overflowing: Bool,
 }
+  claim not @trees.is_empty()
+  claim every group: Group {
+    @shared.has(group) == every tree in @trees { tree.has_group(group) }
+  }
 
 pub fn Ties.new(limit: Size, take tree: Tree, score: Int) -> Ties {
   shared = tree.groups()
@@ -20,6 +24,23 @@ pub fn Ties.new(limit: Size, take tree: Tree, score: Int) -> Ties {
 // Returns whether the tree was kept. Past the limit, a tie is kept only if it breaks a shared
 // grouping, since dropping it would make that grouping look certain.
 pub fn Ties.offer(edit self, take tree: Tree, score: Int) -> ignorable Bool {
+  claim @score == min(old @score, score)
+
+  // Kept or not, a tie leaves no shared group that it lacks. It's dropped only on overflow.
+  claim if score == @score {
+    every group in @shared { (old tree).has_group(group) }
+  }
+
+  claim if score == @score { @trees.has(old tree) or @is_overflowing }
+
+  // No tree is lost unless it's beaten, and no other tree gets in.
+  claim every other: Tree {
+    @trees.has(other)
+      == (((old @trees).has(other) and score >= old @score) or (result and other == old tree))
+  }
+
+  claim if result { score == @score }
+
   if score < @score {
     self = Ties(@limit, tree, score)
     return true

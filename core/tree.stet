@@ -128,6 +128,8 @@ internal fn Tree.groups(self) -> List<Group> {
   groups.map(group => copy group.key())
 }
 
+internal spec fn Tree.has_group(self, group: Group) -> Bool { @groups().has(group) }
+
 // Divides the tree into regions, by cutting the branch above each item and each of the given
 // groups. Returns the highest node in each node's region.
 internal fn Tree.regions(self, groups: [Group]) -> List<Size> {
