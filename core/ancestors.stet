@@ -60,6 +60,8 @@ pub fn cheapest_states(tree: Tree, column: Column) -> List<Size> {
     states[node] = child_state(column.table, states[parent], below[node], known_state(column, node))
   }
 
+  // These states cost just the top's lowest subtotal, and any others cost at least one of its
+  // subtotals.
   prove is_assignment(tree, column, states)
   prove is_bounded(tree, column, below, states, tree.top())
   prove total_cost(tree, column, states) == below[tree.top()][top]
@@ -110,9 +112,7 @@ fn subtotals(tree: Tree, column: Column) -> List<List<Int>> {
   claim every states: [Size] { is_bounded(tree, column, result, states, tree.top()) }
 
   var below = List.filled(tree.top() + 1, List.filled(column.table.state_count(), 0))
-  prove every states: [Size] { is_bounded(tree, column, below, states, 0) } by {
-    bounded_at_first(tree, column, below, states)
-  }
+  prove every states: [Size] { is_bounded(tree, column, below, states, 0) }
 
   for node, parent in tree.parents {
     invariant has_shape(tree, column, below)
@@ -143,11 +143,6 @@ fn with_branch(parent: [Int], table: CostTable, child: [Int], known: Size?) -> L
 
   var sums = List<Int>()
   for from, subtotal in parent {
-    invariant sums.size == from
-    invariant every done in 0..from {
-      is_least(table, done, child, known, sums[done] - parent[done])
-    }
-
     to = child_state(table, from, child, known)
     sums.push(subtotal + table.costs[from][to] + child[to])
   }

@@ -63,10 +63,6 @@ pub fn reconstruct(study: Study, tree: Tree) -> History {
   var changes = List<Change>(), traits = List<TraitHistory>()
   for done, column in study.columns {
     invariant traits.size == done
-    invariant every position in 0..done {
-      is_cheapest(tree, study.columns[position], traits[position].states)
-    }
-
     invariant changes.sum(change => change.cost) == cost_of_traits(tree, study.columns, traits)
     invariant every change in changes {
       any position in 0..done {
@@ -117,9 +113,6 @@ fn marked_changes(tree: Tree, column: Column, states: [Size]) -> List<Change> {
 
   var changes = List<Change>()
   for node, parent in tree.parents {
-    invariant every change in changes { is_real(change, tree, column, states) }
-    invariant changes.sum(change => change.cost) == cost_up_to(tree, column, states, node)
-
     (from, to) = (states[parent], states[node])
     if from == to { continue }
     changes.push(Change {

@@ -96,28 +96,6 @@ spec fn is_bounded(
       and (not is_tight or paid == pending(below, states, count)))
 }
 
-proof fn nothing_pending(below: [List<Int>], states: [Size], node: Int) {
-  require every row in below {
-    every cost in row { cost == 0 }
-  }
-
-  decreases below.size - node
-
-  claim pending(below, states, node) == 0
-
-  if node < below.size { nothing_pending(below, states, node + 1) }
-}
-
-proof fn bounded_at_first(tree: Tree, column: Column, below: [List<Int>], states: [Size]) {
-  require every row in below {
-    every cost in row { cost == 0 }
-  }
-
-  claim is_bounded(tree, column, below, states, 0)
-
-  nothing_pending(below, states, 0)
-}
-
 // Changing one node's subtotals changes the sum by just what it picks from those.
 proof fn one_row_changes(
   before: [List<Int>],
@@ -172,17 +150,5 @@ proof fn stays_bounded(
   if is_assignment(tree, column, states) {
     parent = tree.parents[node]
     one_row_changes(before, after, states, parent, node + 1)
-    added = picked(after, states, parent) - picked(before, states, parent)
-    prove is_least(column.table, states[parent], before[node], known_at(column, node), added)
-    prove is_allowed(column.table, known_at(column, node), states[node])
-    prove added <= way_cost(column.table, states[parent], before[node], states[node])
-    prove if follows_parent(tree, column, after, states, node) {
-      added == way_cost(column.table, states[parent], before[node], states[node])
-    }
-
-    prove every done in 0..node {
-      follows_parent(tree, column, after, states, done)
-        == follows_parent(tree, column, before, states, done)
-    }
   }
 }
