@@ -129,3 +129,27 @@ test "the order of the items changes neither the score nor the number of trees" 
   expect after.score == before.score and after.trees.size == before.trees.size
   expect after.groupings().size == before.groupings().size
 }
+
+test "regrafting recovers a tree of 150 items, from one trait for each of its groupings" {
+  var rng = random.new(150)
+  names = List.filled_by(150, item => "item {item}")
+  planted = model.groupings(model.random_tree(150, edit rng), names)
+  items = names.map(name => {
+    Item.of_letters(name, planted.map(group => if group.has(name) { "C" } else { "A" }).join(""))
+  })
+
+  found = search(sites(planted.size), items, Options { starts: 1 })
+  expect found.score == 147 and found.trees.size == 1 and found.certainty == :best_found
+  expect found.groupings().sorted() == planted
+  expect found.history().changes.size == 147
+}
+
+// Nothing promises this for every input, so the inputs are fixed.
+test "regrafting finds the lowest score of noisy inputs that can be checked" {
+  var rng = random.new(each(0..20))
+  traits = model.random_traits(30, 4, edit rng)
+  items = model.random_items(9, traits, edit rng)
+  exact = search(traits, items)
+  expect exact.certainty != :best_found
+  expect search(traits, items, Options { exact_up_to: 0 }).score == exact.score
+}
