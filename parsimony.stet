@@ -40,7 +40,8 @@ pub data Options {
   // How many times branch and bound may try an item on a branch, before it gives way to pruning and
   // regrafting. Noisy values need far more tries. The default is enough for any ten items.
   try_limit: Size = 20_000_000,
-  // How many tied trees to keep. Past this, one is kept only if it breaks a shared grouping.
+  // How many tied trees to keep and to search around. Past this, one is kept only if it breaks a
+  // shared grouping.
   tie_limit: Positive = 100,
   // How many trees to build in a random order, and improve by pruning and regrafting.
   starts: Positive = 10,
@@ -79,7 +80,7 @@ pub fn search(traits: [Trait], items: [Item], options: Options = Options {}) -> 
   }
 
   Findings {
-    study: study,
+    study,
     score: best.score,
     trees: best.trees.keys().sorted_by(each => each.parents),
     consensus: best.consensus(),

@@ -55,6 +55,8 @@ fn Search.grow(edit self, placed: Size, score: Int, edit ties: Ties) {
     Placement { branch, cost } = @placements[placed][position]
     if score + cost > ties.wanted_score() or @tries_left < 0 { break }
     stem = @draft.add_item(@order[placed], placed, branch)
+
+    // allow(may-not-terminate): each level places one more item
     @grow(placed + 1, score + cost, edit ties)
     @draft.prune(stem)
   }

@@ -39,6 +39,8 @@ pub fn CostTable.state_count(self) -> Size { @costs.size }
 // The states that the cheapest way between two states passes through, in order.
 pub fn CostTable.stops(self, from: Size, to: Size) -> List<Size> {
   var stops = List<Size>(), state = @first_steps[from][to]
+
+  // allow(may-not-terminate): steps only change for a cheaper way, so they never form a loop
   while state != to {
     stops.push(state)
     state = @first_steps[state][to]

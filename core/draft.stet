@@ -86,6 +86,8 @@ pub fn Draft.refresh(edit self, item: Size) {
   @branches.clear()
   @branches.push(@across[item])
   var visited = 0
+
+  // allow(may-not-terminate): a tree has no loops, so each branch is listed once
   while @branches.get(visited) is some(end) {
     visited += 1
     if @is_item(end) { continue }

@@ -84,6 +84,8 @@ fn Climber.climb(edit self) {
   first_stem = @draft.item_count()
   stem_count = @draft.across.size - first_stem
   var turn = 0, tried_in_vain = 0
+
+  // allow(may-not-terminate): the count starts again only when the score falls
   while tried_in_vain < stem_count {
     moves = @moves(first_stem + turn, least_saving: 1)
     if moves.max_by(move => move.saving) is some(move) {
@@ -119,6 +121,8 @@ fn Climber.moves(edit self, stem: End, least_saving: Int) -> List<Move> {
   for (ahead, other) in [(a, b), (b, a)] {
     @behind[0].copy_from(@draft.views[other])
     plan_visits(@draft, ahead, 0, edit @visits)
+
+    // allow(may-not-terminate): the walk only goes outward, so each branch is visited once
     while @visits.pop() is some(Visit { branch, sibling, depth }) {
       beside = @draft.views[@draft.across[sibling]]
       @draft.layout.join(@behind[depth], beside, edit @behind[depth + 1])
@@ -143,6 +147,8 @@ fn plan_visits(draft: Draft, arrival: End, depth: Size, edit visits: List<Visit>
 // at up to `tie_limit` trees of each score. The newest comes first, since that leads furthest away.
 pub fn explore_ties(names: Frozen<List<Text>>, packed: Packed, tie_limit: Size, edit ties: Ties) {
   var climber = Climber(names, packed), waiting = ties.trees.keys(), explored = 0
+
+  // allow(may-not-terminate): the count starts again only when the score falls
   while explored < tie_limit and waiting.pop() is some(tree) {
     score = ties.score
     kept = climber.explore(tree, edit ties)
