@@ -20,3 +20,14 @@
 5. A grouping is reported exactly when every tree that's returned has it.
 6. When the search says that its score is the lowest, no tree is cheaper. When it says that it has
    all the best trees, none is missing.
+
+## Other rules
+- Where several values are equally cheap, the top ancestor agrees with the first item if it can, and
+  every other node with its parent.
+- A change that costs 0 is still marked, if a node's value differs from its parent's.
+- Names and values are compared exactly, so case and spaces count.
+- A trait needs at least one value, and a search at least one item. It needs no traits.
+- A pair of values may be priced twice, as in a full matrix, if both costs are the same. Keeping a
+  value can only cost 0.
+- One, two or three items have a single tree, with one ancestor.
+- The best trees are listed in a fixed order, which says nothing about how likely each is.
