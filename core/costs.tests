@@ -63,3 +63,9 @@ test "every cost is that of its stops, and no detour beats it" (drawn: [u8; 15])
     }
   }
 }
+
+test "a free change can be a stop on the way, and doesn't send a way round in circles" {
+  free = [("a", "b"), ("b", "c"), ("a", "c")].map(pair => Price { between: pair, cost: 0 })
+  table = CostTable(priced(free + [Price { between: ("c", "d"), cost: 1 }], cost: 9))
+  expect table.costs[0] == [0, 0, 0, 1] and table.stops(0, 3) == [2] and table.stops(3, 1) == [2]
+}
