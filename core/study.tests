@@ -1,3 +1,5 @@
+import ./traits { Price }
+
 fn two_sites() -> List<Trait> {
   [Trait { name: "first", values: ["A", "é"] }, Trait { name: "second", values: ["A", "é"] }]
 }
@@ -21,4 +23,18 @@ test "bad input is refused, with a message that says where" {
   expect refusal(two_sites()[..1], [x]) == `item "x" has 2 values, but needs 1`
   expect refusal(two_sites(), [Item.of_letters("x", "AZ")])
     == `trait "second" doesn't list the value "Z"`
+}
+
+test "a bad trait is refused, with a message that names it" {
+  x = [Item.of_letters("x", "?")]
+  site = two_sites()[0]
+  (dear, cheap) = (Price { between: ("A", "é"), cost: 2 }, Price { between: ("é", "A"), cost: 1 })
+  expect refusal([Trait { ..site, values: [] }], x) == `trait "first" has no values`
+  expect refusal([Trait { ..site, values: ["A", "A"] }], x) == `trait "first" lists "A" twice`
+  expect refusal([Trait { ..site, prices: [Price { between: ("A", "A"), cost: 1 }] }], x)
+    == `trait "first" charges for keeping "A"`
+  expect refusal([Trait { ..site, prices: [dear, cheap] }], x)
+    == `trait "first" has two costs for a change between "é" and "A"`
+  expect "{InputError.too_costly("size")}"
+    == `a change in trait "size" would cost more than 1000000000`
 }
