@@ -5,6 +5,7 @@ import ./ancestors { cost_up_to, is_assignment, is_cheapest, total_cost }
 import ./study { Column, Study }
 import ./traits { Cost }
 import ./tree { Tree }
+import ./ways { change_stops }
 
 // One of the cheapest ways in which a tree could have produced its items.
 pub type History {
@@ -44,25 +45,38 @@ pub data Estimate {
 
 type TraitHistory { name: Text, values: List<Text>, states: List<Size>, possible: List<List<Bool>> }
 
-pub fn reconstruct(study: Study, tree: Tree) -> History {
-  claim identical(result.tree, tree) and result.traits.size == study.columns.size
-
-  // No other values for the ancestors, or for what's unknown, would cost less.
-  claim every position, column in study.columns {
-    is_cheapest(tree, column, result.traits[position].states)
-  }
-
-  claim result.score == cost_of_traits(tree, study.columns, result.traits)
-  claim every change in result.changes {
-    any position, column in study.columns {
-      is_real(change, tree, column, result.traits[position].states)
-        and not is_to_unknown(change, column)
+// Whether this is one of the cheapest histories of the study's items, with just the right changes.
+internal spec fn History.explains(self, study: Study) -> Bool {
+  @traits.size == study.columns.size
+    and (every position, column in study.columns {
+      @traits[position].explains(@tree, column)
+        and marks_each_once(@changes, @tree, column, @traits[position].states)
+    })
+    and @score == cost_of_traits(@tree, study.columns, @traits)
+    and every change in @changes {
+      any position, column in study.columns {
+        is_real(change, @tree, column, @traits[position].states)
+          and not is_to_unknown(change, column)
+      }
     }
-  }
+}
+
+// No other values for the ancestors, or for what's unknown, would cost less.
+spec fn TraitHistory.explains(self, tree: Tree, column: Column) -> Bool {
+  @name == column.name and @values == column.values and is_cheapest(tree, column, @states)
+}
+
+pub fn reconstruct(study: Study, tree: Tree) -> History {
+  claim identical(result.tree, tree) and result.explains(study)
 
   var changes = List<Change>(), traits = List<TraitHistory>()
   for done, column in study.columns {
     invariant traits.size == done
+    invariant every position in 0..done {
+      traits[position].explains(tree, study.columns[position])
+        and marks_each_once(changes, tree, study.columns[position], traits[position].states)
+    }
+
     invariant changes.sum(change => change.cost) == cost_of_traits(tree, study.columns, traits)
     invariant every change in changes {
       any position in 0..done {
@@ -99,6 +113,22 @@ spec fn is_real(change: Change, tree: Tree, column: Column, states: [Size]) -> B
     and change.from == column.values[from]
     and change.to == column.values[to]
     and change.cost == column.table.costs[from][to]
+    and change.via == change_stops(column.table.source, from, to).map(stop => name_of(column, stop))
+}
+
+spec fn name_of(column: Column, state: Int) -> [u8] {
+  if 0 <= state < column.values.size { column.values[state] } else { "" }
+}
+
+// Whether the trait has one change on each branch whose ends differ, and none on the others.
+spec fn marks_each_once(changes: [Change], tree: Tree, column: Column, states: [Size]) -> Bool {
+  every node, parent in tree.parents {
+    marks_on(changes, column.name, node) == Int(states.get(node) != states.get(parent))
+  }
+}
+
+internal spec fn marks_on(changes: [Change], trait_name: Str, node: Int) -> Int {
+  changes.count(change => change.trait_name == trait_name and change.node == node)
 }
 
 spec fn is_to_unknown(change: Change, column: Column) -> Bool {
@@ -109,10 +139,15 @@ fn marked_changes(tree: Tree, column: Column, states: [Size]) -> List<Change> {
   proved require is_assignment(tree, column, states)
 
   claim every change in result { is_real(change, tree, column, states) }
+  claim marks_each_once(result, tree, column, states)
   claim result.sum(change => change.cost) == total_cost(tree, column, states)
 
   var changes = List<Change>()
   for node, parent in tree.parents {
+    invariant every other, above in tree.parents {
+      marks_on(changes, column.name, other) == Int(other < node and states[other] != states[above])
+    }
+
     (from, to) = (states[parent], states[node])
     if from == to { continue }
     changes.push(Change {
@@ -132,6 +167,14 @@ fn marked_changes(tree: Tree, column: Column, states: [Size]) -> List<Change> {
 // it was given, and takes its parent's where they're unknown.
 pub fn History.values_at(self, node: Size) -> List<Estimate> {
   require node <= @tree.top()
+
+  // These are the values that the changes were marked from.
+  claim result.size == @traits.size
+  claim every position, each in @traits {
+    result[position].trait_name == each.name
+      and each.states.get(node) is some(state)
+      and each.values.get(state) == result[position].value
+  }
 
   @traits.map(each => each.estimate(node))
 }
