@@ -3,6 +3,7 @@
 part proofs/ancestors
 
 import ./costs { CostTable }
+import ./least { least_of, position_of_least }
 import ./study { Column }
 import ./tree { Tree }
 
@@ -36,12 +37,27 @@ pub spec fn is_cheapest(tree: Tree, column: Column, states: [Size]) -> Bool {
   }
 }
 
+// The least that a trait's changes can cost on a tree. `cheapest_states` finds states that cost
+// just this, and `none_is_cheaper` shows that no others cost less.
+pub spec fn least_cost(tree: Tree, column: Column) -> Int {
+  least_of(subtotals_of(tree, column, tree.parents.size, tree.parents.size))
+}
+
+pub proof fn none_is_cheaper(tree: Tree, column: Column, states: [Size]) {
+  require is_assignment(tree, column, states)
+
+  claim total_cost(tree, column, states) >= least_cost(tree, column)
+
+  is_always_bounded(tree, column, states, tree.parents.size)
+}
+
 // A state for each node. Among equally cheap choices, the top agrees with the first item and each
 // other node with its parent.
 pub fn cheapest_states(tree: Tree, column: Column) -> List<Size> {
   require column.observed.size == tree.items().size
 
   claim is_cheapest(tree, column, result)
+  claim total_cost(tree, column, result) == least_cost(tree, column)
   claim every item, known in column.observed {
     if known is none { result[item] == result[tree.parents[item]] }
   }
@@ -105,6 +121,7 @@ pub fn possible_states(tree: Tree, column: Column) -> List<List<Bool>> {
 // For each node and each state that it might have, the least that the branches below it can cost.
 fn subtotals(tree: Tree, column: Column) -> List<List<Int>> {
   claim has_shape(tree, column, result)
+  claim result[tree.top()] == subtotals_of(tree, column, tree.top(), tree.top())
   claim every item in 0..tree.items().size {
     every cost in result[item] { cost == 0 }
   }
@@ -116,6 +133,7 @@ fn subtotals(tree: Tree, column: Column) -> List<List<Int>> {
 
   for node, parent in tree.parents {
     invariant has_shape(tree, column, below)
+    invariant every at, row in below { row == subtotals_of(tree, column, at, node) }
     invariant every item in 0..tree.items().size {
       every cost in below[item] { cost == 0 }
     }
@@ -124,6 +142,7 @@ fn subtotals(tree: Tree, column: Column) -> List<List<Int>> {
 
     spec before = below
     below[parent] = with_branch(below[parent], column.table, below[node], known_state(column, node))
+    prove below[parent] == subtotals_of(tree, column, parent, node + 1)
     prove every states: [Size] { is_bounded(tree, column, below, states, node + 1) } by {
       stays_bounded(tree, column, before, below, states, node)
     }

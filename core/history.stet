@@ -1,7 +1,7 @@
 // What happened along a tree's branches: the ancestors' likely values, and the changes between
 // them.
 
-import ./ancestors { cost_up_to, is_assignment, is_cheapest, total_cost }
+import ./ancestors { cost_up_to, is_assignment, is_cheapest, least_cost, total_cost }
 import ./study { Column, Study }
 import ./traits { Cost }
 import ./tree { Tree }
@@ -66,7 +66,13 @@ spec fn TraitHistory.explains(self, tree: Tree, column: Column) -> Bool {
   @name == column.name and @values == column.values and is_cheapest(tree, column, @states)
 }
 
+// A tree's score: the least that the changes in all of the traits can cost on it.
+pub spec fn score_of(study: Study, tree: Tree) -> Int {
+  study.columns.sum(column => least_cost(tree, column))
+}
+
 pub fn reconstruct(study: Study, tree: Tree) -> History {
+  claim result.score == score_of(study, tree)
   claim identical(result.tree, tree) and result.explains(study)
 
   var changes = List<Change>(), traits = List<TraitHistory>()
@@ -77,6 +83,8 @@ pub fn reconstruct(study: Study, tree: Tree) -> History {
         and marks_each_once(changes, tree, study.columns[position], traits[position].states)
     }
 
+    invariant changes.sum(change => change.cost)
+      == study.columns[..done].sum(each => least_cost(tree, each))
     invariant changes.sum(change => change.cost) == cost_of_traits(tree, study.columns, traits)
     invariant every change in changes {
       any position in 0..done {

@@ -152,3 +152,52 @@ proof fn stays_bounded(
     one_row_changes(before, after, states, parent, node + 1)
   }
 }
+
+// A node's subtotals, from the branches above the first `count` nodes.
+pub spec fn subtotals_of(tree: Tree, column: Column, node: Int, count: Int) -> [Int] {
+  decreases count
+
+  claim result.size == column.table.costs.size
+
+  states = range_list(0, column.table.costs.size)
+  if not 0 < count <= tree.parents.size { return states.map(_ => 0) }
+
+  child = count - 1
+  before = subtotals_of(tree, column, node, child)
+  if tree.parents[child] != node { return before }
+
+  below = subtotals_of(tree, column, child, child)
+  states.map(from => before[from] + least_way(column.table, from, below, known_at(column, child)))
+}
+
+pub spec fn least_way(table: CostTable, from: Int, below: [Int], known: Size?) -> Int {
+  way_cost(table, from, below, best_way(table, from, below, known))
+}
+
+pub spec fn best_way(table: CostTable, from: Int, below: [Int], known: Size?) -> Int {
+  claim if (known else 0) < table.costs.size { is_best(table, from, below, known, result) }
+
+  if known is some(state) { return state }
+  position_of_least(range_list(0, table.costs.size).map(to => way_cost(table, from, below, to)))
+}
+
+spec fn all_subtotals(tree: Tree, column: Column, count: Int) -> [List<Int>] {
+  range_list(0, tree.parents.size + 1).map(node => subtotals_of(tree, column, node, count))
+}
+
+proof fn is_always_bounded(tree: Tree, column: Column, states: [Size], count: Int) {
+  require 0 <= count <= tree.parents.size
+  decreases count
+
+  spec after = all_subtotals(tree, column, count)
+
+  claim is_bounded(tree, column, after, states, count)
+
+  if count > 0 {
+    is_always_bounded(tree, column, states, count - 1)
+    stays_bounded(tree, column, all_subtotals(tree, column, count - 1), after, states, count - 1)
+  } else {
+    prove every node in 0..after.size { picked(after, states, node) == 0 }
+    prove every node in 0..=after.size { pending(after, states, node) == 0 }
+  }
+}
