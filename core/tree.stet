@@ -2,6 +2,7 @@
 // the items in the same way.
 
 import bitset { BitSet }
+import ./descent { descends, is_standard, items_under }
 
 // The items are nodes 0 and up, in the caller's order, and their ancestors follow. The tree hangs
 // from the ancestor beside the first item. That's called its top, and is the last node.
@@ -13,8 +14,27 @@ pub type Tree {
   where 0 < names.size <= parents.size,
     // No item is a parent, so each is a leaf. Parents come later, so each node leads to the top.
     every node, parent in parents { node < parent and names.size <= parent <= parents.size }
+  claim is_standard(@names.size, @parents)
+  // Each ancestor has a child, so the items are the only leaves.
+  claim every node in @names.size..=@parents.size {
+    any parent in @parents { parent == node }
+  }
 
 pub Tree is Equal
+
+fn Tree.new(take names: Frozen<List<Text>>, take parents: List<Size>) -> Tree {
+  claim result.names == names and result.parents == parents
+
+  if not descent.check_standard(names.size, parents) { panic("a tree has to be in standard form") }
+
+  prove every node in names.size..parents.size {
+    any parent in parents { parent == node }
+  } by {
+    descent.has_a_child(parents, items_under(names.size, parents, node)[0], node)
+  }
+
+  Tree { names, parents }
+}
 
 // A set of items, as the words of a BitSet, which can't be a key itself.
 internal type Group = List<u64>
@@ -36,7 +56,7 @@ internal fn Tree.of_branches(take names: Frozen<List<Text>>, branches: [(Size, S
   var numbers = List.filled(order.size, Size(0))
   for number, node in order { numbers[node] = number }
 
-  Tree { names, parents: order[..branches.size].map(node => numbers[parents[node]]) }
+  Tree(names, order[..branches.size].map(node => numbers[parents[node]]))
 }
 
 // Returns the nodes with each parent before its children, and the parent of each. The top is given
@@ -74,7 +94,7 @@ fn standard_order(item_count: Size, top_down: [Size], parents: [Size]) -> List<S
 // The tree in which all the items have one parent.
 pub fn star(take names: Frozen<List<Text>>) -> Tree {
   parents = List.filled(names.size, Size(names.size))
-  Tree { names, parents }
+  Tree(names, parents)
 }
 
 // The items' names. An item's position here is its node.
@@ -150,7 +170,7 @@ internal fn Tree.with_only(self, groups: [Group]) -> Tree {
 
   // The nodes that are left are still in the standard order.
   parents = kept.map(node => Size(kept.partition_point(other => other < regions[@parents[node]])))
-  Tree { names: @names, parents }
+  Tree(@names, parents)
 }
 
 // The groupings, smallest first. Each is a branch that splits the items into two sides of two or
