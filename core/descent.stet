@@ -55,13 +55,13 @@ pub spec fn is_standard(item_count: Int, parents: [Size]) -> Bool {
     and every node in item_count..parents.size { is_in_place(item_count, parents, node) }
 }
 
-spec fn is_in_place(item_count: Int, parents: [Size], node: Int) -> Bool {
+pub spec fn is_in_place(item_count: Int, parents: [Size], node: Int) -> Bool {
   items = items_under(item_count, parents, node)
   2 <= items.size <= item_count - 2
     and (node == item_count or precedes(items_under(item_count, parents, node - 1), items))
 }
 
-spec fn precedes(a: [Int], b: [Int]) -> Bool {
+pub spec fn precedes(a: [Int], b: [Int]) -> Bool {
   a.size < b.size or (a.size == b.size > 0 and a[0] < b[0])
 }
 

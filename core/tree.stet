@@ -2,7 +2,8 @@
 // the items in the same way.
 
 import bitset { BitSet }
-import ./descent { descends, is_standard, items_under }
+import ./descent { is_standard, items_under }
+import ./sameness
 
 // The items are nodes 0 and up, in the caller's order, and their ancestors follow. The tree hangs
 // from the ancestor beside the first item. That's called its top, and is the last node.
@@ -21,6 +22,15 @@ pub type Tree {
   }
 
 pub Tree is Equal
+
+// Trees that differ only in drawing order or rooting are equal.
+pub proof fn drawing_makes_no_difference(a: Tree, b: Tree, numbers: [Size]) {
+  require a.names == b.names, sameness.is_redrawn(a.names.size, a.parents, b.parents, numbers)
+
+  claim a == b
+
+  sameness.redrawn_is_equal(a.names.size, a.parents, b.parents, numbers)
+}
 
 fn Tree.new(take names: Frozen<List<Text>>, take parents: List<Size>) -> Tree {
   claim result.names == names and result.parents == parents

@@ -103,3 +103,31 @@ pub proof fn has_a_child(parents: [Size], node: Int, ancestor: Int) {
 
   if parents[node] != ancestor { has_a_child(parents, parents[node], ancestor) }
 }
+
+pub proof fn descends_from_parent(parents: [Size], node: Int, child: Int) {
+  require descends(parents, node, child), 0 <= child < parents.size, child < parents[child]
+  decreases parents.size - node
+
+  claim descends(parents, node, parents[child])
+
+  if node != child { descends_from_parent(parents, parents[node], child) }
+}
+
+// A node's ancestors lie along one line.
+pub proof fn lies_between(parents: [Size], node: Int, lower: Int, upper: Int) {
+  require descends(parents, node, lower), descends(parents, node, upper), lower < upper
+  decreases parents.size - node
+
+  claim 0 <= lower < parents.size and descends(parents, parents[lower], upper)
+
+  if node != lower { lies_between(parents, parents[node], lower, upper) }
+}
+
+pub proof fn same_members(a: [Int], b: [Int]) {
+  require is_rising(a), is_rising(b)
+  require (every number in a { b.has(number) }) and every number in b { a.has(number) }
+
+  claim a == b
+
+  same_members_sorted(a, b, (x, y) => x < y)
+}
