@@ -1,6 +1,7 @@
 // The best trees that a search has met so far, and the groupings that they share.
 
-import ./tree { Group, Tree }
+import ./group { Group }
+import ./tree { Tree }
 
 pub type Ties {
   limit: Size,
@@ -12,8 +13,11 @@ pub type Ties {
   pub readonly is_overflowing: Bool,
 }
   claim not @trees.is_empty()
-  claim every group: Group {
-    @shared.has(group) == every tree in @trees { tree.has_group(group) }
+  claim every tree in @trees {
+    every each in @shared { tree.has_group(each.items()) }
+  }
+  claim every items: [Int] {
+    if every tree in @trees { tree.has_group(items) } { group.is_among(items, @shared) }
   }
 
 pub fn Ties.new(limit: Size, take tree: Tree, score: Int) -> Ties {
@@ -28,7 +32,7 @@ pub fn Ties.offer(edit self, take tree: Tree, score: Int) -> ignorable Bool {
 
   // Kept or not, a tie leaves no shared group that it lacks. It's dropped only on overflow.
   claim if score == @score {
-    every group in @shared { (old tree).has_group(group) }
+    every each in @shared { (old tree).has_group(each.items()) }
   }
 
   claim if score == @score { @trees.has(old tree) or @is_overflowing }
@@ -48,13 +52,18 @@ pub fn Ties.offer(edit self, take tree: Tree, score: Int) -> ignorable Bool {
 
   if score > @score or @trees.has(tree) { return false }
 
-  groups = Set.of(tree.groups())
-  if @trees.size >= @limit {
-    @is_overflowing = true
-    if @shared.all(group => groups.has(group)) { return false }
+  found = tree.groups()
+  groups = Set.of(found)
+  prove every each in @shared { groups.has(each) == tree.has_group(each.items()) } by {
+    group.is_found(each, found)
   }
 
-  @shared.retain(group => groups.has(group))
+  if @trees.size >= @limit {
+    @is_overflowing = true
+    if @shared.all(each => groups.has(each)) { return false }
+  }
+
+  @shared.retain(each => groups.has(each))
   @trees.add(tree)
   true
 }

@@ -1,8 +1,8 @@
 // A tree without a root, in a standard form, so that two trees are equal exactly when they group
 // the items in the same way.
 
-import bitset { BitSet }
-import ./descent { is_standard, items_under }
+import ./descent { descends, descends_by, is_standard, items_under }
+import ./group { Group }
 import ./sameness
 
 // The items are nodes 0 and up, in the caller's order, and their ancestors follow. The tree hangs
@@ -45,9 +45,6 @@ fn Tree.new(take names: Frozen<List<Text>>, take parents: List<Size>) -> Tree {
 
   Tree { names, parents }
 }
-
-// A set of items, as the words of a BitSet, which can't be a key itself.
-internal type Group = List<u64>
 
 // Builds a tree from the pairs of nodes that its branches join. The ancestors may be numbered in
 // any order, and so may the branches and their ends.
@@ -140,9 +137,35 @@ pub fn Tree.common_ancestor(self, names: [Str]) -> Size? {
 
 // The items below each ancestor apart from the top, in the ancestors' order.
 internal fn Tree.groups(self) -> List<Group> {
+  claim result.size == @top() - @names.size
+  claim every items: [Int] { group.is_among(items, result) == @has_group(items) }
+  claim every position, each in result { each.items() == @items_under(@names.size + position) }
+
   item_count = @names.size
-  var groups = List.filled(@top() - item_count, BitSet())
+  var groups = List.filled(@top() - item_count, Group())
   for node, parent in @parents {
+    invariant groups.size == @top() - item_count
+    invariant every position, each in groups {
+      every item: Size {
+        each.has(item)
+          == (item < item_count and descends_by(@parents, node, item, item_count + position))
+      }
+    }
+
+    prove every position in 0..groups.size {
+      every item in 0..item_count {
+        descends_by(@parents, node + 1, item, item_count + position)
+          == (descends_by(@parents, node, item, item_count + position)
+            or (item_count + position == parent and descends_by(@parents, node, item, node)))
+      }
+    } by {
+      descent.one_more_branch(@parents, node, item, item_count + position)
+    }
+
+    prove if node < item_count {
+      every item in 0..item_count { descends_by(@parents, node, item, node) == (item == node) }
+    }
+
     if parent == @top() { continue }
     if node < item_count {
       groups[parent - item_count].add(node)
@@ -155,19 +178,30 @@ internal fn Tree.groups(self) -> List<Group> {
     }
   }
 
-  groups.map(group => copy group.key())
+  prove every position, each in groups { each.items() == @items_under(item_count + position) } by {
+    group.has_items(each, @items_under(item_count + position))
+  }
+
+  groups
 }
 
-internal spec fn Tree.has_group(self, group: Group) -> Bool { @groups().has(group) }
+internal spec fn Tree.items_under(self, node: Int) -> [Int] {
+  items_under(@names.size, @parents, node)
+}
+
+// Whether a branch between two ancestors has just these items on its side away from the first item.
+internal spec fn Tree.has_group(self, items: [Int]) -> Bool {
+  descent.has_group(@names.size, @parents, items)
+}
 
 // Divides the tree into regions, by cutting the branch above each item and each of the given
 // groups. Returns the highest node in each node's region.
 internal fn Tree.regions(self, groups: [Group]) -> List<Size> {
   cuts = Set.of(groups)
   var regions = List.filled_by(@top() + 1, node => Size(node))
-  for position, group in reverse @groups() {
+  for position, each in reverse @groups() {
     node = @names.size + position
-    if not cuts.has(group) { regions[node] = regions[@parents[node]] }
+    if not cuts.has(each) { regions[node] = regions[@parents[node]] }
   }
 
   regions
@@ -186,7 +220,16 @@ internal fn Tree.with_only(self, groups: [Group]) -> Tree {
 // The groupings, smallest first. Each is a branch that splits the items into two sides of two or
 // more, and is given as the side that doesn't have the first item.
 pub fn Tree.groupings(self) -> List<List<Text>> {
-  @groups().map(group => BitSet.of_words(group).list().map(item => @names[item]))
+  claim result.size == @top() - @names.size
+  claim every position, grouping in result {
+    @are_names_of(grouping, @items_under(@names.size + position))
+  }
+
+  @groups().map(each => each.list().map(item => @names[item]))
+}
+
+internal spec fn Tree.are_names_of(self, names: [Text], items: [Int]) -> Bool {
+  names.size == items.size and every at, item in items { @names.get(item) == names[at] }
 }
 
 // The tree as lines of text, with each ancestor shown by its node, as in "#7".
