@@ -75,4 +75,11 @@ pub fn Ties.wanted_score(self) -> Int {
 }
 
 // The tree that has just the shared groupings.
-pub fn Ties.consensus(self) -> Tree { @trees.keys()[0].with_only(@shared) }
+pub fn Ties.consensus(self) -> Tree {
+  claim any tree in @trees { result.items() == tree.items() }
+  claim every items: [Int] {
+    result.has_group(items) == every tree in @trees { tree.has_group(items) }
+  }
+
+  @trees.keys()[0].with_only(@shared)
+}

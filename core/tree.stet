@@ -1,6 +1,8 @@
 // A tree without a root, in a standard form, so that two trees are equal exactly when they group
 // the items in the same way.
 
+part proofs/regions
+
 import ./descent { descends, descends_by, is_standard, items_under }
 import ./group { Group }
 import ./sameness
@@ -197,9 +199,23 @@ internal spec fn Tree.has_group(self, items: [Int]) -> Bool {
 // Divides the tree into regions, by cutting the branch above each item and each of the given
 // groups. Returns the highest node in each node's region.
 internal fn Tree.regions(self, groups: [Group]) -> List<Size> {
+  claim are_regions(@parents, result)
+  claim every node in 0..@top() { (result[node] == node) == @is_cut(node, groups) }
+
   cuts = Set.of(groups)
+  own = @groups()
   var regions = List.filled_by(@top() + 1, node => Size(node))
-  for position, each in reverse @groups() {
+  for position, each in reverse own {
+    invariant regions.size == @top() + 1 and regions[@top()] == @top()
+    invariant every node, parent in @parents {
+      if node < @names.size + position or @is_cut(node, groups) {
+        regions[node] == node
+      } else {
+        regions[node] == regions[parent] > node
+      }
+    }
+
+    proof group.is_found(each, groups)
     node = @names.size + position
     if not cuts.has(each) { regions[node] = regions[@parents[node]] }
   }
@@ -207,13 +223,62 @@ internal fn Tree.regions(self, groups: [Group]) -> List<Size> {
   regions
 }
 
+spec fn Tree.is_cut(self, node: Int, groups: [Group]) -> Bool {
+  node < @names.size or group.is_among(@items_under(node), groups)
+}
+
 // Returns the tree without its other groupings, so an ancestor may have many branches.
 internal fn Tree.with_only(self, groups: [Group]) -> Tree {
+  claim result.names == @names
+  claim every items: [Int] {
+    result.has_group(items) == (@has_group(items) and group.is_among(items, groups))
+  }
+
   regions = @regions(groups)
-  kept = List.filled_by(@top(), node => Size(node)).filter(node => regions[node] == node)
+  var kept = List<Size>()
+  for node in 0..@top() {
+    invariant descent.is_rising(kept) and every each in kept { each < node }
+    invariant every done in 0..node { kept.has(done) == (regions[done] == done) }
+    invariant min(node, @names.size) <= kept.size <= node
+    invariant every item in 0..min(node, @names.size) { kept[item] == item }
+
+    if regions[node] == node { kept.push(node) }
+  }
 
   // The nodes that are left are still in the standard order.
-  parents = kept.map(node => Size(kept.partition_point(other => other < regions[@parents[node]])))
+  var parents = List<Size>()
+  for done, node in kept {
+    invariant parents.size == done
+    invariant every at, parent in parents {
+      parent <= kept.size and (kept.get(parent) else @top()) == regions[@parents[kept[at]]]
+    }
+
+    proof rises_to_its_region(@parents, regions, @parents[node], @top())
+    highest = regions[@parents[node]]
+    parents.push(kept.partition_point(other => other < highest))
+  }
+
+  prove every at, node in kept { items_under(@names.size, parents, at) == @items_under(node) } by {
+    keeps_items(@names.size, @parents, regions, kept, parents, at)
+  }
+
+  prove every at in @names.size..kept.size {
+    kept[at] >= @names.size
+      and regions[kept[at]] == kept[at]
+      and group.is_among(@items_under(kept[at]), groups)
+      and @has_group(@items_under(kept[at]))
+  } by {
+    prove kept[@names.size - 1] < kept[at] and kept.has(kept[at])
+  }
+
+  prove every node in @names.size..@top() {
+    if @is_cut(node, groups) { descent.has_group(@names.size, parents, @items_under(node)) }
+  } by {
+    prove if @is_cut(node, groups) {
+      any at in @names.size..kept.size { kept[at] == node }
+    }
+  }
+
   Tree(@names, parents)
 }
 
