@@ -7,7 +7,7 @@ import ./core/branch_and_bound
 import ./core/history
 import ./core/packing
 import ./core/regrafting
-import ./core/study { Study }
+import ./core/study { Study, is_acceptable }
 import ./core/ties { Ties }
 import ./core/traits
 import ./core/tree
@@ -67,11 +67,20 @@ pub type Findings {
   pub readonly consensus: Tree,
   pub readonly certainty: Certainty,
 }
+  claim not @trees.is_empty() and @trees.all_distinct(each => each)
+  // Tree's own claims say that its items are its leaves, once each.
+  claim @consensus.items() == @study.names and every each in @trees { each.items() == @study.names }
+  claim every group: [Int] {
+    @consensus.has_group(group) == every each in @trees { each.has_group(group) }
+  }
 
 // Finds the trees that explain the items' values most cheaply. Trees have no root, but they're
 // shown as growing from beside the first item, so put the oldest or most distant item first.
 pub fn search(traits: [Trait], items: [Item], options: Options = Options {}) -> Findings
     fails InputError {
+  claim fails == not is_acceptable(traits, items)
+  claim if succeeds { result.study.is_of(traits, items) }
+
   study = Study(traits, items)
   (best, is_exact) = if items.size <= 3 {
     (only_tree(study), true)
@@ -90,12 +99,16 @@ pub fn search(traits: [Trait], items: [Item], options: Options = Options {}) -> 
 
 // Up to three items have only one tree.
 fn only_tree(study: Study) -> Ties {
+  claim result.names == study.names
+
   star = tree.star(study.names)
   Ties(1, star, history.reconstruct(study, star).score)
 }
 
 // Also returns whether their score is known to be the lowest.
 fn best_trees(study: Study, options: Options) -> (Ties, Bool) {
+  claim result.0.names == study.names
+
   Options { exact_up_to, try_limit, tie_limit, starts, seed } = options
   names = study.names
   packed = packing.pack(study)
@@ -120,12 +133,25 @@ table certainty_of(is_exact: Bool, is_overflowing: Bool) -> Certainty {
 
 // The groupings that all of the trees share, smallest first. Each is the side of a branch that
 // doesn't have the first item.
-pub fn Findings.groupings(self) -> List<List<Text>> { @consensus.groupings() }
+pub fn Findings.groupings(self) -> List<List<Text>> {
+  claim every names: [Text] {
+    result.has(names) == every each in @trees { each.has_grouping(names) }
+  }
+
+  prove every names: [Text] {
+    @consensus.has_grouping(names) == every each in @trees { each.has_grouping(names) }
+  } by {
+    tree.shares_groupings(@consensus, @trees, names)
+  }
+
+  @consensus.groupings()
+}
 
 // The ancestors' likely values and the changes on each branch, for one of `trees`.
 pub fn Findings.history(self, position: Size = 0) -> History {
   require position < @trees.size
 
+  claim result.tree == @trees[position] and history.explains(result, @study)
   claim result.score == @score
 
   found = history.reconstruct(@study, @trees[position])

@@ -28,6 +28,10 @@ pub fn offer_best_trees(
   try_limit: Size,
   edit ties: Ties,
 ) -> Bool {
+  proved require ties.names == names
+
+  claim ties.names == names
+
   var search = Search {
     draft: Draft(names, packed),
     order: List.filled_by(names.size, item => Size(item)),
@@ -41,6 +45,10 @@ pub fn offer_best_trees(
 }
 
 fn Search.grow(edit self, placed: Size, score: Int, edit ties: Ties) {
+  proved require ties.names == @draft.names
+
+  claim ties.names == @draft.names == old @draft.names
+
   if placed == @order.size {
     ties.offer(@draft.tree(), score)
     return

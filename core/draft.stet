@@ -10,7 +10,7 @@ import ./tree { Tree }
 pub type End = Size
 
 pub type Draft {
-  names: Frozen<List<Text>>,
+  pub readonly names: Frozen<List<Text>>,
   pub readonly layout: Layout,
   // The other end of each end's branch.
   pub readonly across: List<End>,
@@ -114,6 +114,8 @@ pub fn Draft.graft_cost(self, piece: End, branch: End, limit: Int = Int.max_valu
 
 // The draft has to have all of its items.
 pub fn Draft.tree(self) -> Tree {
+  claim result.items() == @names
+
   var branches = List<(Size, Size)>()
   for end, other in @across {
     if end < other { branches.push((@node(end), @node(other))) }

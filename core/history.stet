@@ -46,16 +46,16 @@ pub data Estimate {
 type TraitHistory { name: Text, values: List<Text>, states: List<Size>, possible: List<List<Bool>> }
 
 // Whether this is one of the cheapest histories of the study's items, with just the right changes.
-internal spec fn History.explains(self, study: Study) -> Bool {
-  @traits.size == study.columns.size
+pub spec fn explains(history: History, study: Study) -> Bool {
+  history.traits.size == study.columns.size
     and (every position, column in study.columns {
-      @traits[position].explains(@tree, column)
-        and marks_each_once(@changes, @tree, column, @traits[position].states)
+      history.traits[position].explains(history.tree, column)
+        and marks_each_once(history.changes, history.tree, column, history.traits[position].states)
     })
-    and @score == cost_of_traits(@tree, study.columns, @traits)
-    and every change in @changes {
+    and history.score == cost_of_traits(history.tree, study.columns, history.traits)
+    and every change in history.changes {
       any position, column in study.columns {
-        is_real(change, @tree, column, @traits[position].states)
+        is_real(change, history.tree, column, history.traits[position].states)
           and not is_to_unknown(change, column)
       }
     }
@@ -73,7 +73,7 @@ pub spec fn score_of(study: Study, tree: Tree) -> Int {
 
 pub fn reconstruct(study: Study, tree: Tree) -> History {
   claim result.score == score_of(study, tree)
-  claim identical(result.tree, tree) and result.explains(study)
+  claim identical(result.tree, tree) and explains(result, study)
 
   var changes = List<Change>(), traits = List<TraitHistory>()
   for done, column in study.columns {

@@ -41,6 +41,8 @@ pub fn climb_from_random_starts(
 ) -> Ties {
   require starts > 0
 
+  claim result.names == names
+
   var climber = Climber(names, packed)
   climber.start_afresh(packed, edit rng)
   var ties = Ties(tie_limit, climber.draft.tree(), climber.score)
@@ -146,6 +148,10 @@ fn plan_visits(draft: Draft, arrival: End, depth: Size, edit visits: List<Visit>
 // Tries every move of the best trees, to find more that tie, and better ones beyond those. It looks
 // at up to `tie_limit` trees of each score. The newest comes first, since that leads furthest away.
 pub fn explore_ties(names: Frozen<List<Text>>, packed: Packed, tie_limit: Size, edit ties: Ties) {
+  proved require ties.names == names
+
+  claim ties.names == names
+
   var climber = Climber(names, packed), waiting = ties.trees.keys(), explored = 0
 
   // allow(may-not-terminate): the count starts again only when the score falls
@@ -165,6 +171,10 @@ pub fn explore_ties(names: Frozen<List<Text>>, packed: Packed, tie_limit: Size, 
 // Offers the trees that are one move from a best tree. Returns those that `ties` took and still
 // has.
 fn Climber.explore(edit self, tree: Tree, edit ties: Ties) -> List<Tree> {
+  proved require ties.names == @draft.names
+
+  claim ties.names == @draft.names == old @draft.names
+
   @draft.load(tree)
   @score = ties.score
   var kept = List<Tree>(), regions = tree.regions(ties.shared)

@@ -4,6 +4,7 @@ import ./group { Group }
 import ./tree { Tree }
 
 pub type Ties {
+  pub readonly names: ProofOnly<List<Text>>,
   limit: Size,
   pub readonly score: Int,
   pub readonly trees: Set<Tree>,
@@ -12,7 +13,7 @@ pub type Ties {
   // Whether more than `limit` different trees with this score have been offered.
   pub readonly is_overflowing: Bool,
 }
-  claim not @trees.is_empty()
+  claim not @trees.is_empty() and every tree in @trees { tree.items() == @names }
   claim every tree in @trees {
     every each in @shared { tree.has_group(each.items()) }
   }
@@ -22,13 +23,22 @@ pub type Ties {
 
 pub fn Ties.new(limit: Size, take tree: Tree, score: Int) -> Ties {
   shared = tree.groups()
-  Ties { limit, score, trees: Set.of([tree]), shared, is_overflowing: false }
+  Ties {
+    names: proof_only(tree.items()),
+    limit,
+    score,
+    trees: Set.of([tree]),
+    shared,
+    is_overflowing: false,
+  }
 }
 
 // Returns whether the tree was kept. Past the limit, a tie is kept only if it breaks a shared
 // grouping, since dropping it would make that grouping look certain.
 pub fn Ties.offer(edit self, take tree: Tree, score: Int) -> ignorable Bool {
-  claim @score == min(old @score, score)
+  proved require tree.items() == @names
+
+  claim @score == min(old @score, score) and @names == old @names
 
   // Kept or not, a tie leaves no shared group that it lacks. It's dropped only on overflow.
   claim if score == @score {
@@ -76,7 +86,7 @@ pub fn Ties.wanted_score(self) -> Int {
 
 // The tree that has just the shared groupings.
 pub fn Ties.consensus(self) -> Tree {
-  claim any tree in @trees { result.items() == tree.items() }
+  claim result.items() == @names
   claim every items: [Int] {
     result.has_group(items) == every tree in @trees { tree.has_group(items) }
   }

@@ -1,7 +1,7 @@
 // A tree without a root, in a standard form, so that two trees are equal exactly when they group
 // the items in the same way.
 
-part proofs/regions
+part proofs/groupings, proofs/regions
 
 import ./descent { descends, descends_by, is_standard, items_under }
 import ./group { Group }
@@ -51,6 +51,8 @@ fn Tree.new(take names: Frozen<List<Text>>, take parents: List<Size>) -> Tree {
 // Builds a tree from the pairs of nodes that its branches join. The ancestors may be numbered in
 // any order, and so may the branches and their ends.
 internal fn Tree.of_branches(take names: Frozen<List<Text>>, branches: [(Size, Size)]) -> Tree {
+  claim result.names == names
+
   item_count = names.size
   var neighbors = List.filled(branches.size + 1, List<Size>())
   for (a, b) in branches {
@@ -192,7 +194,7 @@ internal spec fn Tree.items_under(self, node: Int) -> [Int] {
 }
 
 // Whether a branch between two ancestors has just these items on its side away from the first item.
-internal spec fn Tree.has_group(self, items: [Int]) -> Bool {
+pub spec fn Tree.has_group(self, items: [Int]) -> Bool {
   descent.has_group(@names.size, @parents, items)
 }
 
@@ -286,11 +288,17 @@ internal fn Tree.with_only(self, groups: [Group]) -> Tree {
 // more, and is given as the side that doesn't have the first item.
 pub fn Tree.groupings(self) -> List<List<Text>> {
   claim result.size == @top() - @names.size
+  claim every names: [Text] { result.has(names) == @has_grouping(names) }
   claim every position, grouping in result {
     @are_names_of(grouping, @items_under(@names.size + position))
   }
 
   @groups().map(each => each.list().map(item => @names[item]))
+}
+
+// Like `has_group`, for the items' names.
+pub spec fn Tree.has_grouping(self, names: [Text]) -> Bool {
+  any node in @names.size..@parents.size { @are_names_of(names, @items_under(node)) }
 }
 
 internal spec fn Tree.are_names_of(self, names: [Text], items: [Int]) -> Bool {
