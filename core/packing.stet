@@ -1,6 +1,8 @@
 // Packs a study's traits into profiles, leaving out whatever costs the same in every tree.
 
-import ./profiles { BitBlock, Bits, LaneBlock, Lanes, Layout, Profile, bit_count, lane_count }
+import ./profiles {
+  BitBlock, Bits, LaneBlock, Lanes, Layout, Profile, bit_count, is_bounded, lane_count,
+}
 import ./study { Column, Study }
 
 pub data Packed {
@@ -15,7 +17,7 @@ pub data Packed {
 type EvenTrait { state_count: Size, observed: List<Size?> }
 
 pub fn pack(study: Study) -> Packed {
-  items = List.filled(study.item_count(), Profile {})
+  items = List.filled(study.item_count(), Profile())
   var packed = Packed { layout: Layout {}, items, fixed_cost: 0 }
   var even_by_cost = Map<Int, List<EvenTrait>>(), uneven = List<Column>()
   for column in study.columns {
@@ -98,7 +100,7 @@ fn Packed.add_bit_block(edit self, traits: [EvenTrait], cost: Int) {
       }
     }
 
-    @items[item].bits.append(rows)
+    @items[item].add_bits(rows)
   }
 }
 
@@ -108,9 +110,15 @@ fn Packed.add_lane_block(edit self, columns: [Column]) {
   state_count = columns[columns.size - 1].table.state_count()
   var costs = List.filled<Lanes>(state_count * state_count, [0; lane_count])
   for lane, column in columns {
+    invariant is_bounded(costs)
+
     last = column.table.state_count() - 1
     for from in 0..state_count {
+      invariant is_bounded(costs)
+
       for to in 0..state_count {
+        invariant is_bounded(costs)
+
         costs[from * state_count + to][lane] =
           u32(column.table.costs[min(from, last)][min(to, last)])
       }
@@ -120,14 +128,20 @@ fn Packed.add_lane_block(edit self, columns: [Column]) {
   for item in 0..@items.size {
     var rows = List.filled<Lanes>(state_count, [0; lane_count])
     for lane, column in columns {
+      invariant is_bounded(rows)
+
       known = column.observed[item] else continue
-      for from in 0..state_count { rows[from][lane] = costs[from * state_count + known][lane] }
+      for from in 0..state_count {
+        invariant is_bounded(rows)
+
+        rows[from][lane] = costs[from * state_count + known][lane]
+      }
     }
 
-    @items[item].lanes.append(rows)
+    @items[item].add_lanes(rows)
   }
 
-  @layout.lane_blocks.push(LaneBlock { state_count, costs })
+  @layout.lane_blocks.push(LaneBlock(state_count, costs))
 }
 
 // The score of the tree that has just these two items.

@@ -4,6 +4,10 @@
 // Traits whose changes all cost the same use Fitch's algorithm, 256 at a time. The others use
 // Sankoff's, 16 at a time.
 
+part proofs/lanes
+
+import ./traits { Cost, max_cost }
+
 // How many traits a block of each kind holds.
 pub const bit_count = 256
 pub const lane_count = 16
@@ -17,17 +21,35 @@ pub type Lanes = [u32; lane_count]
 // Each list has a row for each state of each block. A bit says that the state is among the cheapest
 // for the subtree's root. A lane says how much more the subtree and its branch cost than they have
 // to, if the far end of the branch has that state.
-pub data Profile { bits: List<Bits> = [], lanes: List<Lanes> = [] }
+pub type Profile { pub readonly bits: List<Bits> = [], pub readonly lanes: List<Lanes> = [] }
+  claim is_bounded(@lanes)
+
+pub fn Profile.new() -> Profile { Profile {} }
+
+pub fn Profile.add_bits(edit self, take rows: List<Bits>) { @bits.append(rows) }
+
+pub fn Profile.add_lanes(edit self, take rows: List<Lanes>) {
+  proved require is_bounded(rows)
+
+  @lanes.append(rows)
+}
 
 pub fn Profile.copy_from(edit self, other: Profile) {
   @bits.copy_from(other.bits)
   @lanes.copy_from(other.lanes)
 }
 
-pub data BitBlock { state_count: Size, cost: Int }
+pub data BitBlock { state_count: Size, cost: Cost }
 
 // Its costs have a row for each pair of states.
-pub data LaneBlock { state_count: Size, costs: List<Lanes> }
+pub type LaneBlock { pub readonly state_count: Size, pub readonly costs: List<Lanes> }
+  claim is_bounded(@costs)
+
+pub fn LaneBlock.new(state_count: Size, take costs: List<Lanes>) -> LaneBlock {
+  proved require is_bounded(costs)
+
+  LaneBlock { state_count, costs }
+}
 
 // What a profile's rows mean.
 pub data Layout { bit_blocks: List<BitBlock> = [], lane_blocks: List<LaneBlock> = [] }
@@ -43,6 +65,8 @@ pub simd fn Layout.join(self, a: Profile, b: Profile, edit out: Profile) {
 
   start = 0
   for block in @lane_blocks {
+    invariant is_bounded(out.lanes)
+
     end = start + block.state_count
     join_lanes(block.costs, a.lanes[start..end], b.lanes[start..end], edit out.lanes[start..end])
     start = end
@@ -115,18 +139,46 @@ inline fn count_misfits(a: [Bits], b: [Bits], piece: [Bits]) -> Int {
 
 inline fn join_lanes(costs: [Lanes], a: [Lanes], b: [Lanes], edit out: [Lanes]) {
   require b.size == a.size, out.size == a.size
+  proved require is_bounded(costs) and is_bounded(a) and is_bounded(b)
+
+  claim joins_lanes(costs, a, b, out) and is_bounded(out)
 
   lowest = lowest_sum(a, b)
   for from in 0..a.size {
+    invariant every done in 0..from {
+      every k in 0..lane_count {
+        out[done][k] == lane_increase(a, b, rows_from(costs, done * a.size, a.size), k) <= max_cost
+      }
+    }
+
     costs_from = costs[from * a.size..][..a.size]
+    prove costs_from == rows_from(costs, from * a.size, a.size) and is_bounded(costs_from)
     var row: Lanes = [u32.max_value(); lane_count]
     for to in 0..a.size {
+      invariant every k in 0..lane_count { row[k] == least_sum(a, b, costs_from, k, to) }
+
       for k in 0..lane_count {
+        invariant every j in 0..lane_count {
+          row[j] == least_sum(a, b, costs_from, j, to + Int(j < k))
+        }
+
         row[k] = min(row[k], costs_from[to][k] +% a[to][k] +% b[to][k])
       }
     }
 
-    for k in 0..lane_count { row[k] = row[k] -% lowest[k] }
+    for k in 0..lane_count {
+      invariant every j in 0..lane_count {
+        row[j]
+          == if j < k {
+            lane_increase(a, b, costs_from, j)
+          } else {
+            least_sum(a, b, costs_from, j, a.size)
+          }
+      }
+
+      prove lane_increase(a, b, costs_from, k) == row[k] - lowest[k]
+      row[k] = row[k] -% lowest[k]
+    }
 
     out[from] = row
   }
@@ -134,10 +186,22 @@ inline fn join_lanes(costs: [Lanes], a: [Lanes], b: [Lanes], edit out: [Lanes]) 
 
 inline fn lane_cost(a: [Lanes], b: [Lanes], piece: [Lanes]) -> Int {
   require b.size == a.size, piece.size == a.size
+  proved require is_bounded(a) and is_bounded(b) and is_bounded(piece)
+
+  claim result == lanes_increase(a, b, piece)
 
   var before: Lanes = [u32.max_value(); lane_count], after: Lanes = [u32.max_value(); lane_count]
   for state in 0..a.size {
+    invariant every k in 0..lane_count {
+      before[k] == least_sum(a, b, [], k, state) and after[k] == least_sum(a, b, piece, k, state)
+    }
+
     for k in 0..lane_count {
+      invariant every j in 0..lane_count {
+        before[j] == least_sum(a, b, [], j, state + Int(j < k))
+          and after[j] == least_sum(a, b, piece, j, state + Int(j < k))
+      }
+
       both = a[state][k] +% b[state][k]
       before[k] = min(before[k], both)
       after[k] = min(after[k], both +% piece[state][k])
@@ -145,17 +209,31 @@ inline fn lane_cost(a: [Lanes], b: [Lanes], piece: [Lanes]) -> Int {
   }
 
   var total = 0
-  for k in 0..lane_count { total += after[k] -% before[k] }
+  for k in 0..lane_count {
+    invariant total == range_list(0, k).sum(j => lane_increase(a, b, piece, j))
+
+    prove lane_increase(a, b, piece, k) == after[k] - before[k]
+    total += after[k] -% before[k]
+  }
 
   total
 }
 
 inline fn lowest_sum(a: [Lanes], b: [Lanes]) -> Lanes {
   require b.size == a.size
+  proved require is_bounded(a) and is_bounded(b)
+
+  claim every k in 0..lane_count { result[k] == least_sum(a, b, [], k, a.size) }
 
   var lowest: Lanes = [u32.max_value(); lane_count]
   for state in 0..a.size {
-    for k in 0..lane_count { lowest[k] = min(lowest[k], a[state][k] +% b[state][k]) }
+    invariant every k in 0..lane_count { lowest[k] == least_sum(a, b, [], k, state) }
+
+    for k in 0..lane_count {
+      invariant every j in 0..lane_count { lowest[j] == least_sum(a, b, [], j, state + Int(j < k)) }
+
+      lowest[k] = min(lowest[k], a[state][k] +% b[state][k])
+    }
   }
 
   lowest
