@@ -4,7 +4,7 @@
 // Traits whose changes all cost the same use Fitch's algorithm, 256 at a time. The others use
 // Sankoff's, 16 at a time.
 
-part proofs/lanes
+part proofs/bits, proofs/blocks, proofs/lanes
 
 import ./traits { Cost, max_cost }
 
@@ -56,19 +56,38 @@ pub data Layout { bit_blocks: List<BitBlock> = [], lane_blocks: List<LaneBlock> 
 
 // Sets `out` to the profile of the subtree whose two halves are `a` and `b`.
 pub simd fn Layout.join(self, a: Profile, b: Profile, edit out: Profile) {
+  claim @joins(a, b, out)
+
   var start = 0
-  for block in @bit_blocks {
+  for at, block in @bit_blocks {
+    invariant start == @bits_before(at)
+    invariant every done in 0..at {
+      joins_bits(@bit_rows(a.bits, done), @bit_rows(b.bits, done), @bit_rows(out.bits, done))
+    }
+
+    spec before = out.bits
     end = start + block.state_count
     join_bits(a.bits[start..end], b.bits[start..end], edit out.bits[start..end])
+    prove every done in 0..at { @bit_rows(out.bits, done) == @bit_rows(before, done) }
     start = end
   }
 
   start = 0
-  for block in @lane_blocks {
-    invariant is_bounded(out.lanes)
+  for at, block in @lane_blocks {
+    invariant start == @lanes_before(at) and is_bounded(out.lanes)
+    invariant every done in 0..at {
+      joins_lanes(
+        @lane_blocks[done].costs,
+        @lane_rows(a.lanes, done),
+        @lane_rows(b.lanes, done),
+        @lane_rows(out.lanes, done),
+      )
+    }
 
+    spec before = out.lanes
     end = start + block.state_count
     join_lanes(block.costs, a.lanes[start..end], b.lanes[start..end], edit out.lanes[start..end])
+    prove every done in 0..at { @lane_rows(out.lanes, done) == @lane_rows(before, done) }
     start = end
   }
 }
@@ -76,19 +95,32 @@ pub simd fn Layout.join(self, a: Profile, b: Profile, edit out: Profile) {
 // What it adds to the score to graft `piece` onto the branch between `a` and `b`. Once that's known
 // to be above `limit`, it may return any number above `limit`.
 pub simd fn Layout.graft_cost(self, a: Profile, b: Profile, piece: Profile, limit: Int) -> Int {
+  claim result == @increase(a, b, piece) or limit < result <= @increase(a, b, piece)
+
   var total = 0, start = 0
-  for block in @bit_blocks {
+  for at, block in @bit_blocks {
+    invariant start == @bits_before(at) and total == @bit_increase(a, b, piece, at)
+
     end = start + block.state_count
     count = count_misfits(a.bits[start..end], b.bits[start..end], piece.bits[start..end])
     total += count * block.cost
+    prove total
+      == @bit_increase(a, b, piece, at + 1)
+      <= @bit_increase(a, b, piece, @bit_blocks.size)
     if total > limit { return total }
     start = end
   }
 
+  spec for_bits = total
   start = 0
-  for block in @lane_blocks {
+  for at, block in @lane_blocks {
+    invariant start == @lanes_before(at) and total == for_bits + @lane_increase(a, b, piece, at)
+
     end = start + block.state_count
     total += lane_cost(a.lanes[start..end], b.lanes[start..end], piece.lanes[start..end])
+    prove total - for_bits
+      == @lane_increase(a, b, piece, at + 1)
+      <= @lane_increase(a, b, piece, @lane_blocks.size)
     if total > limit { return total }
     start = end
   }
@@ -100,12 +132,22 @@ pub simd fn Layout.graft_cost(self, a: Profile, b: Profile, piece: Profile, limi
 inline fn join_bits(a: [Bits], b: [Bits], edit out: [Bits]) {
   require b.size == a.size, out.size == a.size
 
+  claim joins_bits(a, b, out)
+
   var agree: Bits = [0; 4]
   for state in 0..a.size {
+    invariant every k in 0..4 { agree[k] == agreement(a, b, b, k, state) }
+
     for k in 0..4 { agree[k] |= a[state][k] & b[state][k] }
   }
 
   for state in 0..a.size {
+    invariant every done in 0..state {
+      every k in 0..4 {
+        out[done][k] == joined_word(a[done][k], b[done][k], agree[k])
+      }
+    }
+
     var row: Bits = [0; 4]
     for k in 0..4 {
       row[k] = (a[state][k] & b[state][k]) | (~agree[k] & (a[state][k] | b[state][k]))
@@ -113,14 +155,24 @@ inline fn join_bits(a: [Bits], b: [Bits], edit out: [Bits]) {
 
     out[state] = row
   }
+
+  proof joins_by_bits(a, b, out)
 }
 
 // The number of traits in which the piece has no state in common with the join of `a` and `b`.
 inline fn count_misfits(a: [Bits], b: [Bits], piece: [Bits]) -> Int {
   require b.size == a.size, piece.size == a.size
 
+  claim result == misfits(a, b, piece, bit_count)
+
   var agree: Bits = [0; 4], fits_both: Bits = [0; 4], fits_either: Bits = [0; 4]
   for state in 0..a.size {
+    invariant every k in 0..4 {
+      agree[k] == agreement(a, b, b, k, state)
+        and fits_both[k] == agreement(a, b, piece, k, state)
+        and fits_either[k] == agreement(a, a, piece, k, state) | agreement(b, b, piece, k, state)
+    }
+
     for k in 0..4 {
       both = a[state][k] & b[state][k]
       agree[k] |= both
@@ -131,6 +183,9 @@ inline fn count_misfits(a: [Bits], b: [Bits], piece: [Bits]) -> Int {
 
   var count = 0
   for k in 0..4 {
+    invariant count == misfits(a, b, piece, k * 64)
+
+    proof counts_a_word(a, b, piece, k, 64)
     count += (~(fits_both[k] | (~agree[k] & fits_either[k]))).count_ones()
   }
 

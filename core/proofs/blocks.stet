@@ -1,0 +1,85 @@
+// Where each block's rows lie in a profile, and what `join` and `graft_cost` do with them all.
+
+part of profiles
+
+pub spec fn Layout.bits_before(self, at: Int) -> Int {
+  rows_before(@bit_blocks.map(block => Int(block.state_count)), at)
+}
+
+pub spec fn Layout.lanes_before(self, at: Int) -> Int {
+  rows_before(@lane_blocks.map(block => Int(block.state_count)), at)
+}
+
+pub spec fn rows_before(sizes: [Int], at: Int) -> Int {
+  decreases at
+
+  claim result >= 0
+
+  if not 0 < at <= sizes.size { 0 } else { rows_before(sizes, at - 1) + max(sizes[at - 1], 0) }
+}
+
+pub proof fn blocks_are_in_order(sizes: [Int], earlier: Int, later: Int) {
+  require 0 <= earlier < later <= sizes.size
+
+  about rows_before(sizes, earlier), rows_before(sizes, later)
+
+  decreases later
+
+  claim rows_before(sizes, earlier) + sizes[earlier] <= rows_before(sizes, later)
+
+  if earlier < later - 1 { blocks_are_in_order(sizes, earlier, later - 1) }
+}
+
+pub spec fn Layout.bit_rows(self, bits: [Bits], at: Int) -> [Bits] {
+  if not 0 <= at < @bit_blocks.size { return [] }
+  rows_from(bits, @bits_before(at), @bit_blocks[at].state_count)
+}
+
+pub spec fn Layout.lane_rows(self, lanes: [Lanes], at: Int) -> [Lanes] {
+  if not 0 <= at < @lane_blocks.size { return [] }
+  rows_from(lanes, @lanes_before(at), @lane_blocks[at].state_count)
+}
+
+pub spec fn Layout.joins(self, a: Profile, b: Profile, out: Profile) -> Bool {
+  (every at in 0..@bit_blocks.size {
+    joins_bits(@bit_rows(a.bits, at), @bit_rows(b.bits, at), @bit_rows(out.bits, at))
+  })
+    and every at, block in @lane_blocks {
+      joins_lanes(
+        block.costs,
+        @lane_rows(a.lanes, at),
+        @lane_rows(b.lanes, at),
+        @lane_rows(out.lanes, at),
+      )
+    }
+}
+
+pub spec fn Layout.increase(self, a: Profile, b: Profile, piece: Profile) -> Int {
+  @bit_increase(a, b, piece, @bit_blocks.size) + @lane_increase(a, b, piece, @lane_blocks.size)
+}
+
+// What the first `count` blocks add.
+pub spec fn Layout.bit_increase(self, a: Profile, b: Profile, piece: Profile, count: Int) -> Int {
+  decreases count
+
+  claim result >= 0
+
+  if not 0 < count <= @bit_blocks.size { return 0 }
+
+  at = count - 1
+  found =
+    misfits(@bit_rows(a.bits, at), @bit_rows(b.bits, at), @bit_rows(piece.bits, at), bit_count)
+  @bit_increase(a, b, piece, at) + found * @bit_blocks[at].cost
+}
+
+pub spec fn Layout.lane_increase(self, a: Profile, b: Profile, piece: Profile, count: Int) -> Int {
+  decreases count
+
+  claim result >= 0
+
+  if not 0 < count <= @lane_blocks.size { return 0 }
+
+  at = count - 1
+  @lane_increase(a, b, piece, at)
+    + lanes_increase(@lane_rows(a.lanes, at), @lane_rows(b.lanes, at), @lane_rows(piece.lanes, at))
+}
