@@ -1,9 +1,13 @@
 // Packs a study's traits into profiles, leaving out whatever costs the same in every tree.
 
+part proofs/packing
+
+import ./clades { Clade, Site }
 import ./profiles {
-  BitBlock, Bits, LaneBlock, Lanes, Layout, Profile, bit_count, is_bounded, lane_count,
+  BitBlock, Bits, LaneBlock, Lanes, Layout, Profile, bit_count, cell, fits, is_bounded, lane_count,
 }
 import ./study { Column, Study }
+import ./traits { Cost, max_cost }
 
 pub data Packed {
   layout: Layout,
@@ -13,13 +17,22 @@ pub data Packed {
   fixed_cost: Int,
 }
 
+pub spec fn Packed.describes_items(self) -> Bool {
+  every item, profile in @items {
+    @layout.fits(profile) and @layout.describes(profile, :item(item))
+  }
+}
+
 // A trait whose changes all cost the same, with its states renumbered.
-type EvenTrait { state_count: Size, observed: List<Size?> }
+type EvenTrait { state_count: Size, cost: Cost, observed: List<Size?> }
+  where state_count > 0 and every known in observed { (known else 0) < state_count }
 
 pub fn pack(study: Study) -> Packed {
+  claim result.items.size == study.names.size and result.describes_items()
+
   items = List.filled(study.item_count(), Profile())
   var packed = Packed { layout: Layout {}, items, fixed_cost: 0 }
-  var even_by_cost = Map<Int, List<EvenTrait>>(), uneven = List<Column>()
+  var evens = List<EvenTrait>(), uneven = List<Column>()
   for column in study.columns {
     counts = state_counts(column)
     cost = even_cost(column, counts) else {
@@ -27,25 +40,52 @@ pub fn pack(study: Study) -> Packed {
       continue
     }
 
-    // A state that only one item has takes one change wherever that item goes, unless it's the
-    // state that the whole tree starts from.
-    even = without_lone_states(column, counts)
-    lone_count = counts.count(count => count == 1)
-    packed.fixed_cost += cost
-      * if even.state_count == 0 { max(lone_count - 1, 0) } else { lone_count }
-    if even.state_count > 1 and cost > 0 { even_by_cost.get_or_insert(cost, []).push(even) }
+    (even, lone_count) = without_lone_states(column, counts, cost)
+    packed.fixed_cost += cost * lone_count
+    if even.state_count > 1 and cost > 0 { evens.push(even) }
   }
 
-  // A block has as many rows as its widest trait, so traits of like width go together.
-  for cost, traits in even_by_cost {
-    by_width = traits.sorted_by(even => even.state_count)
-    for block in by_width.chunks(bit_count) { packed.add_bit_block(block, cost) }
+  for entry in evens.group_by(even => even.cost).entry_list() {
+    invariant packed.items.size == study.names.size and packed.describes_items()
+
+    packed.add_bit_blocks(entry.value, entry.key)
   }
 
-  uneven.sort_by(column => column.table.state_count())
-  for block in uneven.chunks(lane_count) { packed.add_lane_block(block) }
-
+  packed.add_lane_blocks(uneven)
   packed
+}
+
+// A block has as many rows as its widest trait, so traits of like width go together.
+fn Packed.add_bit_blocks(edit self, traits: [EvenTrait], cost: Cost) {
+  proved require @describes_items() and every even in traits { even.cost == cost > 0 }
+
+  claim @describes_items() and @items.size == old @items.size
+
+  by_width = traits.sorted_by(even => even.state_count)
+  var start = 0
+  while start < by_width.size {
+    invariant @describes_items() and @items.size == old @items.size
+
+    end = min(start + bit_count, by_width.size)
+    @add_bit_block(by_width[start..end], cost)
+    start = end
+  }
+}
+
+fn Packed.add_lane_blocks(edit self, columns: [Column]) {
+  proved require @describes_items()
+
+  claim @describes_items() and @items.size == old @items.size
+
+  by_width = columns.sorted_by(column => column.values.size)
+  var start = 0
+  while start < by_width.size {
+    invariant @describes_items() and @items.size == old @items.size
+
+    end = min(start + lane_count, by_width.size)
+    @add_lane_block(by_width[start..end])
+    start = end
+  }
 }
 
 // How many items have each state.
@@ -61,7 +101,7 @@ fn state_counts(column: Column) -> List<Int> {
 // The cost of each change that a cheapest history needs, if they're all the same. If the items have
 // just two states, no third one helps. If they have more, one that no item has might lie between
 // them.
-fn even_cost(column: Column, counts: [Int]) -> Int? {
+fn even_cost(column: Column, counts: [Int]) -> Cost? {
   costs = column.table.costs
   seen = List.filled_by(counts.size, state => state).filter(state => counts[state] > 0)
   [a, b, ..] = seen else return 0
@@ -75,73 +115,166 @@ fn even_cost(column: Column, counts: [Int]) -> Int? {
   cost
 }
 
-// Treats a state that only one item has as unknown.
-fn without_lone_states(column: Column, counts: [Int]) -> EvenTrait {
-  var numbers = List.filled<Size?>(counts.size, none), state_count: Size = 0
+// A state that only one item has takes one change wherever that item goes, unless it's the state
+// that the whole tree starts from. Treats those as unknown, and also returns how many there are.
+fn without_lone_states(column: Column, counts: [Int], cost: Cost) -> (EvenTrait, Int) {
+  claim result.0.cost == cost
+
+  commonest = counts.find_max_by(count => count) else panic("a trait has a state")
+  var kept = List<Size>()
   for state, count in counts {
-    if count < 2 { continue }
-    numbers[state] = state_count
-    state_count += 1
+    if count > 1 or state == commonest { kept.push(state) }
   }
 
-  EvenTrait { state_count, observed: column.observed.map(known => numbers[try known]) }
+  observed = column.observed.map(known => number_of(known, kept))
+  lone_count = column.observed.count(known => known is some(state) and not kept.has(state))
+  (EvenTrait { state_count: kept.size, cost, observed }, lone_count)
+}
+
+fn number_of(known: Size?, kept: [Size]) -> Size? { Size(try kept.find(try known)) }
+
+// The traits have to be sorted by their number of states.
+fn Packed.add_bit_block(edit self, traits: [EvenTrait], cost: Cost) {
+  proved require 0 < traits.size <= bit_count and cost > 0 and @describes_items()
+  proved require every even in traits { even.state_count <= traits[traits.size - 1].state_count }
+
+  claim @describes_items() and @items.size == old @items.size
+  claim profiles.bit_sites(@layout.bit_blocks)
+    == profiles.bit_sites(old @layout.bit_blocks)
+      + bit_sites(traits, traits[traits.size - 1].state_count, cost)
+  claim identical(@layout.lane_blocks, old @layout.lane_blocks)
+
+  state_count = traits[traits.size - 1].state_count
+  block = BitBlock(state_count, cost, proof_only(bit_sites(traits, state_count, cost)))
+  @layout.bit_blocks.push(block)
+  for item in 0..@items.size {
+    invariant @items.size == old @items.size
+    invariant every at in 0..item {
+      @layout.fits(@items[at]) and @layout.describes(@items[at], :item(at))
+    }
+
+    invariant every at in item..@items.size { @items[at] == (old @items)[at] }
+
+    rows = item_bits(traits, state_count, item)
+    proof bits_describe_item(block, traits, rows, item)
+    @items[item].add_bits(rows)
+    proof profiles.takes_bit_block(
+      old @layout,
+      @layout,
+      (old @items)[item],
+      @items[item],
+      :item(item),
+    )
+  }
 }
 
 // An unknown value fits every state, and so does a bit that no trait uses.
-fn Packed.add_bit_block(edit self, traits: [EvenTrait], cost: Int) {
-  state_count = traits[traits.size - 1].state_count
-  @layout.bit_blocks.push(BitBlock { state_count, cost })
-  for item in 0..@items.size {
-    var rows = List.filled<Bits>(state_count, [u64.max_value(); 4])
-    for position, even in traits {
-      known = even.observed[item] else continue
-      for state in 0..state_count {
-        if state != known { rows[state][position / 64] &= ~(u64(1) << (position % 64)) }
+fn item_bits(traits: [EvenTrait], state_count: Size, item: Size) -> List<Bits> {
+  claim are_item_bits(result, traits, state_count, item)
+
+  var rows = List.filled<Bits>(state_count, [u64.max_value(); 4])
+  for position, even in traits {
+    invariant are_item_bits(rows, traits[..position], state_count, item)
+
+    known = even.observed[item] else continue
+    spec before = rows
+    for state in 0..state_count {
+      invariant rows.size == state_count and every each in 0..state_count {
+        every bit in 0..bit_count {
+          fits(rows, each, bit)
+            == (fits(before, each, bit)
+              and not (bit == position and each < state and each != known))
+        }
       }
+
+      if state != known { rows[state][position / 64] &= ~(u64(1) << (position % 64)) }
+    }
+  }
+
+  rows
+}
+
+// The columns have to be sorted by their number of states.
+fn Packed.add_lane_block(edit self, columns: [Column]) {
+  spec widest = columns[columns.size - 1].values.size
+
+  proved require 0 < columns.size <= lane_count and @describes_items()
+  proved require every column in columns { column.values.size <= widest }
+
+  claim @describes_items() and @items.size == old @items.size
+  claim profiles.lane_sites(@layout.lane_blocks)
+    == profiles.lane_sites(old @layout.lane_blocks) + lane_sites(columns, widest)
+  claim identical(@layout.bit_blocks, old @layout.bit_blocks)
+
+  state_count = columns[columns.size - 1].table.state_count()
+  var costs = List<Lanes>()
+  for pair in 0..state_count * state_count {
+    invariant costs.size == pair
+    invariant every at, row in costs { are_costs(row, columns, at / state_count, at % state_count) }
+
+    costs.push(lane_costs(columns, pair / state_count, pair % state_count))
+  }
+
+  proof costs_are_of_sites(columns, state_count, costs)
+  @layout.lane_blocks.push(
+    LaneBlock(state_count, costs, proof_only(lane_sites(columns, state_count)))
+  )
+  spec block = @layout.lane_blocks[@layout.lane_blocks.size - 1]
+  for item in 0..@items.size {
+    invariant @items.size == old @items.size
+    invariant every at in 0..item {
+      @layout.fits(@items[at]) and @layout.describes(@items[at], :item(at))
     }
 
-    @items[item].add_bits(rows)
+    invariant every at in item..@items.size { @items[at] == (old @items)[at] }
+
+    rows = List.filled_by(state_count, from => item_lanes(columns, from, item))
+    proof lanes_describe_item(block, columns, rows, item)
+    @items[item].add_lanes(rows)
+    proof profiles.takes_lane_block(
+      old @layout,
+      @layout,
+      (old @items)[item],
+      @items[item],
+      :item(item),
+    )
   }
 }
 
-// An unknown value costs nothing from any state, and nor does a lane that no trait uses. A trait
-// with too few states is filled up with copies of its last, which changes no score.
-fn Packed.add_lane_block(edit self, columns: [Column]) {
-  state_count = columns[columns.size - 1].table.state_count()
-  var costs = List.filled<Lanes>(state_count * state_count, [0; lane_count])
+// A lane that no trait uses costs nothing.
+fn lane_costs(columns: [Column], from: Size, to: Size) -> Lanes {
+  claim are_costs(result, columns, from, to)
+
+  var row: Lanes = [0; lane_count]
   for lane, column in columns {
-    invariant is_bounded(costs)
+    invariant are_costs(row, columns[..lane], from, to)
 
-    last = column.table.state_count() - 1
-    for from in 0..state_count {
-      invariant is_bounded(costs)
-
-      for to in 0..state_count {
-        invariant is_bounded(costs)
-
-        costs[from * state_count + to][lane] =
-          u32(column.table.costs[min(from, last)][min(to, last)])
-      }
-    }
+    row[lane] = padded_cost(column, from, to)
   }
 
-  for item in 0..@items.size {
-    var rows = List.filled<Lanes>(state_count, [0; lane_count])
-    for lane, column in columns {
-      invariant is_bounded(rows)
+  row
+}
 
-      known = column.observed[item] else continue
-      for from in 0..state_count {
-        invariant is_bounded(rows)
+// An unknown value costs nothing from any state.
+fn item_lanes(columns: [Column], from: Size, item: Size) -> Lanes {
+  claim are_item_lanes(result, columns, from, item)
 
-        rows[from][lane] = costs[from * state_count + known][lane]
-      }
-    }
+  var row: Lanes = [0; lane_count]
+  for lane, column in columns {
+    invariant are_item_lanes(row, columns[..lane], from, item)
 
-    @items[item].add_lanes(rows)
+    if column.observed[item] is some(known) { row[lane] = padded_cost(column, from, known) }
   }
 
-  @layout.lane_blocks.push(LaneBlock(state_count, costs))
+  row
+}
+
+// A trait with too few states is filled up with copies of its last, which changes no score.
+fn padded_cost(column: Column, from: Size, to: Size) -> u32 {
+  claim result == site_of(column).cost(from, to) <= max_cost
+
+  last = column.table.state_count() - 1
+  u32(column.table.costs[min(from, last)][min(to, last)])
 }
 
 // The score of the tree that has just these two items.

@@ -4,8 +4,9 @@
 // Traits whose changes all cost the same use Fitch's algorithm, 256 at a time. The others use
 // Sankoff's, 16 at a time.
 
-part proofs/bits, proofs/blocks, proofs/lanes
+part proofs/bits, proofs/blocks, proofs/lanes, proofs/profiles
 
+import ./clades { Clade, Site, score }
 import ./traits { Cost, max_cost }
 
 // How many traits a block of each kind holds.
@@ -26,10 +27,16 @@ pub type Profile { pub readonly bits: List<Bits> = [], pub readonly lanes: List<
 
 pub fn Profile.new() -> Profile { Profile {} }
 
-pub fn Profile.add_bits(edit self, take rows: List<Bits>) { @bits.append(rows) }
+pub fn Profile.add_bits(edit self, take rows: List<Bits>) {
+  claim @bits == old @bits + rows
+
+  @bits.append(rows)
+}
 
 pub fn Profile.add_lanes(edit self, take rows: List<Lanes>) {
   proved require is_bounded(rows)
+
+  claim @lanes == old @lanes + rows
 
   @lanes.append(rows)
 }
@@ -39,20 +46,49 @@ pub fn Profile.copy_from(edit self, other: Profile) {
   @lanes.copy_from(other.lanes)
 }
 
-pub data BitBlock { state_count: Size, cost: Cost }
+// A block's sites are the traits that its bits or lanes stand for.
+pub type BitBlock {
+  pub readonly state_count: Size,
+  pub readonly cost: Cost,
+  pub readonly sites: ProofOnly<List<Site>>,
+}
+  claim are_bit_sites(@sites, @state_count, @cost)
 
-// Its costs have a row for each pair of states.
-pub type LaneBlock { pub readonly state_count: Size, pub readonly costs: List<Lanes> }
-  claim is_bounded(@costs)
+pub fn BitBlock.new(state_count: Size, cost: Cost, take sites: ProofOnly<List<Site>>) -> BitBlock {
+  proved require are_bit_sites(sites, state_count, cost)
 
-pub fn LaneBlock.new(state_count: Size, take costs: List<Lanes>) -> LaneBlock {
-  proved require is_bounded(costs)
+  BitBlock { state_count, cost, sites }
+}
 
-  LaneBlock { state_count, costs }
+pub type LaneBlock {
+  pub readonly state_count: Size,
+  // A row for each pair of states.
+  pub readonly costs: List<Lanes>,
+  pub readonly sites: ProofOnly<List<Site>>,
+}
+  claim are_lane_sites(@sites, @state_count, @costs)
+
+pub fn LaneBlock.new(
+  state_count: Size,
+  take costs: List<Lanes>,
+  take sites: ProofOnly<List<Site>>,
+) -> LaneBlock {
+  proved require are_lane_sites(sites, state_count, costs)
+
+  LaneBlock { state_count, costs, sites }
 }
 
 // What a profile's rows mean.
 pub data Layout { bit_blocks: List<BitBlock> = [], lane_blocks: List<LaneBlock> = [] }
+
+pub spec fn Layout.sites(self) -> [Site] { bit_sites(@bit_blocks) + lane_sites(@lane_blocks) }
+
+// Whether the profile sums up this clade, for every site. `joins_clades` shows that `join` keeps
+// that true, and `grafts_clade` that `graft_cost` then gives just what the score rises by.
+pub spec fn Layout.describes(self, profile: Profile, clade: Clade) -> Bool {
+  (every at, block in @bit_blocks { block.describes(@bit_rows(profile.bits, at), clade) })
+    and every at, block in @lane_blocks { block.describes(@lane_rows(profile.lanes, at), clade) }
+}
 
 // Sets `out` to the profile of the subtree whose two halves are `a` and `b`.
 pub simd fn Layout.join(self, a: Profile, b: Profile, edit out: Profile) {

@@ -83,3 +83,89 @@ pub spec fn Layout.lane_increase(self, a: Profile, b: Profile, piece: Profile, c
   @lane_increase(a, b, piece, at)
     + lanes_increase(@lane_rows(a.lanes, at), @lane_rows(b.lanes, at), @lane_rows(piece.lanes, at))
 }
+
+// Whether the profile has just the rows that the blocks take up.
+pub spec fn Layout.fits(self, profile: Profile) -> Bool {
+  profile.bits.size == @bits_before(@bit_blocks.size)
+    and profile.lanes.size == @lanes_before(@lane_blocks.size)
+}
+
+proof fn ignores_later_blocks(sizes: [Int], more: [Int], at: Int) {
+  require sizes.is_prefix_of(more), at <= sizes.size
+  decreases at
+
+  claim rows_before(more, at) == rows_before(sizes, at)
+
+  if at > 0 { ignores_later_blocks(sizes, more, at - 1) }
+}
+
+// A profile that gets the rows for a new block still describes its clade.
+pub proof fn takes_bit_block(
+  before: Layout,
+  after: Layout,
+  was: Profile,
+  now: Profile,
+  clade: Clade,
+) {
+  spec count = before.bit_blocks.size
+
+  require before.fits(was), before.describes(was, clade)
+  require after.bit_blocks.size == count + 1,
+    identical(after.bit_blocks[..count], before.bit_blocks)
+  require identical(after.lane_blocks, before.lane_blocks), now.lanes == was.lanes
+  require was.bits.is_prefix_of(now.bits),
+    after.bit_blocks[count].describes(now.bits[was.bits.size..], clade)
+
+  claim after.fits(now) and after.describes(now, clade)
+
+  prove every at in 0..=count { after.bits_before(at) == before.bits_before(at) } by {
+    ignores_later_blocks(
+      before.bit_blocks.map(block => Int(block.state_count)),
+      after.bit_blocks.map(block => Int(block.state_count)),
+      at,
+    )
+  }
+
+  prove every at in 0..count {
+    after.bit_rows(now.bits, at) == before.bit_rows(was.bits, at)
+  } by {
+    prove before.bits_before(at) + before.bit_blocks[at].state_count <= before.bits_before(count)
+  }
+
+  prove after.bit_rows(now.bits, count) == now.bits[was.bits.size..]
+}
+
+pub proof fn takes_lane_block(
+  before: Layout,
+  after: Layout,
+  was: Profile,
+  now: Profile,
+  clade: Clade,
+) {
+  spec count = before.lane_blocks.size
+
+  require before.fits(was), before.describes(was, clade)
+  require after.lane_blocks.size == count + 1,
+    identical(after.lane_blocks[..count], before.lane_blocks)
+  require identical(after.bit_blocks, before.bit_blocks), now.bits == was.bits
+  require was.lanes.is_prefix_of(now.lanes),
+    after.lane_blocks[count].describes(now.lanes[was.lanes.size..], clade)
+
+  claim after.fits(now) and after.describes(now, clade)
+
+  prove every at in 0..=count { after.lanes_before(at) == before.lanes_before(at) } by {
+    ignores_later_blocks(
+      before.lane_blocks.map(block => Int(block.state_count)),
+      after.lane_blocks.map(block => Int(block.state_count)),
+      at,
+    )
+  }
+
+  prove every at in 0..count {
+    after.lane_rows(now.lanes, at) == before.lane_rows(was.lanes, at)
+  } by {
+    prove before.lanes_before(at) + before.lane_blocks[at].state_count <= before.lanes_before(count)
+  }
+
+  prove after.lane_rows(now.lanes, count) == now.lanes[was.lanes.size..]
+}
