@@ -18,6 +18,11 @@ pub spec fn Clade.uses(self, wanted: Int) -> Int {
   }
 }
 
+// Whether it has each of the items exactly once.
+pub spec fn Clade.has_all(self, item_count: Int) -> Bool {
+  every item in 0..item_count { @uses(item) == 1 }
+}
+
 // A trait as the search sees it, which may have more or fewer states than the caller gave it.
 pub spec data Site { count: Int, prices: Prices, observed: List<Size?> }
 
