@@ -2,10 +2,12 @@
 
 part proofs/packing
 
-import ./clades { Clade, Site }
+import ./clades { Clade, Site, score }
+import ./lone_states { holders, is_kept, is_lone, keeps }
 import ./profiles {
   BitBlock, Bits, LaneBlock, Lanes, Layout, Profile, bit_count, cell, fits, is_bounded, lane_count,
 }
+import ./shortcuts { evened }
 import ./study { Column, Study }
 import ./traits { Cost, max_cost }
 
@@ -23,17 +25,35 @@ pub spec fn Packed.describes_items(self) -> Bool {
   }
 }
 
+// The score that the search gives a tree.
+pub spec fn Packed.score(self, clade: Clade) -> Int { @fixed_cost + score(@layout.sites(), clade) }
+
+// Whether it gives every tree of the study's items the score that the study does.
+pub spec fn Packed.is_of(self, study: Study) -> Bool {
+  @items.size == study.names.size and @describes_items() and every clade: Clade {
+    if clade.has_all(@items.size) { @score(clade) == columns_score(study.columns, clade) }
+  }
+}
+
 // A trait whose changes all cost the same, with its states renumbered.
 type EvenTrait { state_count: Size, cost: Cost, observed: List<Size?> }
   where state_count > 0 and every known in observed { (known else 0) < state_count }
 
 pub fn pack(study: Study) -> Packed {
-  claim result.items.size == study.names.size and result.describes_items()
+  claim result.is_of(study)
 
   items = List.filled(study.item_count(), Profile())
   var packed = Packed { layout: Layout {}, items, fixed_cost: 0 }
   var evens = List<EvenTrait>(), uneven = List<Column>()
-  for column in study.columns {
+  for done, column in study.columns {
+    invariant every even in evens { even.cost > 0 }
+    invariant every clade: Clade {
+      if clade.has_all(study.names.size) {
+        packed.fixed_cost + evens_score(evens, clade) + columns_score(uneven, clade)
+          == columns_score(study.columns[..done], clade)
+      }
+    }
+
     counts = state_counts(column)
     cost = even_cost(column, counts) else {
       uneven.push(column)
@@ -42,11 +62,29 @@ pub fn pack(study: Study) -> Packed {
 
     (even, lone_count) = without_lone_states(column, counts, cost)
     packed.fixed_cost += cost * lone_count
+    prove every clade: Clade {
+      (even.state_count > 1 and cost > 0) or even.site().least(clade) == 0
+    } by {
+      if even.state_count == 1 or cost == 0 { shortcuts.is_free(even.site(), clade) }
+    }
+
     if even.state_count > 1 and cost > 0 { evens.push(even) }
   }
 
-  for entry in evens.group_by(even => even.cost).entry_list() {
+  by_cost = evens.group_by(even => even.cost)
+  entries = by_cost.entry_list()
+  prove every clade: Clade {
+    entries.sum(entry => evens_score(entry.value, clade)) == evens_score(evens, clade)
+  } by {
+    sum_by_groups(evens, even => even.cost, by_cost, even => even.site().least(clade))
+  }
+
+  for done, entry in entries {
     invariant packed.items.size == study.names.size and packed.describes_items()
+    invariant every clade: Clade {
+      score(packed.layout.sites(), clade)
+        == entries[..done].sum(each => evens_score(each.value, clade))
+    }
 
     packed.add_bit_blocks(entry.value, entry.key)
   }
@@ -60,11 +98,17 @@ fn Packed.add_bit_blocks(edit self, traits: [EvenTrait], cost: Cost) {
   proved require @describes_items() and every even in traits { even.cost == cost > 0 }
 
   claim @describes_items() and @items.size == old @items.size
+  claim every clade: Clade {
+    @score(clade) == (old self).score(clade) + evens_score(traits, clade)
+  }
 
   by_width = traits.sorted_by(even => even.state_count)
   var start = 0
   while start < by_width.size {
     invariant @describes_items() and @items.size == old @items.size
+    invariant 0 <= start <= by_width.size and every clade: Clade {
+      @score(clade) == (old self).score(clade) + evens_score(by_width[..start], clade)
+    }
 
     end = min(start + bit_count, by_width.size)
     @add_bit_block(by_width[start..end], cost)
@@ -76,11 +120,17 @@ fn Packed.add_lane_blocks(edit self, columns: [Column]) {
   proved require @describes_items()
 
   claim @describes_items() and @items.size == old @items.size
+  claim every clade: Clade {
+    @score(clade) == (old self).score(clade) + columns_score(columns, clade)
+  }
 
   by_width = columns.sorted_by(column => column.values.size)
   var start = 0
   while start < by_width.size {
     invariant @describes_items() and @items.size == old @items.size
+    invariant 0 <= start <= by_width.size and every clade: Clade {
+      @score(clade) == (old self).score(clade) + columns_score(by_width[..start], clade)
+    }
 
     end = min(start + lane_count, by_width.size)
     @add_lane_block(by_width[start..end])
@@ -90,8 +140,12 @@ fn Packed.add_lane_blocks(edit self, columns: [Column]) {
 
 // How many items have each state.
 fn state_counts(column: Column) -> List<Int> {
+  claim are_counts(result, column.observed, column.values.size)
+
   var counts = List.filled(column.table.state_count(), 0)
-  for known in column.observed {
+  for done, known in column.observed {
+    invariant are_counts(counts, column.observed[..done], column.values.size)
+
     if known is some(state) { counts[state] += 1 }
   }
 
@@ -102,33 +156,69 @@ fn state_counts(column: Column) -> List<Int> {
 // just two states, no third one helps. If they have more, one that no item has might lie between
 // them.
 fn even_cost(column: Column, counts: [Int]) -> Cost? {
+  proved require are_counts(counts, column.observed, column.values.size)
+
+  claim if result is some(cost) { is_as_if_even(column, cost) }
+
   costs = column.table.costs
   seen = List.filled_by(counts.size, state => state).filter(state => counts[state] > 0)
-  [a, b, ..] = seen else return 0
+  prove every known in column.observed {
+    if known is some(state) { counts[state] > 0 and seen.has(state) }
+  }
+
+  (a, b) = (seen.first() else 0, seen.last() else 0)
   cost = costs[a][b]
-  if seen.size == 2 { return cost }
+  if seen.size <= 2 {
+    proof two_states_are_even(column, a, b)
+    return cost
+  }
 
   for from in 0..costs.size {
     if costs[from][..from].any(other => other != cost) { return none }
   }
 
+  proof one_cost_is_even(column, cost)
   cost
 }
 
 // A state that only one item has takes one change wherever that item goes, unless it's the state
 // that the whole tree starts from. Treats those as unknown, and also returns how many there are.
 fn without_lone_states(column: Column, counts: [Int], cost: Cost) -> (EvenTrait, Int) {
+  proved require are_counts(counts, column.observed, column.values.size)
+
   claim result.0.cost == cost
+  claim every clade: Clade {
+    if clade.has_all(column.observed.size) {
+      evened(site_of(column), cost).least(clade) == result.0.site().least(clade) + cost * result.1
+    }
+  }
 
   commonest = counts.find_max_by(count => count) else panic("a trait has a state")
   var kept = List<Size>()
   for state, count in counts {
+    invariant kept.all_distinct(each => each) and every each in kept { each < state }
+    invariant every done in 0..state {
+      keeps(kept, done) == (counts[done] > 1 or done == commonest)
+    }
+
     if count > 1 or state == commonest { kept.push(state) }
   }
 
   observed = column.observed.map(known => number_of(known, kept))
   lone_count = column.observed.count(known => known is some(state) and not kept.has(state))
-  (EvenTrait { state_count: kept.size, cost, observed }, lone_count)
+  even = EvenTrait { state_count: kept.size, cost, observed }
+  prove lone_count == column.observed.count(known => is_lone(known, kept))
+  prove lone_states.keeps_only(evened(site_of(column), cost), even.site(), kept, cost)
+  proof has_a_kept_item(column.observed, kept, commonest)
+  prove every clade: Clade {
+    if clade.has_all(column.observed.size) {
+      evened(site_of(column), cost).least(clade) == even.site().least(clade) + cost * lone_count
+    }
+  } by {
+    lone_states.may_drop(evened(site_of(column), cost), even.site(), kept, cost, clade)
+  }
+
+  (even, lone_count)
 }
 
 fn number_of(known: Size?, kept: [Size]) -> Size? { Size(try kept.find(try known)) }
@@ -136,17 +226,26 @@ fn number_of(known: Size?, kept: [Size]) -> Size? { Size(try kept.find(try known
 // The traits have to be sorted by their number of states.
 fn Packed.add_bit_block(edit self, traits: [EvenTrait], cost: Cost) {
   proved require 0 < traits.size <= bit_count and cost > 0 and @describes_items()
-  proved require every even in traits { even.state_count <= traits[traits.size - 1].state_count }
+  proved require every even in traits {
+    even.cost == cost and even.state_count <= traits[traits.size - 1].state_count
+  }
 
   claim @describes_items() and @items.size == old @items.size
-  claim profiles.bit_sites(@layout.bit_blocks)
-    == profiles.bit_sites(old @layout.bit_blocks)
-      + bit_sites(traits, traits[traits.size - 1].state_count, cost)
-  claim identical(@layout.lane_blocks, old @layout.lane_blocks)
+  claim every clade: Clade {
+    @score(clade) == (old self).score(clade) + evens_score(traits, clade)
+  }
 
   state_count = traits[traits.size - 1].state_count
   block = BitBlock(state_count, cost, proof_only(bit_sites(traits, state_count, cost)))
   @layout.bit_blocks.push(block)
+  prove profiles.bit_sites(@layout.bit_blocks)
+    == profiles.bit_sites(old @layout.bit_blocks) + block.sites
+  prove every clade: Clade {
+    @score(clade) == (old self).score(clade) + evens_score(traits, clade)
+  } by {
+    bit_sites_add_up(traits, state_count, cost, clade, bit_count)
+  }
+
   for item in 0..@items.size {
     invariant @items.size == old @items.size
     invariant every at in 0..item {
@@ -202,9 +301,9 @@ fn Packed.add_lane_block(edit self, columns: [Column]) {
   proved require every column in columns { column.values.size <= widest }
 
   claim @describes_items() and @items.size == old @items.size
-  claim profiles.lane_sites(@layout.lane_blocks)
-    == profiles.lane_sites(old @layout.lane_blocks) + lane_sites(columns, widest)
-  claim identical(@layout.bit_blocks, old @layout.bit_blocks)
+  claim every clade: Clade {
+    @score(clade) == (old self).score(clade) + columns_score(columns, clade)
+  }
 
   state_count = columns[columns.size - 1].table.state_count()
   var costs = List<Lanes>()
@@ -220,6 +319,14 @@ fn Packed.add_lane_block(edit self, columns: [Column]) {
     LaneBlock(state_count, costs, proof_only(lane_sites(columns, state_count)))
   )
   spec block = @layout.lane_blocks[@layout.lane_blocks.size - 1]
+  prove profiles.lane_sites(@layout.lane_blocks)
+    == profiles.lane_sites(old @layout.lane_blocks) + block.sites
+  prove every clade: Clade {
+    @score(clade) == (old self).score(clade) + columns_score(columns, clade)
+  } by {
+    lane_sites_add_up(columns, state_count, clade, lane_count)
+  }
+
   for item in 0..@items.size {
     invariant @items.size == old @items.size
     invariant every at in 0..item {

@@ -1,4 +1,4 @@
-// Why each item's profile describes that item.
+// Why each item's profile describes that item, and why packing keeps every tree's score.
 
 part of packing
 
@@ -114,5 +114,103 @@ proof fn lanes_describe_item(block: LaneBlock, columns: [Column], rows: [Lanes],
     }
   } by {
     clades.a_leaf_is_free(site, :item(item))
+  }
+}
+
+spec fn EvenTrait.site(self) -> Site {
+  Site { count: @state_count, prices: :even(@cost), observed: @observed }
+}
+
+spec fn evens_score(traits: [EvenTrait], clade: Clade) -> Int {
+  traits.sum(even => even.site().least(clade))
+}
+
+pub spec fn columns_score(columns: [Column], clade: Clade) -> Int {
+  columns.sum(column => site_of(column).least(clade))
+}
+
+proof fn bit_sites_add_up(traits: [EvenTrait], count: Int, cost: Int, clade: Clade, end: Int) {
+  require 0 <= end <= bit_count, count > 0, cost >= 0
+  require every even in traits { even.state_count <= count and even.cost == cost }
+  decreases end
+
+  spec sites = bit_sites(traits, count, cost)
+
+  claim score(sites[..end], clade) == evens_score(traits[..min(end, traits.size)], clade)
+
+  if end > 0 {
+    at = end - 1
+    bit_sites_add_up(traits, count, cost, clade, at)
+    if at < traits.size {
+      shortcuts.may_pad(traits[at].site(), count, clade)
+    } else {
+      shortcuts.is_free(sites[at], clade)
+    }
+  }
+}
+
+proof fn lane_sites_add_up(columns: [Column], count: Int, clade: Clade, end: Int) {
+  require 0 <= end <= lane_count, count > 0, every column in columns { column.values.size <= count }
+  decreases end
+
+  spec sites = lane_sites(columns, count)
+
+  claim score(sites[..end], clade) == columns_score(columns[..min(end, columns.size)], clade)
+
+  if end > 0 {
+    at = end - 1
+    lane_sites_add_up(columns, count, clade, at)
+    if at < columns.size {
+      is_a_valid_site(columns[at], columns[at].values.size)
+      shortcuts.may_pad(site_of(columns[at]), count, clade)
+    } else {
+      shortcuts.is_free(sites[at], clade)
+    }
+  }
+}
+
+spec fn are_counts(counts: [Int], observed: [Size?], state_count: Int) -> Bool {
+  counts.size == state_count and every state, count in counts { count == holders(observed, state) }
+}
+
+proof fn has_a_kept_item(observed: [Size?], kept: [Size], state: Int) {
+  require keeps(kept, state)
+
+  claim holders(observed, state) <= observed.count(known => is_kept(known, kept))
+}
+
+spec fn is_as_if_even(column: Column, cost: Int) -> Bool {
+  every clade: Clade {
+    evened(site_of(column), cost).least(clade) == site_of(column).least(clade)
+  }
+}
+
+proof fn two_states_are_even(column: Column, a: Int, b: Int) {
+  require shortcuts.has_only(site_of(column), a, b)
+
+  spec cost = column.table.costs[a][b]
+
+  claim is_as_if_even(column, cost)
+
+  is_a_valid_site(column, column.values.size)
+  prove every clade: Clade {
+    evened(site_of(column), cost).least(clade) == site_of(column).least(clade)
+  } by {
+    shortcuts.needs_no_third(site_of(column), a, b, clade)
+  }
+}
+
+proof fn one_cost_is_even(column: Column, cost: Int) {
+  require every from, row in column.table.costs {
+    every to in 0..from { row[to] == cost }
+  }
+
+  claim is_as_if_even(column, cost)
+
+  is_a_valid_site(column, column.values.size)
+  prove every clade: Clade {
+    evened(site_of(column), cost).least(clade) == site_of(column).least(clade)
+  } by {
+    shortcuts.is_even_already(site_of(column), cost, clade)
   }
 }
