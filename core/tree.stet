@@ -121,6 +121,15 @@ pub fn Tree.children(self) -> List<List<Size>> {
   children
 }
 
+// Whether each ancestor has three branches. That's two children, apart from the first item.
+pub spec fn Tree.is_forked(self) -> Bool {
+  every node in @names.size..=@parents.size { @children_before(node, @parents.size) == 2 }
+}
+
+internal spec fn Tree.children_before(self, node: Int, end: Int) -> Int {
+  if 1 <= end <= @parents.size { @parents[1..end].count(parent => parent == node) } else { 0 }
+}
+
 // The lowest node that all of the named items descend from, which for one name is that item. It's
 // none if there are no names, or if one isn't an item's.
 pub fn Tree.common_ancestor(self, names: [Str]) -> Size? {

@@ -40,7 +40,7 @@ spec fn is_least(table: CostTable, from: Int, below: [Int], known: Size?, cost: 
   }
 }
 
-spec fn known_at(column: Column, node: Int) -> Size? {
+pub spec fn known_at(column: Column, node: Int) -> Size? {
   if 0 <= node < column.observed.size { column.observed[node] } else { none }
 }
 

@@ -141,3 +141,13 @@ pub proof fn follows_fitch(site: Site, cost: Int, a: Clade, b: Clade) {
   prove site.fits(a, site.root(a))
   prove site.least(:fork(a, b)) == site.least(a) + site.least(b) + if agrees { 0 } else { cost }
 }
+
+pub proof fn adds_nothing(site: Site, clade: Clade, from: Int) {
+  require site.is_valid(), 0 <= from < site.count
+
+  claim site.reach(:fork(:nothing, clade), from) == site.reach(clade, from)
+
+  reaches_a_fork(site, :nothing, clade, from)
+  is_smooth(site, clade, from, site.turn(:nothing, clade, from))
+  prove site.reach(:fork(:nothing, clade), from) <= site.way(:nothing, clade, from, from)
+}

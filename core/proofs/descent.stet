@@ -131,3 +131,12 @@ pub proof fn same_members(a: [Int], b: [Int]) {
 
   same_members_sorted(a, b, (x, y) => x < y)
 }
+
+pub proof fn reaches_the_top(item_count: Int, parents: [Size], node: Int) {
+  require is_tree(item_count, parents), 0 <= node <= parents.size
+  decreases parents.size - node
+
+  claim descends(parents, node, parents.size)
+
+  if node < parents.size { reaches_the_top(item_count, parents, parents[node]) }
+}
