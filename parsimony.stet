@@ -4,9 +4,11 @@ pub module
 
 import random
 import ./core/branch_and_bound
-import ./core/history
-import ./core/packing
+import ./core/folding
+import ./core/history { score_of }
+import ./core/packing { Packed }
 import ./core/regrafting
+import ./core/scoring
 import ./core/study { Study, is_acceptable }
 import ./core/ties { Ties }
 import ./core/traits
@@ -70,6 +72,7 @@ pub type Findings {
   claim not @trees.is_empty() and @trees.all_distinct(each => each)
   // Tree's own claims say that its items are its leaves, once each.
   claim @consensus.items() == @study.names and every each in @trees { each.items() == @study.names }
+  claim every each in @trees { score_of(@study, each) == @score }
   claim every group: [Int] {
     @consensus.has_group(group) == every each in @trees { each.has_group(group) }
   }
@@ -99,7 +102,7 @@ pub fn search(traits: [Trait], items: [Item], options: Options = Options {}) -> 
 
 // Up to three items have only one tree.
 fn only_tree(study: Study) -> Ties {
-  claim result.names == study.names
+  claim result.names == study.names and has_true_score(result, study)
 
   star = tree.star(study.names)
   Ties(1, star, history.reconstruct(study, star).score)
@@ -107,7 +110,7 @@ fn only_tree(study: Study) -> Ties {
 
 // Also returns whether their score is known to be the lowest.
 fn best_trees(study: Study, options: Options) -> (Ties, Bool) {
-  claim result.0.names == study.names
+  claim result.0.names == study.names and has_true_score(result.0, study)
 
   Options { exact_up_to, try_limit, tie_limit, starts, seed } = options
   names = study.names
@@ -122,7 +125,26 @@ fn best_trees(study: Study, options: Options) -> (Ties, Bool) {
     regrafting.explore_ties(names, packed, tie_limit, edit best)
   }
 
+  check_score(best, study, packed)
   (best, is_exact)
+}
+
+spec fn has_true_score(best: Ties, study: Study) -> Bool {
+  every each in best.trees { score_of(study, each) == best.score }
+}
+
+// A search keeps its score up to date by adding what each move costs, and that isn't proved.
+fn check_score(best: Ties, study: Study, packed: Packed) {
+  proved require best.names == study.names and packed.is_of(study)
+
+  claim has_true_score(best, study)
+
+  for each in best.trees {
+    proof folding.has_the_same_score(study, each)
+    if not tree.check_forked(each) or scoring.score_tree(packed, each) != best.score {
+      panic("each best tree should have the score that the search gave it")
+    }
+  }
 }
 
 table certainty_of(is_exact: Bool, is_overflowing: Bool) -> Certainty {
@@ -154,10 +176,5 @@ pub fn Findings.history(self, position: Size = 0) -> History {
   claim result.tree == @trees[position] and history.explains(result, @study)
   claim result.score == @score
 
-  found = history.reconstruct(@study, @trees[position])
-  if found.score != @score {
-    panic("the search and the history should agree on a tree's score")
-  }
-
-  found
+  history.reconstruct(@study, @trees[position])
 }

@@ -15,6 +15,8 @@ pub data Packed {
   layout: Layout,
   // Each item's profile.
   items: List<Profile>,
+  // The profile of nothing at all, which fits every state.
+  blank: Profile,
   // What every tree pays for the values that were left out.
   fixed_cost: Int,
 }
@@ -25,12 +27,16 @@ pub spec fn Packed.describes_items(self) -> Bool {
   }
 }
 
+pub spec fn Packed.is_ready(self) -> Bool {
+  @describes_items() and @layout.describes(@blank, :nothing)
+}
+
 // The score that the search gives a tree.
 pub spec fn Packed.score(self, clade: Clade) -> Int { @fixed_cost + score(@layout.sites(), clade) }
 
 // Whether it gives every tree of the study's items the score that the study does.
 pub spec fn Packed.is_of(self, study: Study) -> Bool {
-  @items.size == study.names.size and @describes_items() and every clade: Clade {
+  @items.size == study.names.size and @is_ready() and every clade: Clade {
     if clade.has_all(@items.size) { @score(clade) == columns_score(study.columns, clade) }
   }
 }
@@ -43,7 +49,7 @@ pub fn pack(study: Study) -> Packed {
   claim result.is_of(study)
 
   items = List.filled(study.item_count(), Profile())
-  var packed = Packed { layout: Layout {}, items, fixed_cost: 0 }
+  var packed = Packed { layout: Layout {}, items, blank: Profile(), fixed_cost: 0 }
   var evens = List<EvenTrait>(), uneven = List<Column>()
   for done, column in study.columns {
     invariant every even in evens { even.cost > 0 }
@@ -90,6 +96,7 @@ pub fn pack(study: Study) -> Packed {
   }
 
   packed.add_lane_blocks(uneven)
+  packed.blank = packed.layout.blank()
   packed
 }
 
@@ -384,7 +391,33 @@ fn padded_cost(column: Column, from: Size, to: Size) -> u32 {
   u32(column.table.costs[min(from, last)][min(to, last)])
 }
 
+// What it adds to the scores of two subtrees to join them by a branch.
+pub fn Packed.join_cost(self, a: Profile, b: Profile) -> Int {
+  proved require @is_ready()
+
+  spec sites = @layout.sites()
+
+  claim every left: Clade {
+    every right: Clade {
+      if @layout.describes(a, left) and @layout.describes(b, right) {
+        result == score(sites, :fork(left, right)) - score(sites, left) - score(sites, right)
+      }
+    }
+  } by {
+    profiles.grafts_clade(@layout, @blank, a, b, :nothing, left, right)
+    clades.nothing_changes_no_score(sites, left, right)
+  }
+
+  @layout.graft_cost(@blank, a, b, Int.max_value())
+}
+
 // The score of the tree that has just these two items.
 pub fn Packed.pair_score(self, a: Size, b: Size) -> Int {
-  @fixed_cost + @layout.graft_cost(@items[a], @items[a], @items[b], Int.max_value())
+  proved require @is_ready()
+
+  claim result == @score(:fork(:item(a), :item(b)))
+
+  proof clades.a_leaf_scores_nothing(@layout.sites(), :item(a))
+  proof clades.a_leaf_scores_nothing(@layout.sites(), :item(b))
+  @fixed_cost + @join_cost(@items[a], @items[b])
 }

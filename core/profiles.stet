@@ -90,6 +90,38 @@ pub spec fn Layout.describes(self, profile: Profile, clade: Clade) -> Bool {
     and every at, block in @lane_blocks { block.describes(@lane_rows(profile.lanes, at), clade) }
 }
 
+// The profile of nothing at all, which fits every state.
+pub fn Layout.blank(self) -> Profile {
+  claim @describes(result, :nothing)
+
+  var bits = List<Bits>(), lanes = List<Lanes>()
+  for at, block in @bit_blocks {
+    invariant bits.size == @bits_before(at) and every row in bits {
+      every k in 0..4 { row[k] == u64.max_value() }
+    }
+
+    bits.grow_by(block.state_count, [u64.max_value(); 4])
+  }
+
+  for at, block in @lane_blocks {
+    invariant lanes.size == @lanes_before(at) and every row in lanes {
+      every k in 0..lane_count { row[k] == 0 }
+    }
+
+    lanes.grow_by(block.state_count, [0; lane_count])
+  }
+
+  prove every at, block in @bit_blocks { block.describes(@bit_rows(bits, at), :nothing) } by {
+    prove @bits_before(at) + block.state_count <= @bits_before(@bit_blocks.size)
+  }
+
+  prove every at, block in @lane_blocks { block.describes(@lane_rows(lanes, at), :nothing) } by {
+    prove @lanes_before(at) + block.state_count <= @lanes_before(@lane_blocks.size)
+  }
+
+  Profile { bits, lanes }
+}
+
 // Sets `out` to the profile of the subtree whose two halves are `a` and `b`.
 pub simd fn Layout.join(self, a: Profile, b: Profile, edit out: Profile) {
   claim @joins(a, b, out)

@@ -40,6 +40,7 @@ pub fn climb_from_random_starts(
   edit rng: random.Rng,
 ) -> Ties {
   require starts > 0
+  proved require packed.is_ready()
 
   claim result.names == names
 
@@ -56,6 +57,8 @@ pub fn climb_from_random_starts(
 
 // Adds the items in a random order, each where it costs least, and then climbs.
 fn Climber.start_afresh(edit self, packed: Packed, edit rng: random.Rng) {
+  proved require packed.is_ready()
+
   var order = List.filled_by(@draft.item_count(), item => Size(item))
   rng.shuffle(edit order)
   @draft.start_with(order[0], order[1])

@@ -22,6 +22,9 @@ pub type Ties {
   }
 
 pub fn Ties.new(limit: Size, take tree: Tree, score: Int) -> Ties {
+  claim result.score == score and result.names == tree.items() and not result.is_overflowing
+  claim every other: Tree { result.trees.has(other) == (other == tree) }
+
   shared = tree.groups()
   Ties {
     names: proof_only(tree.items()),

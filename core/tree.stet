@@ -126,6 +126,20 @@ pub spec fn Tree.is_forked(self) -> Bool {
   every node in @names.size..=@parents.size { @children_before(node, @parents.size) == 2 }
 }
 
+pub fn check_forked(tree: Tree) -> Bool {
+  claim result == tree.is_forked()
+
+  var children = List.filled(tree.top() + 1, 0)
+  for node in 1..tree.top() {
+    invariant children.size == tree.top() + 1
+    invariant every at, count in children { count == tree.children_before(at, node) }
+
+    children[tree.parents[node]] += 1
+  }
+
+  children[tree.names.size..].all(count => count == 2)
+}
+
 internal spec fn Tree.children_before(self, node: Int, end: Int) -> Int {
   if 1 <= end <= @parents.size { @parents[1..end].count(parent => parent == node) } else { 0 }
 }

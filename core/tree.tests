@@ -68,3 +68,9 @@ test "different trees stay different" {
   expect Set.of(trees.map(tree => tree.parents)).size == 945
   expect Set.of(trees.map(tree => tree.newick())).size == 945
 }
+
+test "a tree is forked only if each ancestor has three branches" {
+  expect model.all_trees(5)
+    .all(branches => check_forked(Tree.of_branches(letter_names(5), branches)))
+  expect not check_forked(star(letter_names(each(2, 4))))
+}

@@ -151,3 +151,31 @@ pub proof fn adds_nothing(site: Site, clade: Clade, from: Int) {
   is_smooth(site, clade, from, site.turn(:nothing, clade, from))
   prove site.reach(:fork(:nothing, clade), from) <= site.way(:nothing, clade, from, from)
 }
+
+pub proof fn a_leaf_scores_nothing(sites: [Site], clade: Clade) {
+  require are_valid(sites), clade is not :fork(_, _)
+
+  claim score(sites, clade) == 0
+
+  prove every site in sites { site.least(clade) == 0 } by { a_leaf_is_free(site, clade) }
+}
+
+pub proof fn nothing_changes_no_score(sites: [Site], a: Clade, b: Clade) {
+  require are_valid(sites)
+
+  spec padded = Clade.fork(:nothing, a)
+
+  claim score(sites, padded) == score(sites, a)
+  claim score(sites, :fork(padded, b)) == score(sites, :fork(a, b))
+
+  prove every site in sites {
+    site.least(padded) == site.least(a) and site.least(:fork(padded, b)) == site.least(:fork(a, b))
+  } by {
+    prove every from in 0..site.count { site.reach(padded, from) == site.reach(a, from) } by {
+      adds_nothing(site, a, from)
+    }
+
+    two_meet(site, padded, b)
+    two_meet(site, a, b)
+  }
+}
