@@ -28,7 +28,7 @@ pub fn offer_best_trees(
   try_limit: Size,
   edit ties: Ties,
 ) -> Bool {
-  proved require ties.names == names and packed.is_ready()
+  proved require ties.names == names and packed.is_ready() and packed.items.size == names.size
 
   claim ties.names == names
 

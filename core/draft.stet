@@ -3,6 +3,10 @@
 // A branch has two ends. End i belongs to item i, and after those come three ends for each fork,
 // which is an ancestor. A branch is named by either of its ends.
 
+part proofs/draft
+
+import ./clades { Clade }
+import ./linking { Links, is_listed }
 import ./packing { Packed }
 import ./profiles { Layout, Profile }
 import ./tree { Tree }
@@ -19,10 +23,28 @@ pub type Draft {
   // One end of each branch, as of the last `refresh`.
   pub readonly branches: List<End>,
 }
+  claim @names.size >= 3 and @across.size == @views.size == 4 * @names.size - 6
+  claim every item in 0..@names.size { @layout.describes(@views[item], :item(item)) }
+
+pub spec fn Draft.links(self) -> Links { Links { item_count: @names.size, across: @across } }
+
+// Whether an end's view describes what's on its side of the branch.
+pub spec fn Draft.is_current(self, end: Int) -> Bool { is_current(@layout, @links(), @views, end) }
+
+// Whether it lists each branch of the tree that has these items, and both views of each are right.
+pub spec fn Draft.is_fresh(self, placed: [Size], item: Int) -> Bool {
+  links = @links()
+  is_listed(@branches, links.other(item))
+    and goes_all_the_way(links, @branches)
+    and every end in @branches {
+      links.is_live(placed, end) and @is_current(end) and @is_current(links.other(end))
+    }
+}
 
 // A draft that has no branches yet.
 pub fn Draft.new(take names: Frozen<List<Text>>, packed: Packed) -> Draft {
   require names.size >= 3
+  proved require packed.is_ready() and packed.items.size == names.size
 
   var views = copy packed.items
   views.grow_by(3 * (names.size - 2), packed.items[0])
@@ -41,6 +63,8 @@ pub fn Draft.node(self, end: End) -> Size {
 
 // The two other ends of a fork.
 pub fn Draft.others(self, end: End) -> (End, End) {
+  claim @is_item(end) or (result.0 == @links().left(end) and result.1 == @links().right(end))
+
   match (end - @item_count()) % 3 {
     0 => (end + 1, end + 2)
     1 => (end + 1, end - 1)
@@ -58,6 +82,13 @@ pub fn Draft.start_with(edit self, a: Size, b: Size) { @link(a, b) }
 
 // Adds an item to a tree that has `placed` items. Returns the new fork's end that leads to it.
 pub fn Draft.add_item(edit self, item: Size, placed: Size, branch: End) -> ignorable End {
+  claim result == @names.size + 3 * (placed - 2)
+  claim every items: [Size] {
+    if items.size == placed and (old self).links().may_add(items, item, branch) {
+      @links() == (old self).links().with_item(items, item, branch)
+    }
+  }
+
   stem = @item_count() + 3 * (placed - 2)
   @link(stem, item)
   @graft(stem, branch)
@@ -82,28 +113,85 @@ pub fn Draft.graft(edit self, stem: End, branch: End) {
 
 // Brings the branches and views up to date. The item can be any that's in the tree.
 pub fn Draft.refresh(edit self, item: Size) {
-  // Each branch is listed by its end that's further from the item, after those that lead to it.
+  claim every placed: [Size] {
+    if @links().is_paired(placed) and @is_item(item) and is_listed(placed, item) {
+      @is_fresh(placed, item)
+    }
+  } by {
+    is_a_whole_walk(@links(), placed, item, @branches)
+  }
+
+  @list_branches(item)
+  spec links = @links()
+  for position in reverse 0..@branches.size {
+    invariant every at in position..@branches.size { @is_current(@branches[at]) }
+
+    prove is_followed(links, @branches, position)
+    @update_view(@branches[position])
+  }
+
+  for position in 0..@branches.size {
+    invariant if leads_back(links, item, @branches) {
+      (every end in @branches { @is_current(end) })
+        and every at in 0..position { @is_current(links.other(@branches[at])) }
+    }
+
+    prove if leads_back(links, item, @branches) {
+      @can_update(links.other(@branches[position]))
+    } by {
+      if position > 0 { can_look_back(self, item, position) }
+    }
+
+    @update_view(@across[@branches[position]])
+  }
+}
+
+// Each branch is listed by its end that's further from the item, after those that lead to it.
+fn Draft.list_branches(edit self, item: Size) {
+  claim is_walk(@links(), item, @branches, @branches.size) and goes_all_the_way(@links(), @branches)
+
   @branches.clear()
   @branches.push(@across[item])
   var visited = 0
 
   // allow(may-not-terminate): a tree has no loops, so each branch is listed once
   while @branches.get(visited) is some(end) {
+    invariant is_walk(@links(), item, @branches, visited)
+
     visited += 1
     if @is_item(end) { continue }
+    spec before = @branches
     (left, right) = @others(end)
     @branches.push(@across[left])
     @branches.push(@across[right])
+    proof walks_on(@links(), item, before, @branches, visited - 1)
   }
-
-  for position in reverse 0..@branches.size { @update_view(@branches[position]) }
-  for position in 0..@branches.size { @update_view(@across[@branches[position]]) }
 }
 
 fn Draft.update_view(edit self, end: End) {
+  claim if (old self).can_update(end) { @is_current(end) }
+  claim every other in 0..@views.size { other == end or @views[other] == (old @views)[other] }
+
   if @is_item(end) { return }
   (left, right) = @others(end)
   @views.edit_three(@across[left], @across[right], end, (a, b, out) => @layout.join(a, b, edit out))
+
+  prove every clade: Clade {
+    if (old self).can_update(end) and @links().leads(end, clade) {
+      @layout.describes(@views[end], clade)
+    }
+  } by {
+    if clade is :fork(a, b) {
+      profiles.joins_clades(
+        @layout,
+        @views[@across[left]],
+        @views[@across[right]],
+        @views[end],
+        a,
+        b,
+      )
+    }
+  }
 }
 
 // What it adds to the score to graft a piece, given by its end, onto a branch. If that's above

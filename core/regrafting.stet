@@ -24,6 +24,8 @@ type Climber {
 }
 
 fn Climber.new(names: Frozen<List<Text>>, packed: Packed) -> Climber {
+  proved require packed.is_ready() and packed.items.size == names.size
+
   Climber {
     draft: Draft(names, packed),
     score: 0,
@@ -40,7 +42,7 @@ pub fn climb_from_random_starts(
   edit rng: random.Rng,
 ) -> Ties {
   require starts > 0
-  proved require packed.is_ready()
+  proved require packed.is_ready() and packed.items.size == names.size
 
   claim result.names == names
 
@@ -151,7 +153,7 @@ fn plan_visits(draft: Draft, arrival: End, depth: Size, edit visits: List<Visit>
 // Tries every move of the best trees, to find more that tie, and better ones beyond those. It looks
 // at up to `tie_limit` trees of each score. The newest comes first, since that leads furthest away.
 pub fn explore_ties(names: Frozen<List<Text>>, packed: Packed, tie_limit: Size, edit ties: Ties) {
-  proved require ties.names == names
+  proved require ties.names == names and packed.is_ready() and packed.items.size == names.size
 
   claim ties.names == names
 

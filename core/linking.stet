@@ -30,10 +30,10 @@ pub spec fn Links.leads(self, end: Int, clade: Clade) -> Bool {
 pub spec fn Links.stem(self, placed: [Size]) -> Int { @item_count + 3 * (placed.size - 2) }
 
 pub spec fn Links.is_live(self, placed: [Size], end: Int) -> Bool {
-  (0 <= end < @item_count and is_placed(placed, end)) or @item_count <= end < @stem(placed)
+  (0 <= end < @item_count and is_listed(placed, end)) or @item_count <= end < @stem(placed)
 }
 
-pub spec fn is_placed(placed: [Size], item: Int) -> Bool {
+pub spec fn is_listed(placed: [Size], item: Int) -> Bool {
   any each in placed { each == item }
 }
 
@@ -83,7 +83,7 @@ pub spec fn Links.may_add(self, placed: [Size], item: Int, branch: Int) -> Bool 
   @is_paired(placed)
     and placed.size < @item_count
     and 0 <= item < @item_count
-    and not is_placed(placed, item)
+    and not is_listed(placed, item)
     and @is_live(placed, branch)
 }
 
