@@ -73,9 +73,17 @@ pub type Findings {
   // Tree's own claims say that its items are its leaves, once each.
   claim @consensus.items() == @study.names and every each in @trees { each.items() == @study.names }
   claim every each in @trees { score_of(@study, each) == @score }
+  claim @certainty is :best_found or is_lowest(@study, @score)
   claim every group: [Int] {
     @consensus.has_group(group) == every each in @trees { each.has_group(group) }
   }
+
+// Whether no tree of the study's items is cheaper, however many branches its ancestors have.
+spec fn is_lowest(study: Study, score: Int) -> Bool {
+  every other: Tree {
+    if other.items() == study.names { score_of(study, other) >= score }
+  }
+}
 
 // Finds the trees that explain the items' values most cheaply. Trees have no root, but they're
 // shown as growing from beside the first item, so put the oldest or most distant item first.
@@ -102,15 +110,25 @@ pub fn search(traits: [Trait], items: [Item], options: Options = Options {}) -> 
 
 // Up to three items have only one tree.
 fn only_tree(study: Study) -> Ties {
+  proved require study.names.size <= 3
+
   claim result.names == study.names and has_true_score(result, study)
+  claim is_lowest(study, result.score)
 
   star = tree.star(study.names)
+  prove every other: Tree {
+    if other.items() == study.names { other == star }
+  } by {
+    tree.has_one_form(other, star)
+  }
+
   Ties(1, star, history.reconstruct(study, star).score)
 }
 
 // Also returns whether their score is known to be the lowest.
 fn best_trees(study: Study, options: Options) -> (Ties, Bool) {
   claim result.0.names == study.names and has_true_score(result.0, study)
+  claim if result.1 { is_lowest(study, result.0.score) }
 
   Options { exact_up_to, try_limit, tie_limit, starts, seed } = options
   names = study.names
@@ -126,6 +144,12 @@ fn best_trees(study: Study, options: Options) -> (Ties, Bool) {
   }
 
   check_score(best, study, packed)
+  prove every other: Tree {
+    if is_exact and other.items() == names { best.settles(other, score_of(study, other)) }
+  } by {
+    folding.has_the_same_score(study, other)
+  }
+
   (best, is_exact)
 }
 

@@ -3,13 +3,22 @@
 // Each tree is reached in exactly one way. Adding an item never lowers a score, so a partial tree
 // that costs too much already can be dropped, with all the trees that would grow from it.
 
-import ./draft { Draft, End }
+part proofs/branch_and_bound
+
+import ./clades { Clade }
+import ./draft as drafts { Draft, End }
+import ./folding { folded, whole }
+import ./grafts { embeds, is_proper }
+import ./linking { Graft, Links, is_listed }
 import ./packing { Packed }
+import ./profiles
 import ./ties { Ties }
+import ./tree { Tree }
 
 type Placement { branch: End, cost: Int }
 
 type Search {
+  packed: ProofOnly<Packed>,
   draft: Draft,
   // The items that are in the draft come first.
   order: List<Size>,
@@ -19,6 +28,9 @@ type Search {
   // How many more times it may try an item on a branch. It's negative once the search has given up.
   tries_left: Int,
 }
+  claim identical(@draft.layout, @packed.layout)
+  claim @order.size == @placements.size == @draft.names.size
+  claim @order.all_distinct(item => item) and every item in @order { item < @order.size }
 
 // Offers `ties` every tree that it wants, and returns true, unless that would take more than
 // `try_limit` tries. The better its score is at first, the fewer are needed.
@@ -30,9 +42,13 @@ pub fn offer_best_trees(
 ) -> Bool {
   proved require ties.names == names and packed.is_ready() and packed.items.size == names.size
 
-  claim ties.names == names
+  claim ties.improves_on(old ties)
+  claim every target: Tree {
+    if result and target.items() == names { ties.settles(target, packed.score(whole(target))) }
+  }
 
   var search = Search {
+    packed: proof_only(packed),
     draft: Draft(names, packed),
     order: List.filled_by(names.size, item => Size(item)),
     placements: List.filled(names.size, List<Placement>()),
@@ -40,41 +56,153 @@ pub fn offer_best_trees(
   }
 
   search.draft.start_with(0, 1)
-  search.grow(2, packed.pair_score(0, 1), edit ties)
+  score = packed.pair_score(0, 1)
+  spec first = search.stage(2, score)
+  prove first.placed == [0, 1] and first.is_sound()
+  prove every target: Tree {
+    if target.items() == names { first.grows_into(packed, target) }
+  } by {
+    starts_every_tree(first, packed, target)
+  }
+
+  search.grow(2, score, edit ties)
   search.tries_left >= 0
 }
 
 fn Search.grow(edit self, placed: Size, score: Int, edit ties: Ties) {
-  proved require ties.names == @draft.names
+  spec stage = (old self).stage(placed, score)
 
-  claim ties.names == @draft.names == old @draft.names
+  proved require ties.names == @draft.names and placed <= @order.size and stage.is_sound()
+
+  claim @is_back_at(old self, placed) and ties.improves_on(old ties)
+  claim every target: Tree {
+    if @tries_left >= 0 and target.items() == ties.names and stage.grows_into(@packed, target) {
+      ties.settles(target, @packed.score(whole(target)))
+    }
+  }
 
   if placed == @order.size {
     ties.offer(@draft.tree(), score)
+    prove every target: Tree {
+      if stage.grows_into(@packed, target) { score <= @packed.score(whole(target)) }
+    } by {
+      costs_no_more_than_target(stage, @packed, target)
+    }
+
     return
   }
 
   @draft.refresh(0)
-  @choose_next(placed, budget: ties.wanted_score() - score)
+  budget = ties.wanted_score() - score
+  @choose_next(placed, budget)
 
   // Cheap places come first, since a better tree that's found early rules out more of the rest.
   @placements[placed].sort_by(placement => placement.cost)
-  for position in 0..@placements[placed].size {
-    Placement { branch, cost } = @placements[placed][position]
-    if score + cost > ties.wanted_score() or @tries_left < 0 { break }
-    stem = @draft.add_item(@order[placed], placed, branch)
 
-    // allow(may-not-terminate): each level places one more item
-    @grow(placed + 1, score + cost, edit ties)
-    @draft.prune(stem)
+  spec start = self
+  spec item = @order[placed]
+  spec options = @placements[placed]
+  prove @order[..placed] == stage.placed and is_ready_for(@draft, stage, @packed, item)
+  prove are_placements(options, @draft, item, budget)
+  prove every each in options { stage.links.may_add(stage.placed, item, each.branch) }
+  prove every target: Tree {
+    if stage.grows_into(@packed, target) {
+      @packed.score(whole(target)) > ties.wanted_score()
+        or is_ahead(stage, @packed, item, options, 0, target)
+    }
+  } by {
+    is_an_option(@draft, stage, @packed, item, options, budget, target)
   }
+
+  for position in 0..@placements[placed].size {
+    invariant @is_back_at(old self, placed) and ties.improves_on(old ties)
+    invariant @order[placed] == item and @placements[placed] == options
+    invariant every target: Tree {
+      if @tries_left >= 0 and target.items() == ties.names and stage.grows_into(@packed, target) {
+        ties.settles(target, @packed.score(whole(target)))
+          or is_ahead(stage, @packed, item, options, position, target)
+      }
+    }
+
+    Placement { branch, cost } = @placements[placed][position]
+    if score + cost > ties.wanted_score() or @tries_left < 0 {
+      prove every target: Tree {
+        if is_ahead(stage, @packed, item, options, position, target) {
+          score + cost <= @packed.score(whole(target))
+        }
+      } by {
+        costs_at_least_the_next(stage, @packed, item, options, position, target)
+      }
+
+      break
+    }
+
+    spec before = self
+    proof adds_alike(stage, @draft.links(), item, branch)
+    @follow(placed, score + cost, branch, edit ties)
+    prove every target: Tree {
+      if stage.after(item, branch, cost).grows_into(@packed, target) {
+        before.stage(placed, score).after(item, branch, cost).grows_into(@packed, target)
+      }
+    } by {
+      linking.stays_paired(stage.links, stage.placed, item, branch)
+      ignores_unused_ends(
+        stage.after(item, branch, cost),
+        before.draft.links().with_item(stage.placed, item, branch),
+        @packed,
+        target,
+      )
+    }
+  }
+}
+
+// Puts the next item on a branch, grows every tree from there, and takes it off again.
+fn Search.follow(edit self, placed: Size, score: Int, branch: End, edit ties: Ties) {
+  spec stage = (old self).stage(placed, score)
+  spec item = (old @order)[placed]
+
+  proved require ties.names == @draft.names and placed < @order.size
+  proved require stage.is_sound() and stage.links.may_add(stage.placed, item, branch)
+
+  claim @is_back_at(old self, placed) and ties.improves_on(old ties)
+  claim @order[placed] == item and @placements[placed] == (old @placements)[placed]
+  claim every target: Tree {
+    if @tries_left >= 0
+        and target.items() == ties.names
+        and stage.after(item, branch, 0).grows_into(@packed, target) {
+      ties.settles(target, @packed.score(whole(target)))
+    }
+  }
+
+  stem = @draft.add_item(@order[placed], placed, branch)
+  proof linking.stays_paired(stage.links, stage.placed, item, branch)
+  proof linking.grows_by_four(stage.links, stage.placed, item)
+  prove @stage(placed + 1, score) == stage.after(item, branch, 0)
+
+  // allow(may-not-terminate): each level places one more item
+  @grow(placed + 1, score, edit ties)
+  prove @draft.links().other(stem + 1) == branch
+    and @draft.links().other(stem + 2) == stage.links.other(branch)
+  @draft.prune(stem)
 }
 
 // Picks the item whose cheapest place costs most, which uses up the budget soonest, and lists the
 // places that it can afford. If some item can't afford any, there are none.
 fn Search.choose_next(edit self, placed: Size, budget: Int) {
+  proved require placed < @order.size
+
+  claim identical(@draft, old @draft) and @is_back_at(old self, placed)
+  claim are_placements(@placements[placed], @draft, @order[placed], budget)
+
   var highest = -1
   for position in placed..@order.size {
+    invariant @is_back_at(old self, placed) and is_permutation(@order, old @order)
+    invariant if position == placed {
+      highest < 0
+    } else {
+      are_placements(@placements[placed], @draft, @order[placed], budget)
+    }
+
     list_placements(@draft, @order[position], budget, edit @candidate)
     @tries_left -= @draft.branches.size
     cheapest = @candidate.min_by(placement => placement.cost)?.cost
@@ -87,8 +215,18 @@ fn Search.choose_next(edit self, placed: Size, budget: Int) {
 }
 
 fn list_placements(draft: Draft, item: Size, budget: Int, edit placements: List<Placement>) {
+  claim are_placements(placements, draft, item, budget)
+
   placements.clear()
-  for branch in draft.branches {
+  for done, branch in draft.branches {
+    invariant every each in placements {
+      is_listed(draft.branches, each.branch) and each.cost == cost_on(draft, item, each.branch)
+    }
+
+    invariant every tried in draft.branches[..done] {
+      cost_on(draft, item, tried) > budget or any each in placements { each.branch == tried }
+    }
+
     cost = draft.graft_cost(item, branch, limit: budget)
     if cost <= budget { placements.push(Placement { branch, cost }) }
   }

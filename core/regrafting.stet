@@ -155,7 +155,7 @@ fn plan_visits(draft: Draft, arrival: End, depth: Size, edit visits: List<Visit>
 pub fn explore_ties(names: Frozen<List<Text>>, packed: Packed, tie_limit: Size, edit ties: Ties) {
   proved require ties.names == names and packed.is_ready() and packed.items.size == names.size
 
-  claim ties.names == names
+  claim ties.improves_on(old ties)
 
   var climber = Climber(names, packed), waiting = ties.trees.keys(), explored = 0
 
@@ -178,7 +178,7 @@ pub fn explore_ties(names: Frozen<List<Text>>, packed: Packed, tie_limit: Size, 
 fn Climber.explore(edit self, tree: Tree, edit ties: Ties) -> List<Tree> {
   proved require ties.names == @draft.names
 
-  claim ties.names == @draft.names == old @draft.names
+  claim ties.improves_on(old ties) and @draft.names == old @draft.names
 
   @draft.load(tree)
   @score = ties.score

@@ -21,6 +21,14 @@ pub type Ties {
     if every tree in @trees { tree.has_group(items) } { group.is_among(items, @shared) }
   }
 
+// Whether there's no need to offer a tree that has this score.
+pub spec fn Ties.settles(self, _tree: Tree, score: Int) -> Bool { @score <= score }
+
+// Whether it still settles every tree that it did.
+pub spec fn Ties.improves_on(self, earlier: Ties) -> Bool {
+  @names == earlier.names and @score <= earlier.score
+}
+
 pub fn Ties.new(limit: Size, take tree: Tree, score: Int) -> Ties {
   claim result.score == score and result.names == tree.items() and not result.is_overflowing
   claim every other: Tree { result.trees.has(other) == (other == tree) }
@@ -41,7 +49,7 @@ pub fn Ties.new(limit: Size, take tree: Tree, score: Int) -> Ties {
 pub fn Ties.offer(edit self, take tree: Tree, score: Int) -> ignorable Bool {
   proved require tree.items() == @names
 
-  claim @score == min(old @score, score) and @names == old @names
+  claim @score == min(old @score, score) and @improves_on(old self)
 
   // Kept or not, a tie leaves no shared group that it lacks. It's dropped only on overflow.
   claim if score == @score {

@@ -108,6 +108,17 @@ pub fn star(take names: Frozen<List<Text>>) -> Tree {
   Tree(names, parents)
 }
 
+// Up to three items have only one tree.
+pub proof fn has_one_form(a: Tree, b: Tree) {
+  require a.items() == b.items(), a.items().size <= 3
+
+  claim a == b
+
+  count = a.names.size
+  prove a.parents.size == count or descent.is_in_place(count, a.parents, count)
+  prove b.parents.size == count or descent.is_in_place(count, b.parents, count)
+}
+
 // The items' names. An item's position here is its node.
 pub fn Tree.items(self) -> [Text] { @names }
 
