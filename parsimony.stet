@@ -73,7 +73,9 @@ pub type Findings {
   // Tree's own claims say that its items are its leaves, once each.
   claim @consensus.items() == @study.names and every each in @trees { each.items() == @study.names }
   claim every each in @trees { score_of(@study, each) == @score }
+  claim @study.names.size <= 3 or every each in @trees { each.is_forked() }
   claim @certainty is :best_found or is_lowest(@study, @score)
+  claim if @certainty is :all_best_trees { has_every_tie(@study, @score, @trees) }
   claim every group: [Int] {
     @consensus.has_group(group) == every each in @trees { each.has_group(group) }
   }
@@ -82,6 +84,15 @@ pub type Findings {
 spec fn is_lowest(study: Study, score: Int) -> Bool {
   every other: Tree {
     if other.items() == study.names { score_of(study, other) >= score }
+  }
+}
+
+// Whether `trees` has each tree with this score whose ancestors have three branches.
+spec fn has_every_tie(study: Study, score: Int, trees: [Tree]) -> Bool {
+  every other: Tree {
+    if other.items() == study.names and other.is_forked() and score_of(study, other) == score {
+      trees.has(other)
+    }
   }
 }
 
@@ -113,7 +124,7 @@ fn only_tree(study: Study) -> Ties {
   proved require study.names.size <= 3
 
   claim result.names == study.names and has_true_score(result, study)
-  claim is_lowest(study, result.score)
+  claim settles_every_tree(result, study)
 
   star = tree.star(study.names)
   prove every other: Tree {
@@ -128,7 +139,7 @@ fn only_tree(study: Study) -> Ties {
 // Also returns whether their score is known to be the lowest.
 fn best_trees(study: Study, options: Options) -> (Ties, Bool) {
   claim result.0.names == study.names and has_true_score(result.0, study)
-  claim if result.1 { is_lowest(study, result.0.score) }
+  claim if result.1 { settles_every_tree(result.0, study) }
 
   Options { exact_up_to, try_limit, tie_limit, starts, seed } = options
   names = study.names
@@ -153,8 +164,16 @@ fn best_trees(study: Study, options: Options) -> (Ties, Bool) {
   (best, is_exact)
 }
 
+spec fn settles_every_tree(best: Ties, study: Study) -> Bool {
+  every other: Tree {
+    if other.items() == study.names { best.settles(other, score_of(study, other)) }
+  }
+}
+
 spec fn has_true_score(best: Ties, study: Study) -> Bool {
-  every each in best.trees { score_of(study, each) == best.score }
+  every each in best.trees {
+    score_of(study, each) == best.score and (study.names.size <= 3 or each.is_forked())
+  }
 }
 
 // A search keeps its score up to date by adding what each move costs, and that isn't proved.

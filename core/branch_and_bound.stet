@@ -10,8 +10,10 @@ import ./draft as drafts { Draft, End }
 import ./folding { folded, whole }
 import ./grafts { embeds, is_proper }
 import ./linking { Graft, Links, is_listed }
+import ./matching
 import ./packing { Packed }
 import ./profiles
+import ./sameness
 import ./ties { Ties }
 import ./tree { Tree }
 
@@ -82,13 +84,7 @@ fn Search.grow(edit self, placed: Size, score: Int, edit ties: Ties) {
   }
 
   if placed == @order.size {
-    ties.offer(@draft.tree(), score)
-    prove every target: Tree {
-      if stage.grows_into(@packed, target) { score <= @packed.score(whole(target)) }
-    } by {
-      costs_no_more_than_target(stage, @packed, target)
-    }
-
+    @offer(score, edit ties)
     return
   }
 
@@ -154,6 +150,36 @@ fn Search.grow(edit self, placed: Size, score: Int, edit ties: Ties) {
       )
     }
   }
+}
+
+// Offers the draft, which has all of the items.
+fn Search.offer(self, score: Int, edit ties: Ties) {
+  spec stage = @stage(@order.size, score)
+
+  proved require ties.names == @draft.names
+
+  claim ties.improves_on(old ties)
+  claim every target: Tree {
+    if target.items() == ties.names and stage.grows_into(@packed, target) {
+      ties.settles(target, @packed.score(whole(target)))
+    }
+  }
+
+  // Putting a tree in standard form isn't proved to keep its shape, and a slip there would lose a
+  // tie.
+  tree = @draft.tree()
+  if not @draft.is_drawn_as(tree) { panic("a draft's tree should have the draft's shape") }
+
+  prove every target: Tree {
+    if target.items() == ties.names and stage.grows_into(@packed, target) {
+      score <= @packed.score(whole(target)) and (tree == target or not target.is_forked())
+    }
+  } by {
+    costs_no_more_than_target(stage, @packed, target)
+    if target.is_forked() { ends_at_the_target(stage, @packed, tree, target) }
+  }
+
+  ties.offer(tree, score)
 }
 
 // Puts the next item on a branch, grows every tree from there, and takes it off again.

@@ -7,9 +7,10 @@ part proofs/draft
 
 import ./clades { Clade }
 import ./linking { Links, is_listed }
+import ./matching { are_siblings, is_drawing_of, is_drawn, node_of }
 import ./packing { Packed }
 import ./profiles { Layout, Profile }
-import ./tree { Tree }
+import ./tree { Tree, check_forked }
 
 pub type End = Size
 
@@ -210,6 +211,40 @@ pub fn Draft.tree(self) -> Tree {
   }
 
   Tree.of_branches(@names, branches)
+}
+
+// Whether a tree is this one, in standard form.
+pub fn Draft.is_drawn_as(self, tree: Tree) -> Bool {
+  proved require tree.items() == @names
+
+  claim every clade: Clade {
+    if result and @links().leads(@across[0], clade) { is_drawing_of(tree, clade) }
+  }
+
+  check_forked(tree) and @node_in(tree, @across[0], @item_count()) == tree.top()
+}
+
+// The node of the tree that has just what lies on this end's side, if that's at most `depth` deep.
+fn Draft.node_in(self, tree: Tree, end: End, depth: Size) -> Size? {
+  proved require tree.items() == @names
+  decreases depth
+
+  claim every clade: Clade {
+    if result is some(node) and @links().leads(end, clade) {
+      node == node_of(tree, clade) and (node == 0 or is_drawn(tree, clade))
+    }
+  }
+
+  if @is_item(end) { return end }
+  if depth == 0 { return none }
+
+  (left, right) = @others(end)
+
+  // allow(deep-input): it goes no deeper than branch and bound, which calls it, has gone already
+  a = try @node_in(tree, @across[left], depth - 1)
+  b = try @node_in(tree, @across[right], depth - 1)
+  parent = try tree.parents.get(a)
+  if min(a, b) > 0 and a != b and tree.parents.get(b) == parent { parent } else { none }
 }
 
 // Becomes a copy of a tree whose ancestors each have three branches. Nodes keep their numbers.

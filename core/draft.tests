@@ -2,6 +2,7 @@ import random
 import ./model
 import ./packing
 import ./study { Study }
+import ./traits { Item }
 
 test "grafts' costs add up to the model's score, wherever the items go" (seed: Int) {
   var rng = random.new(seed)
@@ -36,4 +37,15 @@ test "a loaded tree comes back, even after each piece is pruned and put back" (s
   for stem in study.item_count()..before.size { draft.graft(stem, draft.prune(stem)) }
 
   expect draft.across == before and draft.tree() == tree
+}
+
+test "a draft is drawn as its own tree, and as no other" {
+  study = Study([], model.letter_names(6).map(name => Item { name, values: [] }))
+  trees = model.all_trees(6).map(branches => Tree.of_branches(study.names, branches))
+  var draft = Draft(study.names, packing.pack(study))
+  for loaded in trees {
+    draft.load(loaded)
+    expect trees.filter(each => draft.is_drawn_as(each)) == [loaded]
+    expect not draft.is_drawn_as(loaded.with_only([]))
+  }
 }

@@ -157,7 +157,7 @@ pub proof fn redrawn_is_equal(item_count: Int, a: [Size], b: [Size], numbers: [S
   same_groups_are_equal(item_count, a, b)
 }
 
-proof fn uses_every_number(numbers: [Size], wanted: Int) {
+pub proof fn uses_every_number(numbers: [Size], wanted: Int) {
   require numbers.all_distinct(number => number), 0 <= wanted < numbers.size
   require every number in numbers { number < numbers.size }
 

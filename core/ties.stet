@@ -21,12 +21,20 @@ pub type Ties {
     if every tree in @trees { tree.has_group(items) } { group.is_among(items, @shared) }
   }
 
-// Whether there's no need to offer a tree that has this score.
-pub spec fn Ties.settles(self, _tree: Tree, score: Int) -> Bool { @score <= score }
+// Whether there's no need to offer a tree that has this score: it's beaten, or it's a tie that's
+// kept already or isn't wanted.
+pub spec fn Ties.settles(self, tree: Tree, score: Int) -> Bool {
+  @score < score
+    or (@score == score and (@trees.has(tree) or @is_overflowing or not tree.is_forked()))
+}
 
 // Whether it still settles every tree that it did.
 pub spec fn Ties.improves_on(self, earlier: Ties) -> Bool {
-  @names == earlier.names and @score <= earlier.score
+  @names == earlier.names
+    and (@score < earlier.score
+      or (@score == earlier.score
+        and (@is_overflowing or not earlier.is_overflowing)
+        and every tree in earlier.trees { @trees.has(tree) }))
 }
 
 pub fn Ties.new(limit: Size, take tree: Tree, score: Int) -> Ties {

@@ -280,3 +280,27 @@ proof fn costs_at_least_the_next(
     )
   }
 }
+
+proof fn ends_at_the_target(stage: Stage, packed: Packed, tree: Tree, target: Tree) {
+  spec links = stage.links
+
+  require stage.grows_into(packed, target), tree.items() == target.items(), target.is_forked()
+  require stage.placed.size == links.item_count, stage.placed.all_distinct(item => item)
+  require every item in stage.placed { item < links.item_count }
+  require every clade: Clade {
+    if links.leads(links.other(0), clade) { matching.is_drawing_of(tree, clade) }
+  }
+
+  claim tree == target
+
+  unfold stage.grows_into(packed, target)
+  prove every item in 0..links.item_count { is_listed(stage.placed, item) } by {
+    sameness.uses_every_number(stage.placed, item)
+  }
+
+  prove every shape: Clade {
+    if stage.has_shape(packed, shape) and embeds(shape, rest_of(target)) { tree == target }
+  } by {
+    matching.is_the_target(tree, target, shape)
+  }
+}
