@@ -110,10 +110,13 @@ pub fn search(traits: [Trait], items: [Item], options: Options = Options {}) -> 
     best_trees(study, options)
   }
 
+  trees = best.trees.keys().sorted_by(each => each.parents)
+  prove every each in best.trees { trees.has(each) }
+
   Findings {
     study,
     score: best.score,
-    trees: best.trees.keys().sorted_by(each => each.parents),
+    trees,
     consensus: best.consensus(),
     certainty: certainty_of(is_exact, best.is_overflowing),
   }

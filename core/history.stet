@@ -3,9 +3,9 @@
 
 import ./ancestors { cost_up_to, is_assignment, is_cheapest, least_cost, total_cost }
 import ./study { Column, Study }
-import ./traits { Cost }
+import ./traits { Cost, Trait }
 import ./tree { Tree }
-import ./ways { change_stops }
+import ./ways { change_cost, change_stops }
 
 // One of the cheapest ways in which a tree could have produced its items.
 pub type History {
@@ -121,11 +121,24 @@ spec fn is_real(change: Change, tree: Tree, column: Column, states: [Size]) -> B
     and change.from == column.values[from]
     and change.to == column.values[to]
     and change.cost == column.table.costs[from][to]
-    and change.via == change_stops(column.table.source, from, to).map(stop => name_of(column, stop))
+    and is_priced_by(change, column.table.source)
 }
 
-spec fn name_of(column: Column, state: Int) -> [u8] {
-  if 0 <= state < column.values.size { column.values[state] } else { "" }
+// Whether the change takes the cheapest way that the trait's prices allow, and costs what that
+// does.
+pub spec fn is_priced_by(change: Change, source: Trait) -> Bool {
+  change.trait_name == source.name and any from, before in source.values {
+    any to, after in source.values {
+      change.from == before
+        and change.to == after
+        and change.cost == change_cost(source, from, to)
+        and change.via == change_stops(source, from, to).map(stop => name_of(source, stop))
+    }
+  }
+}
+
+spec fn name_of(source: Trait, state: Int) -> [u8] {
+  if 0 <= state < source.values.size { source.values[state] } else { "" }
 }
 
 // Whether the trait has one change on each branch whose ends differ, and none on the others.
@@ -135,7 +148,7 @@ spec fn marks_each_once(changes: [Change], tree: Tree, column: Column, states: [
   }
 }
 
-internal spec fn marks_on(changes: [Change], trait_name: Str, node: Int) -> Int {
+pub spec fn marks_on(changes: [Change], trait_name: Str, node: Int) -> Int {
   changes.count(change => change.trait_name == trait_name and change.node == node)
 }
 
@@ -144,7 +157,7 @@ spec fn is_to_unknown(change: Change, column: Column) -> Bool {
 }
 
 fn marked_changes(tree: Tree, column: Column, states: [Size]) -> List<Change> {
-  proved require is_assignment(tree, column, states)
+  proved require is_assignment(tree, column, states) and column.has_its_own_table()
 
   claim every change in result { is_real(change, tree, column, states) }
   claim marks_each_once(result, tree, column, states)

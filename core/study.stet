@@ -11,8 +11,14 @@ pub type Study { pub readonly names: Frozen<List<Text>>, pub readonly columns: L
   claim not @names.is_empty() and @names.all_distinct(name => name)
   claim @columns.all_distinct(column => column.name)
   claim every column in @columns {
-    column.observed.size == @names.size and column.values.all_distinct(value => value)
+    column.observed.size == @names.size
+      and column.values.all_distinct(value => value)
+      and column.has_its_own_table()
   }
+
+pub spec fn Column.has_its_own_table(self) -> Bool {
+  @name == @table.source.name and @values == @table.source.values
+}
 
 // Whether the study has just the caller's names, values and costs, in the caller's order.
 pub spec fn Study.is_of(self, traits: [Trait], items: [Item]) -> Bool {
