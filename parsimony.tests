@@ -153,3 +153,31 @@ test "regrafting finds the lowest score of noisy inputs that can be checked" {
   expect exact.certainty != :best_found
   expect search(traits, items, Options { exact_up_to: 0 }).score == exact.score
 }
+
+test "regrafting goes on from the ties that it finds, until it has them all" {
+  options = Options { exact_up_to: 0, starts: 1, tie_limit: 105 }
+  found = search(sites(1), sequences(List.filled(6, "A")), options)
+  expect found.trees.size == 105 and found.certainty == :best_found
+}
+
+test "a grouping without support isn't reported just because branch and bound met too many ties" {
+  found = search(sites(1), sequences(List.filled(12, "A")), Options {
+    starts: 1,
+    tie_limit: 1,
+    seed: each(0..20),
+  })
+
+  expect found.certainty == :lowest_score and found.groupings().is_empty()
+}
+
+fn trees_for_seed(seed: Int) -> List<Tree> {
+  search(sites(1), sequences(List.filled(12, "A")), Options {
+    exact_up_to: 0,
+    tie_limit: 3,
+    seed,
+  }).trees
+}
+
+test "the seed alone decides which ties are met" {
+  expect trees_for_seed(1) == trees_for_seed(1) and trees_for_seed(1) != trees_for_seed(2)
+}

@@ -69,3 +69,10 @@ test "a free change can be a stop on the way, and doesn't send a way round in ci
   table = CostTable(priced(free + [Price { between: ("c", "d"), cost: 1 }], cost: 9))
   expect table.costs[0] == [0, 0, 0, 1] and table.stops(0, 3) == [2] and table.stops(3, 1) == [2]
 }
+
+test "an ordered trait of any length charges by distance" (step: u16) {
+  values = List.filled_by(7, place => "{place}")
+  for from, row in CostTable(Trait.ordered("size", values, step)).costs {
+    expect row == List.filled_by(7, to => Cost((from - to).abs() * step))
+  }
+}

@@ -98,3 +98,19 @@ fn expect_marked(tree: Tree, source: Trait, estimates: [Estimate], changes: [Cha
     }
   }
 }
+
+test "a drawing shows each change beside its own node" (seed: Int) {
+  var rng = random.new(seed)
+  traits = model.random_traits(4, 4, edit rng)
+  items = model.random_items(rng.between(1, 15), traits, edit rng)
+  tree = Tree.of_branches(model.letter_names(items.size), model.random_tree(items.size, edit rng))
+  history = reconstruct(Study(traits, items), tree)
+  drawing = history.drawing()
+  expect drawing.lines().size == tree.top() + 1
+  for node in 0..tree.top() {
+    label: Text = if node < items.size { items[node].name } else { "#{node}" }
+    marks = history.changes.filter(change => change.node == node).map(change => change.text())
+    ending = "─ {label}   {marks.join(", ")}"
+    expect drawing.lines().count(line => line.ends_with(ending.trim_end())) == 1
+  }
+}

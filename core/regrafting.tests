@@ -67,3 +67,19 @@ test "exploring from a poor tree moves on to better ones" (seed: Int) {
     expect model.score(model.branches_of(tree.parents), traits, costs, items) == ties.score
   }
 }
+
+test "a better tree is explored too, even if the limit was used up on the way there" (seed: Int) {
+  var rng = random.new(seed)
+  traits = model.random_traits(4, 3, edit rng)
+  items = model.random_items(7, traits, edit rng)
+  study = Study(traits, items)
+  costs = traits.map(source => model.cheapest_costs(source))
+  start = model.random_tree(7, edit rng)
+  var ties = Ties(1, Tree.of_branches(study.names, start), model.score(start, traits, costs, items))
+  explore_ties(study.names, packing.pack(study), 1, edit ties)
+
+  shared = Set.of(ties.consensus().groupings())
+  for (neighbor, score) in neighbors(ties.trees.keys()[0], traits, items) {
+    expect score > ties.score or Set.of(neighbor.groupings()).has_all(shared)
+  }
+}

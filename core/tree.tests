@@ -74,3 +74,48 @@ test "a tree is forked only if each ancestor has three branches" {
     .all(branches => check_forked(Tree.of_branches(letter_names(5), branches)))
   expect not check_forked(star(letter_names(each(2, 4))))
 }
+
+// A tree that has some of a random tree's groupings, so an ancestor may have many branches.
+fn loose_tree(item_count: Size, edit rng: random.Rng) -> Tree {
+  tree = Tree.of_branches(letter_names(item_count), model.random_tree(item_count, edit rng))
+  tree.with_only(tree.groups().filter(_ => rng.chance(0.7)))
+}
+
+test "any tree can be redrawn, however many branches its ancestors have" (seed: Int) {
+  var rng = random.new(seed)
+  tree = loose_tree(rng.between(1, 20), edit rng)
+  branches = redrawn(model.branches_of(tree.parents), tree.names.size, edit rng)
+  expect Tree.of_branches(tree.names, branches) == tree
+}
+
+test "a common ancestor is that of the smallest grouping with all the names" (seed: Int) {
+  var rng = random.new(seed)
+  tree = loose_tree(rng.between(2, 20), edit rng)
+  var names = copy tree.items()
+  rng.shuffle(edit names)
+  chosen = names[..rng.between(2, min(names.size, 6))].map(name => name[..])
+  groupings = tree.groupings()
+  smallest =
+    groupings.find_where(grouping => chosen.all(name => grouping.any(each => each == name)))
+  expect tree.common_ancestor(chosen) == names.size + (smallest else groupings.size)
+}
+
+test "Newick text has a pair of brackets for each grouping, and one for all" (seed: Int) {
+  var rng = random.new(seed)
+  tree = loose_tree(rng.between(1, 20), edit rng)
+  var open: List<List<Text>> = [[]], closed = List<List<Text>>()
+  for letter in tree.newick().chars {
+    match letter {
+      '(' => open.push([])
+      ')' => {
+        inside = open.pop() else panic("the brackets should match")
+        closed.push(inside.sorted())
+        open[open.size - 1].append(inside)
+      }
+      ',' | ';' => {}
+      else => open[open.size - 1].push("{letter}")
+    }
+  }
+
+  expect closed.sorted() == (tree.groupings() + [copy tree.items()]).sorted()
+}
