@@ -132,8 +132,6 @@ fn only_tree(study: Study) -> Ties {
   star = tree.star(study.names)
   prove every other: Tree {
     if other.items() == study.names { other == star }
-  } by {
-    tree.has_one_form(other, star)
   }
 
   Ties(1, star, history.reconstruct(study, star).score)

@@ -67,7 +67,6 @@ pub fn cheapest_states(tree: Tree, column: Column) -> List<Size> {
   var states = List.filled(tree.top() + 1, top)
   for node, parent in reverse tree.parents {
     invariant states.size == tree.top() + 1 and states[tree.top()] == top
-    invariant every state in states { state < column.table.costs.size }
     invariant every done in node..tree.top() { follows_parent(tree, column, below, states, done) }
     invariant every item in node..column.observed.size {
       if column.observed[item] is none { states[item] == states[tree.parents[item]] }
@@ -81,6 +80,8 @@ pub fn cheapest_states(tree: Tree, column: Column) -> List<Size> {
   prove is_assignment(tree, column, states)
   prove is_bounded(tree, column, below, states, tree.top())
   prove total_cost(tree, column, states) == below[tree.top()][top]
+
+  // Any other states pay at least the subtotal that they pick for the top.
   prove every other: [Size] {
     if is_assignment(tree, column, other) {
       is_bounded(tree, column, below, other, tree.top())
@@ -129,20 +130,14 @@ fn subtotals(tree: Tree, column: Column) -> List<List<Int>> {
   claim every states: [Size] { is_bounded(tree, column, result, states, tree.top()) }
 
   var below = List.filled(tree.top() + 1, List.filled(column.table.state_count(), 0))
-  prove every states: [Size] { is_bounded(tree, column, below, states, 0) }
 
   for node, parent in tree.parents {
-    invariant has_shape(tree, column, below)
     invariant every at, row in below { row == subtotals_of(tree, column, at, node) }
-    invariant every item in 0..tree.items().size {
-      every cost in below[item] { cost == 0 }
-    }
 
     invariant every states: [Size] { is_bounded(tree, column, below, states, node) }
 
     spec before = below
     below[parent] = with_branch(below[parent], column.table, below[node], known_state(column, node))
-    prove below[parent] == subtotals_of(tree, column, parent, node + 1)
     prove every states: [Size] { is_bounded(tree, column, below, states, node + 1) } by {
       stays_bounded(tree, column, before, below, states, node)
     }

@@ -95,12 +95,11 @@ fn Search.grow(edit self, placed: Size, score: Int, edit ties: Ties) {
   // Cheap places come first, since a better tree that's found early rules out more of the rest.
   @placements[placed].sort_by(placement => placement.cost)
 
-  spec start = self
+  // Each target that the draft grows into is either not wanted, or reached by one of the options.
   spec item = @order[placed]
   spec options = @placements[placed]
   prove @order[..placed] == stage.placed and is_ready_for(@draft, stage, @packed, item)
   prove are_placements(options, @draft, item, budget)
-  prove every each in options { stage.links.may_add(stage.placed, item, each.branch) }
   prove every target: Tree {
     if stage.grows_into(@packed, target) {
       @packed.score(whole(target)) > ties.wanted_score()
@@ -122,12 +121,11 @@ fn Search.grow(edit self, placed: Size, score: Int, edit ties: Ties) {
 
     Placement { branch, cost } = @placements[placed][position]
     if score + cost > ties.wanted_score() or @tries_left < 0 {
+      // The options are sorted, so whatever is still ahead costs at least this much.
       prove every target: Tree {
         if is_ahead(stage, @packed, item, options, position, target) {
           score + cost <= @packed.score(whole(target))
         }
-      } by {
-        costs_at_least_the_next(stage, @packed, item, options, position, target)
       }
 
       break
@@ -136,6 +134,8 @@ fn Search.grow(edit self, placed: Size, score: Int, edit ties: Ties) {
     spec before = self
     proof adds_alike(stage, @draft.links(), item, branch)
     @follow(placed, score + cost, branch, edit ties)
+
+    // Earlier options left their marks on ends that aren't in use, but those make no difference.
     prove every target: Tree {
       if stage.after(item, branch, cost).grows_into(@packed, target) {
         before.stage(placed, score).after(item, branch, cost).grows_into(@packed, target)
@@ -222,7 +222,6 @@ fn Search.choose_next(edit self, placed: Size, budget: Int) {
 
   var highest = -1
   for position in placed..@order.size {
-    invariant @is_back_at(old self, placed) and is_permutation(@order, old @order)
     invariant if position == placed {
       highest < 0
     } else {
@@ -244,15 +243,7 @@ fn list_placements(draft: Draft, item: Size, budget: Int, edit placements: List<
   claim are_placements(placements, draft, item, budget)
 
   placements.clear()
-  for done, branch in draft.branches {
-    invariant every each in placements {
-      is_listed(draft.branches, each.branch) and each.cost == cost_on(draft, item, each.branch)
-    }
-
-    invariant every tried in draft.branches[..done] {
-      cost_on(draft, item, tried) > budget or any each in placements { each.branch == tried }
-    }
-
+  for branch in draft.branches {
     cost = draft.graft_cost(item, branch, limit: budget)
     if cost <= budget { placements.push(Placement { branch, cost }) }
   }

@@ -78,6 +78,7 @@ pub fn CostTable.new(source: Trait) -> CostTable {
   // This is the Floyd-Warshall algorithm. If all changes cost the same, no detour can pay.
   if not source.prices.is_empty() {
     for stop in 0..count {
+      // Each pass allows one more state as a stop.
       invariant is_solved(source, costs, first_steps, stop)
 
       allow_stop(proof_only(source), stop, edit costs, edit first_steps)
@@ -132,15 +133,8 @@ fn allow_stop(
   count = costs.size
   for from in 0..count {
     invariant is_square(costs, count) and is_square(first_steps, count)
-    invariant every a in 0..count {
-      every b in 0..count {
-        costs[a][b] == cost_within(source, stop + Int(a < from), a, b)
-          and first_steps[a][b] == first_step(source, stop + Int(a < from), a, b)
-      }
-    }
 
     for to in 0..count {
-      invariant is_square(costs, count) and is_square(first_steps, count)
       invariant every a in 0..count {
         every b in 0..count {
           allowed = stop + Int(a < from or (a == from and b < to))
@@ -170,7 +164,6 @@ pub fn CostTable.stops(self, from: Size, to: Size) -> List<Size> {
 
   var stops = List<Size>(), state = from
   while @first_steps[state][to] != to {
-    invariant state < @costs.size
     invariant stops + change_stops(@source, state, to) == change_stops(@source, from, to)
     decreases change_stops(@source, state, to).size
 

@@ -75,14 +75,8 @@ pub fn check_standard(item_count: Size, parents: [Size]) -> Bool {
 
   var counts = List.filled_by(parents.size + 1, node => Int(node < item_count))
   var firsts = List.filled_by(parents.size + 1, node => node)
-  prove every at in 0..=parents.size {
-    is_tallied(item_count, parents, 0, at, counts[at], firsts[at])
-  } by {
-    first_tally(item_count, parents, at)
-  }
 
   for node, parent in parents {
-    invariant counts.size == firsts.size == parents.size + 1
     invariant every at in 0..=parents.size {
       is_tallied(item_count, parents, node, at, counts[at], firsts[at])
     }

@@ -127,7 +127,6 @@ pub fn Draft.refresh(edit self, item: Size) {
   for position in reverse 0..@branches.size {
     invariant every at in position..@branches.size { @is_current(@branches[at]) }
 
-    prove is_followed(links, @branches, position)
     @update_view(@branches[position])
   }
 
@@ -161,11 +160,9 @@ fn Draft.list_branches(edit self, item: Size) {
 
     visited += 1
     if @is_item(end) { continue }
-    spec before = @branches
     (left, right) = @others(end)
     @branches.push(@across[left])
     @branches.push(@across[right])
-    proof walks_on(@links(), item, before, @branches, visited - 1)
   }
 }
 

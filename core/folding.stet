@@ -85,7 +85,6 @@ proof fn has_the_same_cost(tree: Tree, column: Column) {
 
   top = tree.top()
   rest = folded(tree, top, top)
-  packing.is_a_valid_site(column, site.count)
   prove every state in 0..site.count { is_subtotal(tree, column, top, top, state) } by {
     has_the_same_subtotals(tree, column, top, top, state)
   }
@@ -95,7 +94,6 @@ proof fn has_the_same_cost(tree: Tree, column: Column) {
   meeting = site.meeting(:item(0), rest)
   reaches_by_halves(site, rest, meeting)
   clades.is_smooth(site, :item(0), turn_of(site, rest, meeting), meeting)
-  prove is_subtotal(tree, column, top, top, turn_of(site, rest, meeting))
   prove least_cost(tree, column)
     <= subtotals_of(tree, column, top, top)[turn_of(site, rest, meeting)]
 }
@@ -115,12 +113,7 @@ proof fn reaches_by_halves(site: Site, clade: Clade, from: Int) {
     site.reach(clade, from) <= site.cost(from, to) + halves(site, clade, to)
   }
 
-  if clade is :fork(a, b) {
-    clades.reaches_a_fork(site, a, b, from)
-    prove every to in 0..site.count {
-      site.way(a, b, from, to) == site.cost(from, to) + halves(site, clade, to)
-    }
-  }
+  if clade is :fork(a, b) { clades.reaches_a_fork(site, a, b, from) }
 }
 
 // Sankoff's subtotal for a node is at least what its clade's halves cost, and is just that if the
@@ -196,12 +189,9 @@ proof fn reaches_an_ancestor(tree: Tree, column: Column, node: Int, from: Int) {
   claim branch_cost(tree, column, node, from) >= reach
   claim if tree.is_forked() { branch_cost(tree, column, node, from) == reach }
 
-  packing.is_a_valid_site(column, site.count)
-  has_that_shape(tree, node, node)
   reaches_by_halves(site, folded(tree, node, node), from)
   below = subtotals_of(tree, column, node, node)
   prove is_subtotal(tree, column, node, node, ancestors.best_way(column.table, from, below, none))
-  prove is_subtotal(tree, column, node, node, turn_of(site, folded(tree, node, node), from))
 }
 
 pub proof fn has_that_shape(tree: Tree, node: Int, count: Int) {

@@ -54,10 +54,6 @@ proof fn may_turn(sites: [Site], a: Clade, b: Clade, c: Clade) {
   } by {
     clades.three_meet(site, a, b, c)
     clades.three_meet(site, b, c, a)
-    prove site.least(:fork(:fork(a, b), c))
-      <= site.reach_three(a, b, c, site.meeting_of_three(b, c, a))
-    prove site.least(:fork(:fork(b, c), a))
-      <= site.reach_three(b, c, a, site.meeting_of_three(a, b, c))
   }
 }
 
@@ -85,6 +81,7 @@ pub proof fn may_reroot(sites: [Site], clade: Clade, beyond: Clade, part: Clade,
   may_swap(sites, beyond, clade)
   may_swap(sites, beyond, grafted(clade, part, item))
   if clade == part {
+    // The new fork is seen from the item's branch.
     may_turn(sites, :item(item), part, beyond)
   } else if clade is :fork(a, b) {
     if contains(a, part) {
@@ -109,7 +106,6 @@ pub proof fn never_gets_cheaper(sites: [Site], beyond: Clade, small: Clade, larg
     site.least(:fork(beyond, small)) <= site.least(:fork(beyond, large))
   } by {
     clades.two_meet(site, beyond, small)
-    clades.two_meet(site, beyond, large)
     reaches_no_further(site, small, large, site.meeting(beyond, large))
   }
 }
@@ -131,7 +127,6 @@ proof fn reaches_no_further(site: Site, small: Clade, large: Clade, from: Int) {
       reaches_no_further(site, small, right, to)
     } else if small is :fork(a, b) {
       clades.reaches_a_fork(site, a, b, from)
-      prove site.reach(small, from) <= site.way(a, b, from, to)
       if embeds(a, left) and embeds(b, right) {
         reaches_no_further(site, a, left, to)
         reaches_no_further(site, b, right, to)
@@ -190,7 +185,6 @@ pub proof fn is_in_one_half(a: Clade, b: Clade, part: Clade, item_count: Int) {
   claim not contains(a, :fork(a, b)) and not contains(b, :fork(a, b))
 
   if contains(a, part) { shares_an_item(a, part, item_count) }
-  if contains(b, part) { shares_an_item(b, part, item_count) }
   is_no_larger(a, :fork(a, b))
   is_no_larger(b, :fork(a, b))
 }
@@ -274,7 +268,6 @@ pub proof fn has_a_place(small: Clade, large: Clade, item: Int, item_count: Int)
         }
       }
     } else {
-      embeds_an_item(right, item)
       if not embeds(small, left) {
         if embeds(small, right) {
           has_a_place(small, right, item, item_count)

@@ -1,7 +1,6 @@
 // A set of items, with a bit for each. Unlike a BitSet, it can be a key, and proofs know when two
 // are equal.
 
-import lemmas
 import ./descent { is_rising }
 
 pub type Group { words: List<u64> }
@@ -47,8 +46,6 @@ pub fn Group.list(self) -> List<Size> {
 
   var items = List<Size>()
   for item in 0..@words.size * 64 {
-    invariant items == range_list(0, item).filter(each => @has(each))
-
     if (@words[item / 64] >> (item % 64)) & 1 == 1 { items.push(item) }
   }
 
@@ -92,8 +89,6 @@ proof fn has_same_word(a: Group, b: Group, at: Int) {
   prove every bit in 0..64 { has_bit(word_a, bit) == has_bit(word_b, bit) } by {
     prove a.has(at * 64 + bit) == b.has(at * 64 + bit)
   }
-
-  lemmas.same_bits_are_equal(word_a, word_b)
 }
 
 // Ties the items that a group has to a list of them.

@@ -83,8 +83,6 @@ pub fn reconstruct(study: Study, tree: Tree) -> History {
         and marks_each_once(changes, tree, study.columns[position], traits[position].states)
     }
 
-    invariant changes.sum(change => change.cost)
-      == study.columns[..done].sum(each => least_cost(tree, each))
     invariant changes.sum(change => change.cost) == cost_of_traits(tree, study.columns, traits)
     invariant every change in changes {
       any position in 0..done {

@@ -93,9 +93,6 @@ pub proof fn stays_paired(links: Links, placed: [Size], item: Size, branch: Int)
   spec after = links.with_item(placed, item, branch)
 
   claim after.is_paired(placed + [item])
-
-  grows_by_four(links, placed, item)
-  prove links.is_live(placed, links.other(branch)) and links.other(links.other(branch)) == branch
 }
 
 pub proof fn grows_by_four(links: Links, placed: [Size], item: Size) {
@@ -122,7 +119,6 @@ pub proof fn ignores_unused_ends(
   claim after.leads(end, clade)
 
   if clade is :fork(a, b) {
-    has_live_neighbors(before, placed, end)
     ignores_unused_ends(before, after, placed, before.other(before.left(end)), a)
     ignores_unused_ends(before, after, placed, before.other(before.right(end)), b)
   }
@@ -139,8 +135,6 @@ pub proof fn has_live_neighbors(links: Links, placed: [Size], end: Int) {
   claim links.is_live(placed, links.other(left)) and links.other(links.other(left)) == left
   claim links.is_live(placed, links.other(right)) and links.other(links.other(right)) == right
   claim links.left(right) == end and links.left(left) == right and left != right
-
-  prove links.is_live(placed, left) and links.is_live(placed, right)
 }
 
 pub proof fn leads_to_one_clade(links: Links, end: Int, first: Clade, second: Clade) {
@@ -161,8 +155,6 @@ proof fn has_one_end(links: Links, placed: [Size], first: Int, second: Int, clad
   claim first == second
 
   if clade is :fork(a, _) {
-    has_live_neighbors(links, placed, first)
-    has_live_neighbors(links, placed, second)
     has_one_end(links, placed, links.other(links.left(first)), links.other(links.left(second)), a)
   }
 }
@@ -238,8 +230,6 @@ proof fn keeps_other_branches(graft: Graft, near: Int, clade: Clade) {
     == if clade == graft.part { links.stem(graft.placed) + 2 } else { links.other(near) }
 
   far = links.other(near)
-  prove links.is_live(graft.placed, far) and links.other(far) == near
-  prove links.other(links.other(graft.branch)) == graft.branch
   if far == graft.branch { leads_to_one_clade(links, far, clade, graft.part) }
   if near == graft.branch { leads_to_one_clade(links, far, clade, graft.rest) }
   if clade == graft.part { has_one_end(links, graft.placed, far, graft.branch, clade) }
@@ -257,9 +247,7 @@ proof fn keeps_other_clades(graft: Graft, end: Int, clade: Clade) {
   claim graft.after().leads(end, clade)
 
   if clade is :fork(a, b) {
-    has_live_neighbors(links, graft.placed, end)
     keeps_other_branches(graft, links.left(end), a)
-    keeps_other_branches(graft, links.right(end), b)
     keeps_other_clades(graft, links.other(links.left(end)), a)
     keeps_other_clades(graft, links.other(links.right(end)), b)
   }
@@ -276,25 +264,17 @@ pub proof fn leads_to_the_graft(graft: Graft, near: Int, clade: Clade) {
   claim after.leads(after.other(near), grafted(clade, graft.part, graft.item))
 
   end = links.other(near)
-  prove links.is_live(graft.placed, end)
-  keeps_other_branches(graft, near, clade)
   if clade is :fork(a, b) { grafts.is_in_one_half(a, b, graft.part, links.item_count) }
   if clade == graft.part {
     keeps_other_clades(graft, graft.branch, clade)
-    stem = links.stem(graft.placed)
-    prove after.left(stem + 2) == stem and after.right(stem + 2) == stem + 1
-    prove links.is_live(graft.placed, links.other(graft.branch))
-    prove after.other(stem) == graft.item and after.other(stem + 1) == graft.branch
   } else if clade is :fork(a, b) {
     has_live_neighbors(links, graft.placed, end)
     if contains(a, graft.part) {
       leads_to_the_graft(graft, links.left(end), a)
       keeps_other_branches(graft, links.right(end), b)
-      keeps_other_clades(graft, links.other(links.right(end)), b)
     } else {
       leads_to_the_graft(graft, links.right(end), b)
       keeps_other_branches(graft, links.left(end), a)
-      keeps_other_clades(graft, links.other(links.left(end)), a)
     }
   }
 }

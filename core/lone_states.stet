@@ -50,16 +50,12 @@ pub proof fn may_drop(site: Site, small: Site, kept: [Size], cost: Int, clade: C
     == small.least(clade) + cost * site.observed.count(known => is_lone(known, kept))
 
   shortcuts.weighs_everything(clade, lone_fees(site.observed, kept, cost))
-  shortcuts.weighs_everything(clade, kept_fees(site.observed, kept, cost))
-  fees_add_up(site.observed, kept, cost, 0)
   prove every state in 0..site.count {
     keeps(kept, state)
       or weight(clade, state_fees(site.observed, state, cost))
         <= fee_if_kept(site, kept, cost, clade)
   } by {
-    shortcuts.weighs_everything(clade, state_fees(site.observed, state, cost))
     fees_add_up(site.observed, kept, cost, state)
-    cases holders(site.observed, state) == 0
   }
 
   shortcuts.copies_a_clade(
@@ -152,7 +148,5 @@ proof fn pays_for_each(
       pays_for_each(site, small, kept, cost, a, to, small.root(b))
       pays_for_each(site, small, kept, cost, b, to, small.root(a))
     }
-  } else {
-    clades.a_leaf_is_free(small, clade)
   }
 }

@@ -51,11 +51,10 @@ pub proof fn is_the_target(tree: Tree, target: Tree, clade: Clade) {
 
   count = tree.items().size
   folding.has_each_item(target)
-  prove every item in 1..count { folded(target, top, top).uses(item) == 1 } by {
-    prove folding.whole(target).uses(item) == 1
-  }
 
   fills(target, top, clade)
+
+  // Both trees are drawings of the clade, so each has the other's groups.
   has_each_group(tree, target, clade)
   has_each_group(target, tree, clade)
   sameness.same_groups_are_equal(count, tree.parents, target.parents)
@@ -107,11 +106,7 @@ proof fn has_two_children(tree: Tree, node: Int) {
   peels_a_child(tree, node, tree.parents.size)
   peels_a_child(tree, node, b)
   folding.has_that_shape(tree, node, a)
-  prove every child in 1..a { tree.parents[child] != node } by {
-    prove tree.parents[1..a][child - 1] == tree.parents[child]
-  }
 
-  prove every end in b + 1..node + 1 { folded(tree, node, end) == folded(tree, node, b + 1) }
   prove every end in b + 1..tree.parents.size + 1 {
     folded(tree, node, end) == folded(tree, node, b + 1)
   }
@@ -161,7 +156,6 @@ proof fn fills(tree: Tree, node: Int, clade: Clade) {
     has_two_children(tree, node)
     (first, second) = (first_child(tree, node), second_child(tree, node))
     (left, right) = (folded(tree, first, first), folded(tree, second, second))
-    has_an_item(tree, first)
     has_an_item(tree, second)
     has_no_more_items(clade, left, grafts.last_item(right))
     has_no_more_items(clade, right, grafts.last_item(left))
@@ -173,7 +167,6 @@ proof fn fills(tree: Tree, node: Int, clade: Clade) {
         x.uses(item) == left.uses(item) and y.uses(item) == right.uses(item)
       } by {
         has_no_more_items(x, left, item)
-        has_no_more_items(y, right, item)
       }
 
       fills(tree, first, x)
@@ -255,14 +248,10 @@ proof fn has_each_group(tree: Tree, other: Tree, clade: Clade) {
     has_a_twin(tree, other, clade, node)
     part = part_at(tree, clade, node)
     twin = node_of(other, part)
-    prove count <= twin < other.parents.size
     prove every item in 0..count {
       descends(tree.parents, item, node) == descends(other.parents, item, twin)
     } by {
-      if item > 0 {
-        has_the_clades_items(tree, part, item)
-        has_the_clades_items(other, part, item)
-      }
+      if item > 0 { has_the_clades_items(tree, part, item) }
     }
 
     descent.same_members(

@@ -112,7 +112,6 @@ fn Packed.add_bit_blocks(edit self, traits: [EvenTrait], cost: Cost) {
   by_width = traits.sorted_by(even => even.state_count)
   var start = 0
   while start < by_width.size {
-    invariant @describes_items() and @items.size == old @items.size
     invariant 0 <= start <= by_width.size and every clade: Clade {
       @score(clade) == (old self).score(clade) + evens_score(by_width[..start], clade)
     }
@@ -134,7 +133,6 @@ fn Packed.add_lane_blocks(edit self, columns: [Column]) {
   by_width = columns.sorted_by(column => column.values.size)
   var start = 0
   while start < by_width.size {
-    invariant @describes_items() and @items.size == old @items.size
     invariant 0 <= start <= by_width.size and every clade: Clade {
       @score(clade) == (old self).score(clade) + columns_score(by_width[..start], clade)
     }
@@ -150,9 +148,7 @@ fn state_counts(column: Column) -> List<Int> {
   claim are_counts(result, column.observed, column.values.size)
 
   var counts = List.filled(column.table.state_count(), 0)
-  for done, known in column.observed {
-    invariant are_counts(counts, column.observed[..done], column.values.size)
-
+  for known in column.observed {
     if known is some(state) { counts[state] += 1 }
   }
 
@@ -254,12 +250,9 @@ fn Packed.add_bit_block(edit self, traits: [EvenTrait], cost: Cost) {
   }
 
   for item in 0..@items.size {
-    invariant @items.size == old @items.size
     invariant every at in 0..item {
       @layout.fits(@items[at]) and @layout.describes(@items[at], :item(at))
     }
-
-    invariant every at in item..@items.size { @items[at] == (old @items)[at] }
 
     rows = item_bits(traits, state_count, item)
     proof bits_describe_item(block, traits, rows, item)
@@ -280,19 +273,8 @@ fn item_bits(traits: [EvenTrait], state_count: Size, item: Size) -> List<Bits> {
 
   var rows = List.filled<Bits>(state_count, [u64.max_value(); 4])
   for position, even in traits {
-    invariant are_item_bits(rows, traits[..position], state_count, item)
-
     known = even.observed[item] else continue
-    spec before = rows
     for state in 0..state_count {
-      invariant rows.size == state_count and every each in 0..state_count {
-        every bit in 0..bit_count {
-          fits(rows, each, bit)
-            == (fits(before, each, bit)
-              and not (bit == position and each < state and each != known))
-        }
-      }
-
       if state != known { rows[state][position / 64] &= ~(u64(1) << (position % 64)) }
     }
   }
@@ -315,9 +297,6 @@ fn Packed.add_lane_block(edit self, columns: [Column]) {
   state_count = columns[columns.size - 1].table.state_count()
   var costs = List<Lanes>()
   for pair in 0..state_count * state_count {
-    invariant costs.size == pair
-    invariant every at, row in costs { are_costs(row, columns, at / state_count, at % state_count) }
-
     costs.push(lane_costs(columns, pair / state_count, pair % state_count))
   }
 
@@ -336,11 +315,6 @@ fn Packed.add_lane_block(edit self, columns: [Column]) {
 
   for item in 0..@items.size {
     invariant @items.size == old @items.size
-    invariant every at in 0..item {
-      @layout.fits(@items[at]) and @layout.describes(@items[at], :item(at))
-    }
-
-    invariant every at in item..@items.size { @items[at] == (old @items)[at] }
 
     rows = List.filled_by(state_count, from => item_lanes(columns, from, item))
     proof lanes_describe_item(block, columns, rows, item)
@@ -360,11 +334,7 @@ fn lane_costs(columns: [Column], from: Size, to: Size) -> Lanes {
   claim are_costs(result, columns, from, to)
 
   var row: Lanes = [0; lane_count]
-  for lane, column in columns {
-    invariant are_costs(row, columns[..lane], from, to)
-
-    row[lane] = padded_cost(column, from, to)
-  }
+  for lane, column in columns { row[lane] = padded_cost(column, from, to) }
 
   row
 }
@@ -375,8 +345,6 @@ fn item_lanes(columns: [Column], from: Size, item: Size) -> Lanes {
 
   var row: Lanes = [0; lane_count]
   for lane, column in columns {
-    invariant are_item_lanes(row, columns[..lane], from, item)
-
     if column.observed[item] is some(known) { row[lane] = padded_cost(column, from, known) }
   }
 

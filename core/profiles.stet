@@ -133,10 +133,8 @@ pub simd fn Layout.join(self, a: Profile, b: Profile, edit out: Profile) {
       joins_bits(@bit_rows(a.bits, done), @bit_rows(b.bits, done), @bit_rows(out.bits, done))
     }
 
-    spec before = out.bits
     end = start + block.state_count
     join_bits(a.bits[start..end], b.bits[start..end], edit out.bits[start..end])
-    prove every done in 0..at { @bit_rows(out.bits, done) == @bit_rows(before, done) }
     start = end
   }
 
@@ -152,10 +150,8 @@ pub simd fn Layout.join(self, a: Profile, b: Profile, edit out: Profile) {
       )
     }
 
-    spec before = out.lanes
     end = start + block.state_count
     join_lanes(block.costs, a.lanes[start..end], b.lanes[start..end], edit out.lanes[start..end])
-    prove every done in 0..at { @lane_rows(out.lanes, done) == @lane_rows(before, done) }
     start = end
   }
 }
@@ -210,12 +206,6 @@ inline fn join_bits(a: [Bits], b: [Bits], edit out: [Bits]) {
   }
 
   for state in 0..a.size {
-    invariant every done in 0..state {
-      every k in 0..4 {
-        out[done][k] == joined_word(a[done][k], b[done][k], agree[k])
-      }
-    }
-
     var row: Bits = [0; 4]
     for k in 0..4 {
       row[k] = (a[state][k] & b[state][k]) | (~agree[k] & (a[state][k] | b[state][k]))
@@ -268,23 +258,12 @@ inline fn join_lanes(costs: [Lanes], a: [Lanes], b: [Lanes], edit out: [Lanes]) 
 
   lowest = lowest_sum(a, b)
   for from in 0..a.size {
-    invariant every done in 0..from {
-      every k in 0..lane_count {
-        out[done][k] == lane_increase(a, b, rows_from(costs, done * a.size, a.size), k) <= max_cost
-      }
-    }
-
     costs_from = costs[from * a.size..][..a.size]
-    prove costs_from == rows_from(costs, from * a.size, a.size) and is_bounded(costs_from)
     var row: Lanes = [u32.max_value(); lane_count]
     for to in 0..a.size {
       invariant every k in 0..lane_count { row[k] == least_sum(a, b, costs_from, k, to) }
 
       for k in 0..lane_count {
-        invariant every j in 0..lane_count {
-          row[j] == least_sum(a, b, costs_from, j, to + Int(j < k))
-        }
-
         row[k] = min(row[k], costs_from[to][k] +% a[to][k] +% b[to][k])
       }
     }
@@ -299,7 +278,6 @@ inline fn join_lanes(costs: [Lanes], a: [Lanes], b: [Lanes], edit out: [Lanes]) 
           }
       }
 
-      prove lane_increase(a, b, costs_from, k) == row[k] - lowest[k]
       row[k] = row[k] -% lowest[k]
     }
 
@@ -320,11 +298,6 @@ inline fn lane_cost(a: [Lanes], b: [Lanes], piece: [Lanes]) -> Int {
     }
 
     for k in 0..lane_count {
-      invariant every j in 0..lane_count {
-        before[j] == least_sum(a, b, [], j, state + Int(j < k))
-          and after[j] == least_sum(a, b, piece, j, state + Int(j < k))
-      }
-
       both = a[state][k] +% b[state][k]
       before[k] = min(before[k], both)
       after[k] = min(after[k], both +% piece[state][k])
@@ -335,7 +308,6 @@ inline fn lane_cost(a: [Lanes], b: [Lanes], piece: [Lanes]) -> Int {
   for k in 0..lane_count {
     invariant total == range_list(0, k).sum(j => lane_increase(a, b, piece, j))
 
-    prove lane_increase(a, b, piece, k) == after[k] - before[k]
     total += after[k] -% before[k]
   }
 
@@ -350,13 +322,7 @@ inline fn lowest_sum(a: [Lanes], b: [Lanes]) -> Lanes {
 
   var lowest: Lanes = [u32.max_value(); lane_count]
   for state in 0..a.size {
-    invariant every k in 0..lane_count { lowest[k] == least_sum(a, b, [], k, state) }
-
-    for k in 0..lane_count {
-      invariant every j in 0..lane_count { lowest[j] == least_sum(a, b, [], j, state + Int(j < k)) }
-
-      lowest[k] = min(lowest[k], a[state][k] +% b[state][k])
-    }
+    for k in 0..lane_count { lowest[k] = min(lowest[k], a[state][k] +% b[state][k]) }
   }
 
   lowest

@@ -17,12 +17,8 @@ pub proof fn same_groups_are_equal(item_count: Int, a: [Size], b: [Size]) {
     groups_line_up(item_count, b, a, node + 1)
   }
 
-  prove a.size == b.size by {
-    if a.size < b.size { prove is_alike(item_count, b, a, a.size) }
-    if b.size < a.size { prove is_alike(item_count, a, b, b.size) }
-  }
-
   prove every node in 0..a.size { a[node] == b[node] } by {
+    // Neither tree's parent comes later than the other's.
     parent_is_no_later(item_count, a, b, node)
     parent_is_no_later(item_count, b, a, node)
   }
@@ -44,8 +40,6 @@ proof fn groups_are_sorted(item_count: Int, parents: [Size], earlier: Int, later
   decreases later
 
   claim precedes(items_under(item_count, parents, earlier), items_under(item_count, parents, later))
-
-  prove is_in_place(item_count, parents, later)
 
   if earlier < later - 1 { groups_are_sorted(item_count, parents, earlier, later - 1) }
 }
@@ -69,8 +63,6 @@ proof fn groups_line_up(item_count: Int, a: [Size], b: [Size], end: Int) {
       if in_a < node { groups_are_sorted(item_count, b, in_a, node) }
       if in_a > node { groups_are_sorted(item_count, a, node, in_a) }
     }
-
-    prove in_b == node
   }
 }
 
@@ -94,11 +86,9 @@ proof fn parent_is_no_later(item_count: Int, a: [Size], b: [Size], node: Int) {
   claim b[node] <= a[node]
 
   if a[node] < a.size {
-    if node >= item_count { prove is_in_place(item_count, a, node) }
     item = if node < item_count { node } else { items_under(item_count, a, node)[0] }
     descent.descends_from_parent(a, item, node)
     prove is_alike(item_count, a, b, a[node]) and items_under(item_count, a, a[node]).has(item)
-    if node >= item_count { prove is_alike(item_count, a, b, node) }
     descent.lies_between(b, item, node, a[node])
   }
 }
@@ -125,9 +115,6 @@ pub proof fn redrawn_is_equal(item_count: Int, a: [Size], b: [Size], numbers: [S
   claim a == b
 
   prove numbers[a.size] == b.size
-  prove every node in 0..a.size { b.get(numbers[node]) == numbers[a[node]] } by {
-    hangs_the_same_way(item_count, a, b, numbers, node)
-  }
 
   prove every node in 0..=a.size {
     items_under(item_count, a, node) == items_under(item_count, b, numbers[node])
@@ -144,9 +131,7 @@ pub proof fn redrawn_is_equal(item_count: Int, a: [Size], b: [Size], numbers: [S
     )
   }
 
-  prove every node in item_count..a.size { item_count <= numbers[node] < b.size } by {
-    if numbers[node] < item_count { prove numbers[numbers[node]] == numbers[node] }
-  }
+  prove every node in item_count..a.size { item_count <= numbers[node] < b.size }
 
   prove every node in item_count..b.size {
     has_group(item_count, a, items_under(item_count, b, node))

@@ -15,9 +15,7 @@ pub fn score_tree(packed: Packed, tree: Tree) -> Int {
   top = tree.top()
   var views = copy packed.items, scores = List.filled(top + 1, 0)
   views.grow_to(top + 1, packed.blank)
-  prove every node in 0..=top { score(layout.sites(), folded(tree, node, 1)) == 0 } by {
-    clades.a_leaf_scores_nothing(layout.sites(), folded(tree, node, 1))
-  }
+  prove every node in 0..=top { score(layout.sites(), folded(tree, node, 1)) == 0 }
 
   for child in 1..top {
     invariant views.size == scores.size == top + 1

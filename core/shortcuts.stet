@@ -64,11 +64,9 @@ pub proof fn copies_a_clade(x: Site, y: Site, copies: [Int], fees: [Int], clade:
 
   if clade is :fork(a, b) {
     to = x.turn(a, b, from)
-    clades.reaches_a_fork(x, a, b, from)
     clades.reaches_a_fork(y, a, b, copies[from])
     copies_a_clade(x, y, copies, fees, a, to)
     copies_a_clade(x, y, copies, fees, b, to)
-    prove y.reach(clade, copies[from]) <= y.way(a, b, copies[from], copies[to])
   }
 }
 
@@ -108,8 +106,6 @@ pub proof fn is_free(site: Site, clade: Clade) {
     is_free(site, a)
     is_free(site, b)
     clades.reaches_a_fork(site, a, b, 0)
-    clades.is_smooth(site, clade, 0, 0)
-    prove site.reach(clade, 0) <= site.way(a, b, 0, 0)
   }
 }
 
@@ -122,10 +118,6 @@ pub proof fn is_even_already(site: Site, cost: Int, clade: Clade) {
   }
 
   claim evened(site, cost).least(clade) == site.least(clade)
-
-  prove every from in 0..site.count {
-    every to in 0..site.count { site.cost(from, to) == evened(site, cost).cost(from, to) }
-  }
 
   prove every item in 0..site.observed.size {
     every from in 0..site.count {
@@ -174,7 +166,6 @@ proof fn pays_for_two(site: Site, x: Int, y: Int, clade: Clade, from: Int) {
       + if even.fits(clade, y) { 0 } else { site.cost(from, x) }
 
   cost = site.cost(x, y)
-  prove cost >= 0 and even.is_valid()
   if clade is :fork(a, b) {
     to = site.turn(a, b, from)
     clades.reaches_a_fork(site, a, b, from)
@@ -187,9 +178,6 @@ proof fn pays_for_two(site: Site, x: Int, y: Int, clade: Clade, from: Int) {
     prove site.cost(from, y) <= site.cost(from, to) + site.cost(to, y)
     prove cost <= site.cost(to, x) + site.cost(to, y)
     fits_all_or_those_two(site, x, y, a)
-    fits_all_or_those_two(site, x, y, b)
-  } else {
-    clades.a_leaf_is_free(even, clade)
   }
 }
 

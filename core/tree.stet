@@ -113,10 +113,6 @@ pub proof fn has_one_form(a: Tree, b: Tree) {
   require a.items() == b.items(), a.items().size <= 3
 
   claim a == b
-
-  count = a.names.size
-  prove a.parents.size == count or descent.is_in_place(count, a.parents, count)
-  prove b.parents.size == count or descent.is_in_place(count, b.parents, count)
 }
 
 // The items' names. An item's position here is its node.
@@ -142,7 +138,6 @@ pub fn check_forked(tree: Tree) -> Bool {
 
   var children = List.filled(tree.top() + 1, 0)
   for node in 1..tree.top() {
-    invariant children.size == tree.top() + 1
     invariant every at, count in children { count == tree.children_before(at, node) }
 
     children[tree.parents[node]] += 1
@@ -182,7 +177,6 @@ internal fn Tree.groups(self) -> List<Group> {
   item_count = @names.size
   var groups = List.filled(@top() - item_count, Group())
   for node, parent in @parents {
-    invariant groups.size == @top() - item_count
     invariant every position, each in groups {
       every item: Size {
         each.has(item)
@@ -285,9 +279,6 @@ internal fn Tree.with_only(self, groups: [Group]) -> Tree {
   var parents = List<Size>()
   for done, node in kept {
     invariant parents.size == done
-    invariant every at, parent in parents {
-      parent <= kept.size and (kept.get(parent) else @top()) == regions[@parents[kept[at]]]
-    }
 
     proof rises_to_its_region(@parents, regions, @parents[node], @top())
     highest = regions[@parents[node]]
@@ -303,8 +294,6 @@ internal fn Tree.with_only(self, groups: [Group]) -> Tree {
       and regions[kept[at]] == kept[at]
       and group.is_among(@items_under(kept[at]), groups)
       and @has_group(@items_under(kept[at]))
-  } by {
-    prove kept[@names.size - 1] < kept[at] and kept.has(kept[at])
   }
 
   prove every node in @names.size..@top() {

@@ -198,6 +198,5 @@ proof fn is_always_bounded(tree: Tree, column: Column, states: [Size], count: In
     stays_bounded(tree, column, all_subtotals(tree, column, count - 1), after, states, count - 1)
   } else {
     prove every node in 0..after.size { picked(after, states, node) == 0 }
-    prove every node in 0..=after.size { pending(after, states, node) == 0 }
   }
 }

@@ -90,15 +90,6 @@ pub spec fn Layout.fits(self, profile: Profile) -> Bool {
     and profile.lanes.size == @lanes_before(@lane_blocks.size)
 }
 
-proof fn ignores_later_blocks(sizes: [Int], more: [Int], at: Int) {
-  require sizes.is_prefix_of(more), at <= sizes.size
-  decreases at
-
-  claim rows_before(more, at) == rows_before(sizes, at)
-
-  if at > 0 { ignores_later_blocks(sizes, more, at - 1) }
-}
-
 // A profile that gets the rows for a new block still describes its clade.
 pub proof fn takes_bit_block(
   before: Layout,
@@ -118,21 +109,7 @@ pub proof fn takes_bit_block(
 
   claim after.fits(now) and after.describes(now, clade)
 
-  prove every at in 0..=count { after.bits_before(at) == before.bits_before(at) } by {
-    ignores_later_blocks(
-      before.bit_blocks.map(block => Int(block.state_count)),
-      after.bit_blocks.map(block => Int(block.state_count)),
-      at,
-    )
-  }
-
-  prove every at in 0..count {
-    after.bit_rows(now.bits, at) == before.bit_rows(was.bits, at)
-  } by {
-    prove before.bits_before(at) + before.bit_blocks[at].state_count <= before.bits_before(count)
-  }
-
-  prove after.bit_rows(now.bits, count) == now.bits[was.bits.size..]
+  prove every at in 0..=count { after.bits_before(at) == before.bits_before(at) }
 }
 
 pub proof fn takes_lane_block(
@@ -153,19 +130,5 @@ pub proof fn takes_lane_block(
 
   claim after.fits(now) and after.describes(now, clade)
 
-  prove every at in 0..=count { after.lanes_before(at) == before.lanes_before(at) } by {
-    ignores_later_blocks(
-      before.lane_blocks.map(block => Int(block.state_count)),
-      after.lane_blocks.map(block => Int(block.state_count)),
-      at,
-    )
-  }
-
-  prove every at in 0..count {
-    after.lane_rows(now.lanes, at) == before.lane_rows(was.lanes, at)
-  } by {
-    prove before.lanes_before(at) + before.lane_blocks[at].state_count <= before.lanes_before(count)
-  }
-
-  prove after.lane_rows(now.lanes, count) == now.lanes[was.lanes.size..]
+  prove every at in 0..=count { after.lanes_before(at) == before.lanes_before(at) }
 }

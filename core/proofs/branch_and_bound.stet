@@ -73,10 +73,7 @@ proof fn starts_every_tree(stage: Stage, packed: Packed, target: Tree) {
   claim stage.grows_into(packed, target)
 
   folding.has_each_item(target)
-  prove whole(target).uses(1) == 1
   grafts.embeds_an_item(rest_of(target), 1)
-  prove stage.has_shape(packed, :item(1))
-  unfold stage.grows_into(packed, target)
 }
 
 proof fn costs_no_more_than_target(stage: Stage, packed: Packed, target: Tree) {
@@ -84,7 +81,6 @@ proof fn costs_no_more_than_target(stage: Stage, packed: Packed, target: Tree) {
 
   claim stage.score <= packed.score(whole(target))
 
-  unfold stage.grows_into(packed, target)
   prove every shape: Clade {
     if stage.has_shape(packed, shape) and embeds(shape, rest_of(target)) {
       stage.score <= packed.score(whole(target))
@@ -103,9 +99,6 @@ proof fn ignores_unused_ends(stage: Stage, links: Links, packed: Packed, target:
 
   claim same.grows_into(packed, target)
 
-  unfold stage.grows_into(packed, target)
-  unfold same.grows_into(packed, target)
-  prove stage.links.is_live(stage.placed, 0)
   prove every shape: Clade {
     if stage.has_shape(packed, shape) { same.has_shape(packed, shape) }
   } by {
@@ -134,7 +127,6 @@ proof fn finds_a_way_on(draft: Draft, stage: Stage, packed: Packed, item: Size, 
 
   claim has_a_way_on(draft, stage, packed, item, target)
 
-  unfold stage.grows_into(packed, target)
   prove every shape: Clade {
     if stage.has_shape(packed, shape) and embeds(shape, rest_of(target)) {
       has_a_way_on(draft, stage, packed, item, target)
@@ -188,7 +180,6 @@ proof fn goes_on_from(
   grafts.gains_the_item(shape, part, item, links.item_count)
   prove next.has_shape(packed, grafts.grafted(shape, part, item))
   unfold next.grows_into(packed, target)
-  prove next.grows_into(packed, target)
 }
 
 // Adding the same item to links that agree gives links that agree.
@@ -201,8 +192,6 @@ proof fn adds_alike(stage: Stage, links: Links, item: Size, branch: Int) {
   claim links.may_add(placed, item, branch)
   claim links.with_item(placed, item, branch)
     .agrees_with(stage.links.with_item(placed, item, branch), placed + [item])
-
-  linking.grows_by_four(links, placed, item)
 }
 
 // Whether the search is as it was, as far as the first `placed` items go.
@@ -255,32 +244,6 @@ proof fn is_an_option(
   }
 }
 
-proof fn costs_at_least_the_next(
-  stage: Stage,
-  packed: Packed,
-  item: Size,
-  options: [Placement],
-  position: Int,
-  target: Tree,
-) {
-  require 0 <= position < options.size, is_ahead(stage, packed, item, options, position, target)
-  require every at in position..options.size { options[position].cost <= options[at].cost }
-
-  claim stage.score + options[position].cost <= packed.score(whole(target))
-
-  prove every at in position..options.size {
-    if stage.after(item, options[at].branch, options[at].cost).grows_into(packed, target) {
-      stage.score + options[at].cost <= packed.score(whole(target))
-    }
-  } by {
-    costs_no_more_than_target(
-      stage.after(item, options[at].branch, options[at].cost),
-      packed,
-      target,
-    )
-  }
-}
-
 proof fn ends_at_the_target(stage: Stage, packed: Packed, tree: Tree, target: Tree) {
   spec links = stage.links
 
@@ -293,7 +256,6 @@ proof fn ends_at_the_target(stage: Stage, packed: Packed, tree: Tree, target: Tr
 
   claim tree == target
 
-  unfold stage.grows_into(packed, target)
   prove every item in 0..links.item_count { is_listed(stage.placed, item) } by {
     sameness.uses_every_number(stage.placed, item)
   }

@@ -31,7 +31,6 @@ pub proof fn is_smooth(site: Site, clade: Clade, from: Int, to: Int) {
     reaches_a_fork(site, a, b, to)
     is_smooth(site, a, site.turn(a, b, from), from)
     is_smooth(site, b, site.turn(a, b, from), from)
-    prove site.reach(clade, from) <= site.way(a, b, from, site.turn(a, b, to))
   }
 }
 
@@ -44,16 +43,9 @@ pub proof fn two_meet(site: Site, a: Clade, b: Clade) {
   spec best = site.meeting(a, b)
   spec least = site.least(:fork(a, b))
 
-  claim every state in 0..site.count { least <= site.reach(a, state) + site.reach(b, state) } by {
-    reaches_a_fork(site, a, b, state)
-    prove site.reach(:fork(a, b), state) <= site.way(a, b, state, state)
-  }
+  claim every state in 0..site.count { least <= site.reach(a, state) + site.reach(b, state) }
 
   claim 0 <= best < site.count and least == site.reach(a, best) + site.reach(b, best)
-
-  reaches_a_fork(site, a, b, site.root(:fork(a, b)))
-  reaches_a_fork(site, a, b, best)
-  prove site.reach(:fork(a, b), best) <= site.way(a, b, best, best)
 }
 
 pub spec fn Site.meeting_of_three(self, a: Clade, b: Clade, c: Clade) -> Int {
@@ -74,10 +66,7 @@ pub proof fn three_meet(site: Site, a: Clade, b: Clade, c: Clade) {
   claim every state in 0..site.count { least <= site.reach_three(a, b, c, state) }
 
   two_meet(site, :fork(a, b), c)
-  prove every state in 0..site.count { least <= site.reach_three(a, b, c, state) } by {
-    reaches_a_fork(site, a, b, state)
-    prove site.reach(:fork(a, b), state) <= site.way(a, b, state, state)
-  }
+  prove every state in 0..site.count { least <= site.reach_three(a, b, c, state) }
 
   reaches_a_fork(site, a, b, site.meeting(:fork(a, b), c))
   is_smooth(site, c, best, site.meeting(:fork(a, b), c))
@@ -88,7 +77,6 @@ pub proof fn a_leaf_is_free(site: Site, clade: Clade) {
 
   claim site.least(clade) == 0
 
-  is_smooth(site, clade, site.root(clade), 0)
   prove site.least(clade)
     <= site.reach(clade, if clade is :item(item) { site.known(item) else 0 } else { 0 })
 }
@@ -105,8 +93,6 @@ pub proof fn is_one_change_away(site: Site, cost: Int, clade: Clade) {
     is_one_change_away(site, cost, a)
     is_one_change_away(site, cost, b)
     follows_fitch(site, cost, a, b)
-  } else {
-    a_leaf_is_free(site, clade)
   }
 }
 
@@ -133,13 +119,10 @@ pub proof fn follows_fitch(site: Site, cost: Int, a: Clade, b: Clade) {
       == if (in_a and in_b) or (not agrees and (in_a or in_b)) { 0 } else { cost }
   } by {
     reaches_a_fork(site, a, b, from)
-    prove site.reach(:fork(a, b), from) <= site.way(a, b, from, from)
     prove site.reach(:fork(a, b), from) <= site.way(a, b, from, site.meeting(a, b))
   }
 
   two_meet(site, a, b)
-  prove site.fits(a, site.root(a))
-  prove site.least(:fork(a, b)) == site.least(a) + site.least(b) + if agrees { 0 } else { cost }
 }
 
 pub proof fn adds_nothing(site: Site, clade: Clade, from: Int) {
@@ -149,7 +132,6 @@ pub proof fn adds_nothing(site: Site, clade: Clade, from: Int) {
 
   reaches_a_fork(site, :nothing, clade, from)
   is_smooth(site, clade, from, site.turn(:nothing, clade, from))
-  prove site.reach(:fork(:nothing, clade), from) <= site.way(:nothing, clade, from, from)
 }
 
 pub proof fn a_leaf_scores_nothing(sites: [Site], clade: Clade) {

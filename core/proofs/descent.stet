@@ -36,15 +36,6 @@ spec fn is_tallied(
     }
 }
 
-proof fn first_tally(item_count: Int, parents: [Size], node: Int) {
-  require 0 <= node, 0 <= item_count
-  decreases item_count
-
-  claim is_tallied(item_count, parents, 0, node, Int(node < item_count), node)
-
-  if item_count > 0 { first_tally(item_count - 1, parents, node) }
-}
-
 proof fn next_tally(item_count: Int, parents: [Size], done: Int, counts: [Int], firsts: [Int]) {
   require is_tree(item_count, parents), 0 <= done < parents.size
   require counts.size == firsts.size == parents.size + 1
@@ -128,8 +119,6 @@ pub proof fn same_members(a: [Int], b: [Int]) {
   require (every number in a { b.has(number) }) and every number in b { a.has(number) }
 
   claim a == b
-
-  same_members_sorted(a, b, (x, y) => x < y)
 }
 
 pub proof fn reaches_the_top(item_count: Int, parents: [Size], node: Int) {

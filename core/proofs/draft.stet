@@ -47,20 +47,7 @@ proof fn stays_in_the_tree(links: Links, placed: [Size], item: Int, branches: [S
 
   claim every at in 0..count { links.is_live(placed, branches[at]) }
 
-  if count > 0 {
-    stays_in_the_tree(links, placed, item, branches, count - 1)
-    if count > 1 {
-      prove is_reached(links, branches, count - 1)
-      prove every earlier in 0..count - 1 {
-        end = branches[earlier]
-        end < links.item_count
-          or (links.is_live(placed, links.other(links.left(end)))
-            and links.is_live(placed, links.other(links.right(end))))
-      } by {
-        linking.has_live_neighbors(links, placed, branches[earlier])
-      }
-    }
-  }
+  if count > 0 { stays_in_the_tree(links, placed, item, branches, count - 1) }
 }
 
 proof fn is_a_whole_walk(links: Links, placed: [Size], item: Int, branches: [Size]) {
@@ -70,13 +57,6 @@ proof fn is_a_whole_walk(links: Links, placed: [Size], item: Int, branches: [Siz
   claim leads_back(links, item, branches) and every end in branches { links.is_live(placed, end) }
 
   stays_in_the_tree(links, placed, item, branches, branches.size)
-  prove every end in branches {
-    end < links.item_count
-      or (links.other(links.other(links.left(end))) == links.left(end)
-        and links.other(links.other(links.right(end))) == links.right(end))
-  } by {
-    linking.has_live_neighbors(links, placed, end)
-  }
 }
 
 // Whether each fork that's listed has its two further branches listed too.
@@ -112,18 +92,6 @@ spec fn Draft.can_update(self, end: Int) -> Bool {
       or (@is_current(links.other(links.left(end))) and @is_current(links.other(links.right(end)))))
 }
 
-proof fn walks_on(links: Links, item: Int, before: [Size], after: [Size], at: Int) {
-  require is_walk(links, item, before, at), at < before.size, before[at] >= links.item_count
-  require after.size == before.size + 2, before.is_prefix_of(after)
-  require after[before.size] == links.other(links.left(before[at]))
-  require after[before.size + 1] == links.other(links.right(before[at]))
-
-  claim is_walk(links, item, after, at + 1)
-
-  prove every earlier, end in before { after[earlier] == end }
-  prove is_followed(links, after, at)
-}
-
 // The view back along a branch needs the view back along the one before it, and out along the
 // third.
 proof fn can_look_back(draft: Draft, item: Int, position: Int) {
@@ -136,17 +104,4 @@ proof fn can_look_back(draft: Draft, item: Int, position: Int) {
   require every at in 0..position { draft.is_current(links.other(branches[at])) }
 
   claim draft.can_update(links.other(branches[position]))
-
-  prove is_reached(links, branches, position)
-  prove every earlier in 0..position {
-    end = branches[earlier]
-    end < links.item_count
-      or (draft.can_update(links.left(end)) and draft.can_update(links.right(end)))
-  } by {
-    end = branches[earlier]
-    prove links.left(links.right(end)) == end and links.right(links.right(end)) == links.left(end)
-    prove draft.is_current(end) and draft.is_current(links.other(end))
-    prove draft.is_current(links.other(links.left(end)))
-      and draft.is_current(links.other(links.right(end)))
-  }
 }

@@ -15,8 +15,6 @@ pub proof fn shares_groupings(consensus: Tree, trees: [Tree], names: [Text]) {
   has_both_or_neither(consensus, names, items)
   prove every each in trees {
     each.has_grouping(names) == (consensus.are_names_of(names, items) and each.has_group(items))
-  } by {
-    has_both_or_neither(each, names, items)
   }
 }
 
@@ -25,8 +23,4 @@ proof fn has_both_or_neither(tree: Tree, names: [Text], items: [Int]) {
   require every at, name in names { items[at] == (tree.names.find(name) else 0) }
 
   claim tree.has_grouping(names) == (tree.are_names_of(names, items) and tree.has_group(items))
-
-  prove every node in tree.names.size..tree.parents.size {
-    if tree.are_names_of(names, tree.items_under(node)) { tree.items_under(node) == items }
-  }
 }

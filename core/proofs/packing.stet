@@ -69,12 +69,6 @@ pub proof fn is_a_valid_site(column: Column, count: Int) {
   spec site = Site { ..site_of(column), count }
 
   claim site.is_valid()
-
-  costs = column.table.costs
-  last = costs.size - 1
-  prove every from in 0..count {
-    every to in 0..count { site.cost(from, to) == costs[min(from, last)][min(to, last)] }
-  }
 }
 
 proof fn costs_are_of_sites(columns: [Column], count: Int, costs: [Lanes]) {
@@ -86,19 +80,6 @@ proof fn costs_are_of_sites(columns: [Column], count: Int, costs: [Lanes]) {
 
   prove every lane in 0..lane_count { lane_site(columns, count, lane).is_valid() } by {
     if lane < columns.size { is_a_valid_site(columns[lane], count) }
-  }
-
-  prove every lane in 0..lane_count {
-    every from in 0..count {
-      every to in 0..count {
-        cell(profiles.rows_from(costs, from * count, count), to, lane)
-          == lane_site(columns, count, lane).cost(from, to)
-      }
-    }
-  } by {
-    prove from * count + count <= count * count
-    prove (from * count + to) / count == from and (from * count + to) % count == to
-    prove are_costs(costs[from * count + to], columns, from, to)
   }
 }
 
@@ -192,7 +173,6 @@ proof fn two_states_are_even(column: Column, a: Int, b: Int) {
 
   claim is_as_if_even(column, cost)
 
-  is_a_valid_site(column, column.values.size)
   prove every clade: Clade {
     evened(site_of(column), cost).least(clade) == site_of(column).least(clade)
   } by {
@@ -207,7 +187,6 @@ proof fn one_cost_is_even(column: Column, cost: Int) {
 
   claim is_as_if_even(column, cost)
 
-  is_a_valid_site(column, column.values.size)
   prove every clade: Clade {
     evened(site_of(column), cost).least(clade) == site_of(column).least(clade)
   } by {

@@ -124,8 +124,6 @@ pub proof fn grafts_clade(
         piece,
         bit_count,
       )
-      prove bit_sites(layout.bit_blocks[..count])
-        == bit_sites(layout.bit_blocks[..at]) + layout.bit_blocks[at].sites
     }
   }
 
@@ -145,8 +143,6 @@ pub proof fn grafts_clade(
         piece,
         lane_count,
       )
-      prove lane_sites(layout.lane_blocks[..count])
-        == lane_sites(layout.lane_blocks[..at]) + layout.lane_blocks[at].sites
     }
   }
 }
@@ -170,10 +166,6 @@ proof fn joins_one_bit(
   clades.is_one_change_away(site, block.cost, left)
   clades.is_one_change_away(site, block.cost, right)
   clades.follows_fitch(site, block.cost, left, right)
-  prove every state in 0..a.size {
-    fits(a, state, position) == site.fits(left, state)
-      and fits(b, state, position) == site.fits(right, state)
-  }
 
   prove agrees(a, b, b, position, a.size) == site.agrees(left, right)
 }
@@ -223,18 +215,8 @@ proof fn grafts_bit_block(
     clades.is_one_change_away(site, block.cost, :fork(left, right))
     clades.is_one_change_away(site, block.cost, piece)
     clades.follows_fitch(site, block.cost, :fork(left, right), piece)
-    prove every state in 0..a.size { fits(c, state, position) == site.fits(piece, state) }
     prove is_misfit(a, b, c, position) == not site.agrees(:fork(left, right), piece)
-    prove misfits(a, b, c, end) == misfits(a, b, c, position) + Int(is_misfit(a, b, c, position))
-    one_more_site(block.sites, position, left, right, piece)
   }
-}
-
-proof fn one_more_site(sites: [Site], at: Int, left: Clade, right: Clade, piece: Clade) {
-  require 0 <= at < sites.size
-
-  claim graft_score(sites[..at + 1], left, right, piece)
-    == graft_score(sites[..at], left, right, piece) + graft_price(sites[at], left, right, piece)
 }
 
 proof fn sums_one_lane(
@@ -311,7 +293,6 @@ proof fn grafts_lane_block(
     grafts_lane_block(block, a, b, c, left, right, piece, k)
     sums_one_lane(block, a, b, left, right, k)
     clades.three_meet(site, left, right, piece)
-    best = site.meeting_of_three(left, right, piece)
     prove every state in 0..a.size {
       cell(a, state, k) + cell(b, state, k) + cell(c, state, k)
         == site.reach_three(left, right, piece, state)
@@ -320,10 +301,6 @@ proof fn grafts_lane_block(
           - site.least(piece)
     }
 
-    prove least_sum(a, b, c, k, a.size)
-      <= cell(a, best, k) + cell(b, best, k) + cell(c, best, k)
-      <= 3 * max_cost
     prove lane_increase(a, b, c, k) == graft_price(site, left, right, piece)
-    one_more_site(block.sites, k, left, right, piece)
   }
 }

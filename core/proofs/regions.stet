@@ -56,7 +56,6 @@ proof fn keeps_descent(
 
   if node < kept.size {
     rises_to_its_region(parents, regions, parents[kept[node]], kept[ancestor])
-    prove node < merged[node]
     keeps_descent(parents, regions, kept, merged, merged[node], ancestor)
   }
 }

@@ -62,17 +62,11 @@ pub proof fn goes_on(source: Trait, count: Int, from: Int, to: Int) {
     last = count - 1
     goes_on(source, last, from, to)
     goes_on(source, last, from, last)
-    stays_put(source, last, last)
-    stays_put(source, last, to)
     if first < last and not stops.is_empty() {
       has_no_cheaper_detour(source, last, from, first, to)
       has_no_cheaper_detour(source, last, from, first, last)
     }
   }
-}
-
-proof fn stays_put(source: Trait, count: Int, state: Int) {
-  claim stops_within(source, count, state, state).is_empty()
 }
 
 proof fn stops_add_up(source: Trait, from: Int, to: Int) {
