@@ -95,23 +95,63 @@ These times are from bench/main.stet, on one core, with the defaults. It needs u
 | 1,000 items, 100 sites, with countless ties | 12 s | 65 s |
 
 ## What's proved
-- A history's score is the sum of the changes marked on its branches. Each of those is a real
-  difference between a node and its parent.
-- No other values for the ancestors, or for what's unknown, explain that tree more cheaply. This
-  takes the cost between each two values as given. Working those out from the prices is only tested.
-- No change is marked on the branch to an item whose value is unknown.
-- The search's list of shared groupings has just those that are in every tree it keeps, and none
-  that's missing from a tie that it was offered and dropped. Reading a tree's groupings, and turning
-  that list into names and a consensus tree, are only tested.
+These hold for every input, whenever a call returns. The main claims are on `Findings`, in
+parsimony.stet, and in proved.stet.
+
+**Input and costs**
+- `search` refuses an input exactly when it has no items, a repeated name, a trait with no values or
+  a repeated one, a value that its trait doesn't list, an item with the wrong number of values, two
+  prices for one pair or a price for keeping a value. Otherwise it works on just your names, values
+  and prices.
+- A change costs the least that any series of steps between its two values does, by your prices, and
+  `via` is such a series. So costs are the same in both directions, and no detour is cheaper.
+
+**Trees**
+- Each tree that's returned, and the consensus, has your items, in your order.
+- Two trees that differ only in drawing order or rooting are equal, and no two of `trees` are.
+- `groupings()` names a grouping exactly when every one of `trees` has it, and `consensus` has just
+  those. A tie that's dropped for being past `tie_limit` has all that were shared at the time.
+
+**Histories**
+- A history's score is the sum of its changes, and no other values for the ancestors, or for what's
+  unknown, explain that tree more cheaply.
+- A branch has one change for each trait in which `values_at` differs at its two ends, from the one
+  value to the other, and no other changes.
+- An item keeps the values that you gave it. No change is marked on its branch where one is unknown.
+
+**Certainty**
+- With `all_best_trees` or `lowest_score`, no tree of your items is cheaper than `score`.
+- With `all_best_trees`, no tree that ties is missing, of those whose ancestors have three branches.
+- The vector code gives the true cost of a graft, no sum in it wraps, and leaving traits or values
+  out of it changes no tree's score.
 
 ## What's checked on every call
-- Every item is a leaf of each tree exactly once, and the tree is in one piece.
-- A history, which is worked out afresh, has the score that the search gave its tree.
+The proofs above rely on these checks. Each is itself proved right, and panics if it fails.
+- Each tree is in standard form as it's built: every item is a leaf exactly once, nothing else is a
+  leaf, and it's in one piece.
+- Each tree that's returned really costs `score`, and so does its history. With four or more items,
+  the search scores each one afresh, and checks that its ancestors have three branches.
+- Each tree that branch and bound finds still has its shape once it's in standard form.
 
 ## What's only tested
-These are compared with a slow model that tries every tree, every move or every assignment, on small
-inputs:
-- Branch and bound finds the lowest score and every tie, when it says so.
-- Regrafting stops only where no move helps. It also recovers a known tree of 150 items.
-- Trees that differ only in drawing order or rooting count as one, and no others do.
-- An ancestor's alternative values are just those that cost no more.
+Most of these are compared with a slow model that tries every tree, move or assignment, on small
+inputs. test/large.stet also runs searches of up to 1,000 items.
+- That a search ends, and that none of those checks ever fails.
+- That branch and bound gives up only at its limits, and that `lowest_score` means that more than
+  `tie_limit` trees tie. A search that always said `best_found` would meet the proofs.
+- Regrafting, so how good a `best_found` tree is. It stops only where no move helps, looks around
+  the ties for one that breaks a grouping, and recovers a known tree of 150 items.
+- An ancestor's `alternatives` are just the values that cost no more, and which of those is chosen.
+- `newick()`, `drawing()`, `children()`, `common_ancestor`, `Trait.ordered` and `Item.of_letters`,
+  and what an `InputError` says.
+
+## Where the proofs are
+A module's own lemmas are in core/proofs/. These files in core/ have nothing but proofs:
+
+| Files | What they show |
+|-|-|
+| ways | What your prices mean |
+| sameness | There's one standard form for each tree |
+| clades, folding, least | What a subtree costs, and that this agrees with a history's score |
+| shortcuts, lone_states | Packing the traits changes no score |
+| grafts, linking, matching | Adding items one at a time reaches every tree, and never lowers a score |
