@@ -117,6 +117,19 @@ test "an item with nothing known costs nothing, and can go on any branch" (seed:
   expect after.score == before.score and after.trees.size == 7 * before.trees.size
 }
 
+test "items that agree have no changes, even if the first one's value is unknown" {
+  free = Price { between: ("A", "C"), cost: 0 }
+  traits = [Trait { ..sites(1)[0], prices: [free] }]
+  expect search(traits, sequences(["?", "C", "C", "C"])).history().changes == []
+}
+
+test "an unknown first value doesn't split one change into two" {
+  prices = [("A", "C"), ("A", "G")].map(pair => Price { between: pair, cost: 1 })
+  traits = [Trait { ..sites(1)[0], cost: 2, prices }]
+  expect search(traits, sequences(["C", "G"])).history().changes.size == 1
+  expect search(traits, sequences(["?", "C", "G"])).history().changes.size == 1
+}
+
 test "the order of the items changes neither the score nor the number of trees" (seed: Int) {
   var rng = random.new(seed)
   traits = model.random_traits(20, 4, edit rng)
