@@ -105,16 +105,23 @@ fn expect_agreement(traits: [Trait], items: [Item], options: Options) {
   }
 }
 
-test "an item with nothing known costs nothing, and can go on any branch" (seed: Int) {
+// How many changes each of the trees has.
+fn change_counts(found: Findings) -> List<Int> {
+  List.filled_by(found.trees.size, position => found.history(position).changes.size).sorted()
+}
+
+test "an item with nothing known adds no cost and no change, on any branch" (seed: Int) {
   var rng = random.new(seed)
   traits = model.random_traits(rng.below(10), 4, edit rng)
   items = model.random_items(5, traits, edit rng)
   var more = copy items
-  more.insert(rng.below(6), Item { name: "lost", values: List.filled(traits.size, none) })
+  place = each(0, rng.between(1, 5))
+  more.insert(place, Item { name: "lost", values: List.filled(traits.size, none) })
 
   options = Options { tie_limit: 105 }
   (before, after) = (search(traits, items, options), search(traits, more, options))
   expect after.score == before.score and after.trees.size == 7 * before.trees.size
+  expect change_counts(after) == change_counts(before).flat_map(count => List.filled(7, count))
 }
 
 test "items that agree have no changes, even if the first one's value is unknown" {

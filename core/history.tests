@@ -41,7 +41,7 @@ test "a detour is shown, and an unknown item doesn't change its cost" {
   expect history.drawing().count("   site: x → y → z (2)") == 1
 }
 
-test "a history is the cheapest of all, and marks exactly what changes" (seed: Int) {
+test "a history is the cheapest, with the fewest changes, and marks just those" (seed: Int) {
   var rng = random.new(seed)
   traits = model.random_traits(2, 4, edit rng)
   items = model.random_items(rng.between(1, 5), traits, edit rng)
@@ -74,7 +74,18 @@ fn expect_cheapest(tree: Tree, source: Trait, known: [Text?], estimates: [Estima
     expect ([estimate.value] + estimate.alternatives).sorted() == possible.keys().sorted()
   }
 
+  marked = List.filled_by(tree.top(), node => {
+    estimates[node].value != estimates[tree.parents[node]].value
+  })
+
+  fewest = model.least(cheapest.map(states => changes_in(tree, states)))
+  expect marked.count(is_marked => is_marked) == fewest
+
   lowest
+}
+
+fn changes_in(tree: Tree, states: [Size]) -> Int {
+  model.branches_of(tree.parents).count(((node, parent)) => states[node] != states[parent])
 }
 
 fn cost_of(tree: Tree, costs: [List<Int>], states: [Size]) -> Int {
