@@ -22,8 +22,8 @@
    all the best trees, none is missing.
 
 ## Other rules
-- Where several values are equally cheap, the top ancestor agrees with the first item if it can, and
-  every other node with its parent.
+- Of a tree's cheapest histories, one with the fewest changes is given. Among those, the top ancestor
+  agrees with the first item if it can, and every other node with its parent.
 - A change that costs 0 is still marked, if a node's value differs from its parent's.
 - Names and values are compared exactly, so case and spaces count.
 - A trait needs at least one value, and a search at least one item. It needs no traits.

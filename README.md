@@ -141,6 +141,8 @@ inputs. test/large.stet also runs searches of up to 1,000 items.
   `tie_limit` trees tie. A search that always said `best_found` would meet the proofs.
 - Regrafting, so how good a `best_found` tree is. It stops only where no move helps, looks around
   the ties for one that breaks a grouping, and recovers a known tree of 150 items.
+- That a history has the fewest changes of all that cost the same, so that an unknown value adds none
+  on other branches either.
 - An ancestor's `alternatives` are just the values that cost no more, and which of those is chosen.
 - `newick()`, `drawing()`, `children()`, `common_ancestor`, `Trait.ordered` and `Item.of_letters`,
   and what an `InputError` says.

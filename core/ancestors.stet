@@ -51,8 +51,9 @@ pub proof fn none_is_cheaper(tree: Tree, column: Column, states: [Size]) {
   is_always_bounded(tree, column, states, tree.parents.size)
 }
 
-// A state for each node. Among equally cheap choices, the top agrees with the first item and each
-// other node with its parent.
+// A state for each node. Of the cheapest choices it takes one with the fewest changes, or else an
+// unknown value could add some. Among those, the top agrees with the first item and each other node
+// with its parent.
 pub fn cheapest_states(tree: Tree, column: Column) -> List<Size> {
   require column.observed.size == tree.items().size
 
@@ -62,8 +63,8 @@ pub fn cheapest_states(tree: Tree, column: Column) -> List<Size> {
     if known is none { result[item] == result[tree.parents[item]] }
   }
 
-  below = subtotals(tree, column)
-  top = top_state(below[tree.top()], column.observed[0] else 0)
+  (below, changes) = subtotals(tree, column)
+  top = top_state(below[tree.top()], changes[tree.top()], column.observed[0] else 0)
   var states = List.filled(tree.top() + 1, top)
   for node, parent in reverse tree.parents {
     invariant states.size == tree.top() + 1 and states[tree.top()] == top
@@ -72,7 +73,8 @@ pub fn cheapest_states(tree: Tree, column: Column) -> List<Size> {
       if column.observed[item] is none { states[item] == states[tree.parents[item]] }
     }
 
-    states[node] = child_state(column.table, states[parent], below[node], known_state(column, node))
+    known = known_state(column, node)
+    states[node] = child_state(column.table, states[parent], below[node], changes[node], known)
   }
 
   // These states cost just the top's lowest subtotal, and any others cost at least one of its
@@ -95,9 +97,9 @@ pub fn cheapest_states(tree: Tree, column: Column) -> List<Size> {
 // For each node and each state, whether any of the cheapest assignments gives the node that state.
 pub fn possible_states(tree: Tree, column: Column) -> List<List<Bool>> {
   table = column.table
-  below = subtotals(tree, column)
+  (below, changes) = subtotals(tree, column)
   at_top = below[tree.top()]
-  lowest = at_top[top_state(at_top, 0)]
+  lowest = at_top[top_state(at_top, changes[tree.top()], 0)]
   var possible = List.filled(tree.top(), List.filled(table.state_count(), false))
   possible.push(at_top.map(cost => cost == lowest))
 
@@ -109,7 +111,7 @@ pub fn possible_states(tree: Tree, column: Column) -> List<List<Bool>> {
 
     for from, costs in table.costs {
       if not possible[parent][from] { continue }
-      best = child_state(table, from, below[node], none)
+      best = child_state(table, from, below[node], changes[node], none)
       for to, cost in costs {
         if cost + below[node][to] == costs[best] + below[node][best] { possible[node][to] = true }
       }
@@ -119,17 +121,19 @@ pub fn possible_states(tree: Tree, column: Column) -> List<List<Bool>> {
   possible
 }
 
-// For each node and each state that it might have, the least that the branches below it can cost.
-fn subtotals(tree: Tree, column: Column) -> List<List<Int>> {
-  claim has_shape(tree, column, result)
-  claim result[tree.top()] == subtotals_of(tree, column, tree.top(), tree.top())
+// For each node and each state that it might have, the least that the branches below it can cost,
+// and the fewest changes that they can have at that cost.
+fn subtotals(tree: Tree, column: Column) -> (List<List<Int>>, List<List<Int>>) {
+  claim has_shape(tree, column, result.0) and has_shape(tree, column, result.1)
+  claim result.0[tree.top()] == subtotals_of(tree, column, tree.top(), tree.top())
   claim every item in 0..tree.items().size {
-    every cost in result[item] { cost == 0 }
+    are_zeros(result.0[item]) and are_zeros(result.1[item])
   }
 
-  claim every states: [Size] { is_bounded(tree, column, result, states, tree.top()) }
+  claim every states: [Size] { is_bounded(tree, column, result.0, states, tree.top()) }
 
-  var below = List.filled(tree.top() + 1, List.filled(column.table.state_count(), 0))
+  zeros = List.filled(column.table.state_count(), 0)
+  var below = List.filled(tree.top() + 1, zeros), changes = List.filled(tree.top() + 1, zeros)
 
   for node, parent in tree.parents {
     invariant every at, row in below { row == subtotals_of(tree, column, at, node) }
@@ -137,31 +141,44 @@ fn subtotals(tree: Tree, column: Column) -> List<List<Int>> {
     invariant every states: [Size] { is_bounded(tree, column, below, states, node) }
 
     spec before = below
-    below[parent] = with_branch(below[parent], column.table, below[node], known_state(column, node))
+    known = known_state(column, node)
+    (costs, counts) = with_branch(column.table, below[node], changes[node], known)
+    add_to(edit below[parent], costs)
+    add_to(edit changes[parent], counts)
     prove every states: [Size] { is_bounded(tree, column, below, states, node + 1) } by {
       stays_bounded(tree, column, before, below, states, node)
     }
   }
 
-  below
+  (below, changes)
 }
 
-// Adds to each of a parent's subtotals the least that a child, and the branch to it, can cost.
-fn with_branch(parent: [Int], table: CostTable, child: [Int], known: Size?) -> List<Int> {
-  require parent.size == table.costs.size, child.size == table.costs.size
+// A node's subtotals with the branch to it, for each state that its parent might have.
+fn with_branch(
+  table: CostTable,
+  below: [Int],
+  changes: [Int],
+  known: Size?,
+) -> (List<Int>, List<Int>) {
+  claim result.0.size == result.1.size == table.costs.size
+  claim every from, cost in result.0 { is_least(table, from, below, known, cost) }
 
-  claim result.size == parent.size
-  claim every from in 0..parent.size {
-    is_least(table, from, child, known, result[from] - parent[from])
+  var costs = List<Int>(), counts = List<Int>()
+  for from in 0..table.state_count() {
+    to = child_state(table, from, below, changes, known)
+    costs.push(table.costs[from][to] + below[to])
+    counts.push(Int(to != from) + changes[to])
   }
 
-  var sums = List<Int>()
-  for from, subtotal in parent {
-    to = child_state(table, from, child, known)
-    sums.push(subtotal + table.costs[from][to] + child[to])
-  }
+  (costs, counts)
+}
 
-  sums
+fn add_to(edit sums: List<Int>, added: [Int]) {
+  require added.size == sums.size
+
+  claim sums.size == old sums.size and every at, sum in sums { sum == (old sums)[at] + added[at] }
+
+  for at, each in added { sums[at] += each }
 }
 
 // An ancestor is as free to take any state as an item whose value is unknown.
@@ -169,33 +186,41 @@ fn known_state(column: Column, node: Size) -> Size? {
   if node < column.observed.size { column.observed[node] } else { none }
 }
 
-// The cheapest state for a node whose parent has the state `from`.
-fn child_state(table: CostTable, from: Size, below: [Int], known: Size?) -> Size {
+// The cheapest state for a node whose parent has the state `from`, and of those, one that leads to
+// the fewest changes.
+fn child_state(table: CostTable, from: Size, below: [Int], changes: [Int], known: Size?) -> Size {
   require from < table.costs.size, below.size == table.costs.size
   require (known else 0) < table.costs.size
 
   claim is_best(table, from, below, known, result)
-  claim if known is none and (every cost in below { cost == 0 }) { result == from }
+  claim if known is none and are_zeros(below) and are_zeros(changes) { result == from }
 
   if known is some(state) { return state }
 
   costs = table.costs[from]
-  var best = from
+  var best = from, lowest = below[from], fewest = changes[from]
   for to in 0..below.size {
-    if costs[to] + below[to] < costs[best] + below[best] { best = to }
+    invariant lowest == costs[best] + below[best]
+    invariant every other in 0..to { lowest <= costs[other] + below[other] }
+    invariant if are_zeros(below) and are_zeros(changes) { best == from and fewest == 0 }
+
+    (cost, count) = (costs[to] + below[to], 1 + changes[to])
+    if cost < lowest or (cost == lowest and count < fewest) {
+      (best, lowest, fewest) = (to, cost, count)
+    }
   }
 
   best
 }
 
-fn top_state(below: [Int], preferred: Size) -> Size {
+fn top_state(below: [Int], changes: [Int], preferred: Size) -> Size {
   require preferred < below.size
 
   claim result < below.size and every cost in below { below[result] <= cost }
 
   var best = preferred
   for state, cost in below {
-    if cost < below[best] { best = state }
+    if (cost, changes[state]) < (below[best], changes[best]) { best = state }
   }
 
   best

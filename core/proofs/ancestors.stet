@@ -11,6 +11,10 @@ spec fn has_shape(tree: Tree, column: Column, below: [List<Int>]) -> Bool {
   below.size == tree.parents.size + 1 and every row in below { row.size == column.table.costs.size }
 }
 
+spec fn are_zeros(row: [Int]) -> Bool {
+  every each in row { each == 0 }
+}
+
 spec fn is_allowed(table: CostTable, known: Size?, state: Int) -> Bool {
   0 <= state < table.costs.size and if known is some(only) { state == only } else { true }
 }
