@@ -190,6 +190,12 @@ test "a grouping without support isn't reported just because branch and bound me
   expect found.certainty == :lowest_score and found.groupings().is_empty()
 }
 
+test "a grouping isn't reported if a tie that's kept past the limit has no change to support it" {
+  items = sequences(["CGGAGC", "CGCAGC", "CCAAAG", "GGGCGG", "ACGCGG", "AAGCCC"])
+  expect search(sites(6), items).groupings() == []
+  expect search(sites(6), items, Options { tie_limit: 1 }).groupings() == []
+}
+
 fn trees_for_seed(seed: Int) -> List<Tree> {
   search(sites(1), sequences(List.filled(12, "A")), Options {
     exact_up_to: 0,
