@@ -196,6 +196,21 @@ test "a grouping isn't reported if a tie that's kept past the limit has no chang
   expect search(sites(6), items, Options { tie_limit: 1 }).groupings() == []
 }
 
+test "every best tree pays for a change on the branch of each reported grouping" (seed: Int) {
+  var rng = random.new(seed)
+  traits = model.random_traits(rng.between(10, 30), 3, edit rng)
+  items = model.random_items(rng.between(8, 26), traits, edit rng)
+  options = Options { exact_up_to: 9, tie_limit: rng.between(1, 2), starts: 1, seed }
+  found = search(traits, items, options)
+  for position, best in found.trees {
+    paid = found.history(position).changes.filter(change => change.cost > 0)
+    for grouping in found.groupings() {
+      ancestor = best.common_ancestor(grouping.map(name => name[..]))
+      expect paid.any(change => change.node == ancestor)
+    }
+  }
+}
+
 fn trees_for_seed(seed: Int) -> List<Tree> {
   search(sites(1), sequences(List.filled(12, "A")), Options {
     exact_up_to: 0,

@@ -38,12 +38,19 @@ fn check(holds: Bool, rule: Str) {
 
 fn check_findings(found: Findings, items: [Item]) {
   names = items.map(item => item.name)
+  reported = Set.of(found.groupings())
   var counts = Map<List<Text>, Int>()
   for position, tree in found.trees {
     check(tree.items() == names and tree.top() == 2 * names.size - 3, "each tree has the items")
     changes = found.history(position).changes
     check(changes.sum(change => change.cost) == found.score, "a score is the sum of its changes")
-    for grouping in tree.groupings() { counts.increment(grouping) }
+    changed = Set.of(changes.map(change => change.node))
+    for at, grouping in tree.groupings() {
+      counts.increment(grouping)
+      if reported.has(grouping) {
+        check(changed.has(names.size + at), "a grouping has support")
+      }
+    }
   }
 
   shared = counts.keys().filter(grouping => counts.get(grouping) == found.trees.size)
