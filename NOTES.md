@@ -24,6 +24,7 @@
 ## Other rules
 - Of a tree's cheapest histories, one with the fewest changes is given. Among those, the top ancestor
   agrees with the first item if it can, and every other node with its parent.
+- A grouping is never reported if one of the returned trees pays for no change on its branch.
 - A change that costs 0 is still marked, if a node's value differs from its parent's.
 - Names and values are compared exactly, so case and spaces count.
 - A trait needs at least one value, and a search at least one item. It needs no traits.

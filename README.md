@@ -80,7 +80,7 @@ in `Options { starts: 50 }`, changes the defaults. The same arguments always giv
 |-|-|-|
 | `exact_up_to` | 20 | The most items for which branch and bound is tried |
 | `try_limit` | 20,000,000 | How many placements it may try before it gives up. That's enough for any ten items |
-| `tie_limit` | 100 | How many tied trees to keep and to search around. Past this, a tie is kept only if it breaks a shared grouping |
+| `tie_limit` | 100 | How many tied trees to keep and to search around. Past this, a tie is kept only if it breaks a shared grouping, and only its nearest moves are tried |
 | `starts` | 10 | How many trees to build and improve |
 | `seed` | 0 | The random orders |
 
@@ -141,6 +141,7 @@ inputs. test/large.stet also runs searches of up to 1,000 items.
   `tie_limit` trees tie. A search that always said `best_found` would meet the proofs.
 - Regrafting, so how good a `best_found` tree is. It stops only where no move helps, looks around
   the ties for one that breaks a grouping, and recovers a known tree of 150 items.
+- That each of `trees` pays for a change on the branch of each of `groupings()`.
 - That a history has the fewest changes of all that cost the same, so that an unknown value adds none
   on other branches either.
 - An ancestor's `alternatives` are just the values that cost no more, and which of those is chosen.

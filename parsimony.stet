@@ -43,7 +43,7 @@ pub data Options {
   // regrafting. Noisy values need far more tries. The default is enough for any ten items.
   try_limit: Size = 20_000_000,
   // How many tied trees to keep and to search around. Past this, one is kept only if it breaks a
-  // shared grouping.
+  // shared grouping, and only its nearest moves are tried.
   tie_limit: Positive = 100,
   // How many trees to build in a random order, and improve by pruning and regrafting.
   starts: Positive = 10,

@@ -15,6 +15,9 @@ type Move { stem: End, branch: End, saving: Int }
 // is.
 type Visit { branch: End, sibling: End, depth: Size }
 
+// How far a piece may move. The nearest moves just swap it with a piece across one branch.
+type Reach = nearest | anywhere
+
 type Climber {
   draft: Draft,
   score: Int,
@@ -94,7 +97,7 @@ fn Climber.climb(edit self) {
 
   // allow(may-not-terminate): the count starts again only when the score falls
   while tried_in_vain < stem_count {
-    moves = @moves(first_stem + turn, least_saving: 1)
+    moves = @moves(first_stem + turn, :anywhere, least_saving: 1)
     if moves.max_by(move => move.saving) is some(move) {
       @make(move)
       tried_in_vain = 0
@@ -116,7 +119,7 @@ fn Climber.make(edit self, move: Move) {
 //
 // The piece isn't really pruned. Views that face away from it don't include it, and a walk outward
 // from its fork works out the others.
-fn Climber.moves(edit self, stem: End, least_saving: Int) -> List<Move> {
+fn Climber.moves(edit self, stem: End, reach: Reach, least_saving: Int) -> List<Move> {
   var moves = List<Move>()
   (left, right) = @draft.others(stem)
   (a, b) = (@draft.across[left], @draft.across[right])
@@ -136,7 +139,7 @@ fn Climber.moves(edit self, stem: End, least_saving: Int) -> List<Move> {
       far_end = @draft.across[branch]
       cost = @draft.layout.graft_cost(@behind[depth + 1], @draft.views[far_end], piece, limit)
       if cost <= limit { moves.push(Move { stem, branch, saving: cost_now - cost }) }
-      plan_visits(@draft, far_end, depth + 1, edit @visits)
+      if reach is :anywhere { plan_visits(@draft, far_end, depth + 1, edit @visits) }
     }
   }
 
@@ -150,8 +153,10 @@ fn plan_visits(draft: Draft, arrival: End, depth: Size, edit visits: List<Visit>
   visits.push(Visit { branch: right, sibling: left, depth })
 }
 
-// Tries every move of the best trees, to find more that tie, and better ones beyond those. It looks
-// at up to `tie_limit` trees of each score. The newest comes first, since that leads furthest away.
+// Tries moves of the best trees, to find more that tie, and better ones beyond those. The newest
+// comes first, since that leads furthest away. After `tie_limit` trees of a score, it only tries
+// the nearest moves. Those are quick, and they break any grouping whose branch has no change to pay
+// for.
 pub fn explore_ties(names: Frozen<List<Text>>, packed: Packed, tie_limit: Size, edit ties: Ties) {
   proved require ties.names == names and packed.is_ready() and packed.items.size == names.size
 
@@ -159,10 +164,11 @@ pub fn explore_ties(names: Frozen<List<Text>>, packed: Packed, tie_limit: Size, 
 
   var climber = Climber(names, packed), waiting = ties.trees.keys(), explored = 0
 
-  // allow(may-not-terminate): the count starts again only when the score falls
-  while explored < tie_limit and waiting.pop() is some(tree) {
+  // allow(may-not-terminate): a tree only waits once, and `ties` takes only so many of each score
+  while waiting.pop() is some(tree) {
     score = ties.score
-    kept = climber.explore(tree, edit ties)
+    reach: Reach = if explored < tie_limit { :anywhere } else { :nearest }
+    kept = climber.explore(tree, reach, edit ties)
     explored += 1
     if ties.score < score {
       waiting.clear()
@@ -175,7 +181,7 @@ pub fn explore_ties(names: Frozen<List<Text>>, packed: Packed, tie_limit: Size, 
 
 // Offers the trees that are one move from a best tree. Returns those that `ties` took and still
 // has.
-fn Climber.explore(edit self, tree: Tree, edit ties: Ties) -> List<Tree> {
+fn Climber.explore(edit self, tree: Tree, reach: Reach, edit ties: Ties) -> List<Tree> {
   proved require ties.names == @draft.names
 
   claim ties.improves_on(old ties) and @draft.names == old @draft.names
@@ -184,7 +190,7 @@ fn Climber.explore(edit self, tree: Tree, edit ties: Ties) -> List<Tree> {
   @score = ties.score
   var kept = List<Tree>(), regions = tree.regions(ties.shared)
   for stem in @draft.item_count()..@draft.across.size {
-    for move in @moves(stem, least_saving: 0) {
+    for move in @moves(stem, reach, least_saving: 0) {
       if move.saving > 0 {
         @make(move)
         @climb()

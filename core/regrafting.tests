@@ -37,7 +37,7 @@ test "exploring keeps every tie that's one move away, or else all that they say"
   var ties = climb_from_random_starts(study.names, packed, 1, limit, edit rng)
   tree = ties.trees.keys()[0]
   var climber = Climber(study.names, packed)
-  _ = climber.explore(tree, edit ties)
+  _ = climber.explore(tree, :anywhere, edit ties)
 
   tied =
     neighbors(tree, traits, items).filter(((_, score)) => score == ties.score).map(pair => pair.0)
