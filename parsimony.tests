@@ -1,3 +1,4 @@
+import tasks
 import ./core/model
 
 fn sites(count: Size) -> List<Trait> {
@@ -221,4 +222,21 @@ fn trees_for_seed(seed: Int) -> List<Tree> {
 
 test "the seed alone decides which ties are met" {
   expect trees_for_seed(1) == trees_for_seed(1) and trees_for_seed(1) != trees_for_seed(2)
+}
+
+// Traits that all list the same words.
+fn words(count: Size, word_count: Size, cost: Cost = 1) -> List<Trait> {
+  values = List.filled_by(word_count, n => "word {n}")
+  List.filled_by(count, n => Trait { name: "place {n}", values, cost })
+}
+
+// The test fails if the search and a history need more than 32 MB.
+fn changes_in_little_memory(traits: [Trait], items: [Item]) -> Size {
+  limits = tasks.Limits { memory: 32 << 20 }
+  tasks.isolated(limits, f: () => search(traits, items).history().changes.size)
+}
+
+test "four copies of a text of 50 words, from a vocabulary of 600, need little memory" {
+  items = List.filled_by(4, n => Item { name: "{n}", values: List.filled(50, "word {n / 2}") })
+  expect changes_in_little_memory(words(50, 600), items) == 50
 }
