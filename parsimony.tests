@@ -240,3 +240,18 @@ test "four copies of a text of 50 words, from a vocabulary of 600, need little m
   items = List.filled_by(4, n => Item { name: "{n}", values: List.filled(50, "word {n / 2}") })
   expect changes_in_little_memory(words(50, 600), items) == 50
 }
+
+// If its time grew with the square of the values, this would pass the limit on a test's steps.
+test "a trait without prices takes time and memory in step with its values" (seed: Int) {
+  var rng = random.new(seed)
+  traits = words(rng.between(1, 2), 20_000, cost: rng.below(2))
+  (unknown, spread) = (rng.choice([0.0, 0.3, 1.0]) else 0.0, rng.between(1, 6))
+  items = model.letter_names(rng.between(1, 6)).map(name => {
+    values = traits.map(_ => if rng.chance(unknown) { none } else { "word {rng.below(spread)}" })
+    Item { name, values }
+  })
+
+  // Values that no item has make no difference.
+  short = traits.map(source => Trait { ..source, values: source.values[..spread] })
+  expect changes_in_little_memory(traits, items) == changes_in_little_memory(short, items)
+}
