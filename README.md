@@ -94,6 +94,9 @@ These times are from bench/main.stet, on one core, with the defaults. It needs u
 | 500 items, 1,000 sites | 0.6 s | 19 s |
 | 1,000 items, 100 sites, with countless ties | 12 s | 65 s |
 
+A trait without prices may list thousands of values. One with prices should list only those that it
+needs, since its memory grows with the square of their number, and its time with up to the cube.
+
 ## What's proved
 These hold for every input, whenever a call returns. The main claims are on `Findings`, in
 parsimony.stet, and in proved.stet.
@@ -137,6 +140,7 @@ The proofs above rely on these checks. Each is itself proved right, and panics i
 Most of these are compared with a slow model that tries every tree, move or assignment, on small
 inputs. test/large.stet also runs searches of up to 1,000 items.
 - That a search ends, and that none of those checks ever fails.
+- That a trait without prices takes time and memory in step with its values.
 - That branch and bound gives up only at its limits, and that `lowest_score` means that more than
   `tie_limit` trees tie. A search that always said `best_found` would meet the proofs.
 - Regrafting, so how good a `best_found` tree is. It stops only where no move helps, looks around

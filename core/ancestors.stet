@@ -5,6 +5,7 @@ part proofs/ancestors
 import ./costs { CostTable }
 import ./least { least_of, position_of_least }
 import ./study { Column }
+import ./traits { Cost }
 import ./tree { Tree }
 
 // Whether `states` gives each node a state, and each item the one that it's known to have.
@@ -100,7 +101,7 @@ pub fn possible_states(tree: Tree, column: Column) -> List<List<Bool>> {
   (below, changes) = subtotals(tree, column)
   at_top = below[tree.top()]
   lowest = at_top[top_state(at_top, changes[tree.top()], 0)]
-  var possible = List.filled(tree.top(), List.filled(table.state_count(), false))
+  var possible = List.filled(tree.top(), List.filled(table.state_count, false))
   possible.push(at_top.map(cost => cost == lowest))
 
   for node, parent in reverse tree.parents {
@@ -109,16 +110,36 @@ pub fn possible_states(tree: Tree, column: Column) -> List<List<Bool>> {
       continue
     }
 
-    for from, costs in table.costs {
+    if table.even_cost is some(cost) {
+      possible[node] = possible_after_even(cost, possible[parent], below[node])
+      continue
+    }
+
+    for from in 0..table.state_count {
       if not possible[parent][from] { continue }
       best = child_state(table, from, below[node], changes[node], none)
-      for to, cost in costs {
-        if cost + below[node][to] == costs[best] + below[node][best] { possible[node][to] = true }
+      least = table.cost(from, best) + below[node][best]
+      for to, subtotal in below[node] {
+        if table.cost(from, to) + subtotal == least { possible[node][to] = true }
       }
     }
   }
 
   possible
+}
+
+// Where all changes cost the same, a node either keeps its parent's state or changes to one that
+// has the lowest subtotal.
+fn possible_after_even(cost: Cost, above: [Bool], below: [Int]) -> List<Bool> {
+  lowest = below.min() else panic("a trait has a state")
+  var may_change = false
+  for state, subtotal in below {
+    if above[state] and subtotal >= cost + lowest { may_change = true }
+  }
+
+  List.filled_by(below.size, state => {
+    (above[state] and below[state] <= cost + lowest) or (may_change and below[state] == lowest)
+  })
 }
 
 // For each node and each state that it might have, the least that the branches below it can cost,
@@ -132,7 +153,7 @@ fn subtotals(tree: Tree, column: Column) -> (List<List<Int>>, List<List<Int>>) {
 
   claim every states: [Size] { is_bounded(tree, column, result.0, states, tree.top()) }
 
-  zeros = List.filled(column.table.state_count(), 0)
+  zeros = List.filled(column.table.state_count, 0)
   var below = List.filled(tree.top() + 1, zeros), changes = List.filled(tree.top() + 1, zeros)
 
   for node, parent in tree.parents {
@@ -160,13 +181,26 @@ fn with_branch(
   changes: [Int],
   known: Size?,
 ) -> (List<Int>, List<Int>) {
+  require below.size == table.state_count
+
   claim result.0.size == result.1.size == table.costs.size
   claim every from, cost in result.0 { is_least(table, from, below, known, cost) }
 
+  // Where all changes cost the same, there's only one state that it can pay to change to.
+  rival = top_state(below, changes, 0)
   var costs = List<Int>(), counts = List<Int>()
-  for from in 0..table.state_count() {
-    to = child_state(table, from, below, changes, known)
-    costs.push(table.costs[from][to] + below[to])
+  for from in 0..table.state_count {
+    to = if known is none and table.even_cost is some(cost) {
+      if (cost + below[rival], 1 + changes[rival]) < (below[from], changes[from]) {
+        rival
+      } else {
+        from
+      }
+    } else {
+      child_state(table, from, below, changes, known)
+    }
+
+    costs.push(table.cost(from, to) + below[to])
     counts.push(Int(to != from) + changes[to])
   }
 
@@ -189,22 +223,22 @@ fn known_state(column: Column, node: Size) -> Size? {
 // The cheapest state for a node whose parent has the state `from`, and of those, one that leads to
 // the fewest changes.
 fn child_state(table: CostTable, from: Size, below: [Int], changes: [Int], known: Size?) -> Size {
-  require from < table.costs.size, below.size == table.costs.size
-  require (known else 0) < table.costs.size
+  require from < table.state_count, below.size == table.state_count
+  require (known else 0) < table.state_count
 
   claim is_best(table, from, below, known, result)
   claim if known is none and are_zeros(below) and are_zeros(changes) { result == from }
 
   if known is some(state) { return state }
 
-  costs = table.costs[from]
+  spec costs = table.costs[from]
   var best = from, lowest = below[from], fewest = changes[from]
   for to in 0..below.size {
     invariant lowest == costs[best] + below[best]
     invariant every other in 0..to { lowest <= costs[other] + below[other] }
     invariant if are_zeros(below) and are_zeros(changes) { best == from and fewest == 0 }
 
-    (cost, count) = (costs[to] + below[to], 1 + changes[to])
+    (cost, count) = (table.cost(from, to) + below[to], 1 + changes[to])
     if cost < lowest or (cost == lowest and count < fewest) {
       (best, lowest, fewest) = (to, cost, count)
     }

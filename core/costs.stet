@@ -5,11 +5,22 @@ import ./ways { change_cost, change_stops, cost_within, first_step, is_between, 
 
 pub type CostTable {
   pub readonly source: ProofOnly<Trait>,
-  pub readonly costs: List<List<Cost>>,
+  // What `cost` gives for each pair of states.
+  pub readonly costs: ProofOnly<List<List<Cost>>>,
+  pub readonly state_count: Size,
+  // What every change costs, if the trait has no prices. It then needs no rows, which would grow
+  // with the square of its values.
+  pub readonly even_cost: Cost? = none,
+  rows: List<List<Cost>> = [],
   // The first state that the cheapest way from one state to another reaches.
-  first_steps: List<List<Size>>,
-} where costs.size > 0 and every state, row in costs { row.size == costs.size and row[state] == 0 }
-  claim is_solved(@source, @costs, @first_steps, @costs.size)
+  first_steps: List<List<Size>> = [],
+}
+  claim 0 < @state_count == @source.values.size and are_change_costs(@source, @costs)
+  claim every state, row in @costs { row[state] == 0 }
+  claim match @even_cost {
+    some(cost) => @source.prices.is_empty() and is_even(@costs, cost)
+    none => @rows == @costs and is_solved(@source, @rows, @first_steps, @state_count)
+  }
   // The search relies on these two: moving the root can't change a score, and adding an item can't
   // lower one.
   claim is_symmetric(@costs)
@@ -17,6 +28,20 @@ pub type CostTable {
 
 spec fn is_square<T: Exact>(rows: [List<T>], count: Int) -> Bool {
   rows.size == count and every row in rows { row.size == count }
+}
+
+spec fn are_change_costs(source: Trait, costs: [List<Cost>]) -> Bool {
+  is_square(costs, source.values.size) and every from, row in costs {
+    every to, cost in row { cost == change_cost(source, from, to) }
+  }
+}
+
+pub spec fn is_even(costs: [List<Cost>], cost: Int) -> Bool {
+  every from, row in costs {
+    every to, each in row {
+      each == if from == to { 0 } else { cost }
+    }
+  }
 }
 
 pub spec fn is_symmetric(costs: [List<Cost>]) -> Bool {
@@ -71,35 +96,61 @@ pub fn CostTable.new(source: Trait) -> CostTable {
   claim fails == not is_sound(source)
   claim if succeeds { identical(result.source, source) }
 
-  var costs = direct_costs(source)
-  count = costs.size
-  var first_steps = List.filled(count, List.filled_by(count, to => Size(to)))
-
-  // This is the Floyd-Warshall algorithm. If all changes cost the same, no detour can pay.
-  if not source.prices.is_empty() {
-    for stop in 0..count {
-      // Each pass allows one more state as a stop.
-      invariant is_solved(source, costs, first_steps, stop)
-
-      allow_stop(proof_only(source), stop, edit costs, edit first_steps)
-    }
-  } else {
-    prove every from in 0..count {
-      every to in 0..count {
-        costs[from][to] == cost_within(source, count, from, to)
-          and first_steps[from][to] == first_step(source, count, from, to)
-      }
-    } by {
-      ways.goes_directly(source, count, from, to)
-    }
+  count = source.values.size
+  if count == 0 { fail InputError.no_values(source.name) }
+  if first_repeat(source.values) is some(value) {
+    fail InputError.repeated_value(TraitValue { trait_name: source.name, value })
   }
 
-  proof has_both_rules(source, costs, first_steps)
-  CostTable { source: proof_only(source), costs, first_steps }
+  if source.prices.is_empty() { return even_table(source) }
+
+  var costs = direct_costs(source)
+  var first_steps = List.filled(count, List.filled_by(count, to => Size(to)))
+
+  // This is the Floyd-Warshall algorithm.
+  for stop in 0..count {
+    // Each pass allows one more state as a stop.
+    invariant is_solved(source, costs, first_steps, stop)
+
+    allow_stop(proof_only(source), stop, edit costs, edit first_steps)
+  }
+
+  proof has_both_rules(source, costs)
+  CostTable {
+    source: proof_only(source),
+    costs: proof_only(costs),
+    state_count: count,
+    rows: costs,
+    first_steps,
+  }
 }
 
-proof fn has_both_rules(source: Trait, costs: [List<Cost>], first_steps: [List<Size>]) {
-  require is_solved(source, costs, first_steps, costs.size)
+// If all changes cost the same, no detour can pay.
+fn even_table(source: Trait) -> CostTable {
+  proved require source.prices.is_empty() and not source.values.is_empty()
+
+  claim identical(result.source, source)
+
+  count = source.values.size
+  spec states = range_list(0, count)
+  spec costs = states.map(from => states.map(to => if from == to { Cost(0) } else { source.cost }))
+  prove every from in 0..count {
+    every to in 0..count { costs[from][to] == change_cost(source, from, to) }
+  } by {
+    ways.goes_directly(source, count, from, to)
+  }
+
+  proof has_both_rules(source, costs)
+  CostTable {
+    source: proof_only(source),
+    costs: proof_only(costs),
+    state_count: count,
+    even_cost: source.cost,
+  }
+}
+
+proof fn has_both_rules(source: Trait, costs: [List<Cost>]) {
+  require are_change_costs(source, costs)
 
   claim is_symmetric(costs) and has_no_cheaper_detour(costs)
 
@@ -153,14 +204,27 @@ fn allow_stop(
   }
 }
 
-pub fn CostTable.state_count(self) -> Size { @costs.size }
+// What the cheapest way between two states costs.
+pub inline fn CostTable.cost(self, from: Size, to: Size) -> Cost {
+  require from < @state_count, to < @state_count
+
+  claim result == @costs[from][to]
+
+  cost = @even_cost else return @rows[from][to]
+  if from == to { 0 } else { cost }
+}
 
 // The states that the cheapest way between two states passes through, in order.
 pub fn CostTable.stops(self, from: Size, to: Size) -> List<Size> {
-  require from < @costs.size, to < @costs.size
+  require from < @state_count, to < @state_count
 
   claim terminates
   claim result == change_stops(@source, from, to)
+
+  if @even_cost is not none {
+    proof ways.goes_directly(@source, @state_count, from, to)
+    return []
+  }
 
   var stops = List<Size>(), state = from
   while @first_steps[state][to] != to {
@@ -187,6 +251,8 @@ pub fn state_of(source: Trait, value: Str) -> Size {
 
 // What each change costs if it's made in one step.
 fn direct_costs(source: Trait) -> List<List<Cost>> {
+  proved require not source.values.is_empty() and source.values.all_distinct(value => value)
+
   claim fails == not is_sound(source)
   claim if succeeds {
     is_square(result, source.values.size) and every from in 0..result.size {
@@ -196,11 +262,6 @@ fn direct_costs(source: Trait) -> List<List<Cost>> {
 
   trait_name = source.name
   count = source.values.size
-  if count == 0 { fail InputError.no_values(trait_name) }
-  if first_repeat(source.values) is some(value) {
-    fail InputError.repeated_value(TraitValue { trait_name, value })
-  }
-
   var costs = List.filled(count, List.filled(count, source.cost)), priced = Set<(Size, Size)>()
   for state in 0..count { costs[state][state] = 0 }
 

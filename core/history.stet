@@ -175,7 +175,7 @@ fn marked_changes(tree: Tree, column: Column, states: [Size]) -> List<Change> {
       from: column.values[from],
       to: column.values[to],
       via: column.table.stops(from, to).map(state => column.values[state]),
-      cost: column.table.costs[from][to],
+      cost: column.table.cost(from, to),
     })
   }
 

@@ -147,7 +147,7 @@ fn Packed.add_lane_blocks(edit self, columns: [Column]) {
 fn state_counts(column: Column) -> List<Int> {
   claim are_counts(result, column.observed, column.values.size)
 
-  var counts = List.filled(column.table.state_count(), 0)
+  var counts = List.filled(column.table.state_count, 0)
   for known in column.observed {
     if known is some(state) { counts[state] += 1 }
   }
@@ -163,21 +163,32 @@ fn even_cost(column: Column, counts: [Int]) -> Cost? {
 
   claim if result is some(cost) { is_as_if_even(column, cost) }
 
-  costs = column.table.costs
+  table = column.table
+  if table.even_cost is some(cost) {
+    proof one_cost_is_even(column, cost)
+    return cost
+  }
+
   seen = List.filled_by(counts.size, state => state).filter(state => counts[state] > 0)
   prove every known in column.observed {
     if known is some(state) { counts[state] > 0 and seen.has(state) }
   }
 
   (a, b) = (seen.first() else 0, seen.last() else 0)
-  cost = costs[a][b]
+  cost = table.cost(a, b)
   if seen.size <= 2 {
     proof two_states_are_even(column, a, b)
     return cost
   }
 
-  for from in 0..costs.size {
-    if costs[from][..from].any(other => other != cost) { return none }
+  for from in 0..table.state_count {
+    invariant every done in 0..from {
+      every to in 0..done { table.costs[done][to] == cost }
+    }
+
+    for to in 0..from {
+      if table.cost(from, to) != cost { return none }
+    }
   }
 
   proof one_cost_is_even(column, cost)
@@ -294,7 +305,7 @@ fn Packed.add_lane_block(edit self, columns: [Column]) {
     @score(clade) == (old self).score(clade) + columns_score(columns, clade)
   }
 
-  state_count = columns[columns.size - 1].table.state_count()
+  state_count = columns[columns.size - 1].table.state_count
   var costs = List<Lanes>()
   for pair in 0..state_count * state_count {
     costs.push(lane_costs(columns, pair / state_count, pair % state_count))
@@ -355,8 +366,8 @@ fn item_lanes(columns: [Column], from: Size, item: Size) -> Lanes {
 fn padded_cost(column: Column, from: Size, to: Size) -> u32 {
   claim result == site_of(column).cost(from, to) <= max_cost
 
-  last = column.table.state_count() - 1
-  u32(column.table.costs[min(from, last)][min(to, last)])
+  last = column.table.state_count - 1
+  u32(column.table.cost(min(from, last), min(to, last)))
 }
 
 // What it adds to the scores of two subtrees to join them by a branch.

@@ -5,7 +5,8 @@ import ./traits { InputError, Item, Trait, ValueCount }
 
 // One trait, with the state that each item has, if it's known.
 pub data Column { name: Text, values: List<Text>, table: CostTable, observed: List<Size?> }
-  where values.size == table.costs.size and every known in observed { (known else 0) < values.size }
+  where values.size == table.state_count
+    and every known in observed { (known else 0) < values.size }
 
 pub type Study { pub readonly names: Frozen<List<Text>>, pub readonly columns: List<Column> }
   claim not @names.is_empty() and @names.all_distinct(name => name)
