@@ -9,7 +9,15 @@
   score, just by giving the detour a place to stop.
 - **What if millions of trees tie?** The caller says how many to keep. Past that number, a tree is
   kept only if it breaks a grouping that all the kept ones share, and the result says that it may
-  not have every tie.
+  not have every tie. So a tie that wasn't found may still break a reported grouping.
+- **Should every move be tried on every tie that's kept?** Past that number, only the nearest moves
+  are, so now and then a returned tree is one longer move from a cheaper one. Trying them all takes
+  four or five times as long on the benchmark's 1,000 items.
+- **Should a tree equal the same tree from a search that lists the items in another order?** It
+  doesn't, since nodes are numbered by that order. Comparing two such searches would need a new
+  method that goes by names.
+- **Should a drawing escape names and values?** It prints them as they are, so one with a line break
+  spoils the picture, and an item named "#5" looks like an ancestor.
 
 ## What must always hold
 1. Every item is a leaf of every tree, exactly once.

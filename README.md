@@ -68,8 +68,9 @@ demo/main.stet is a longer example, with ties, prices and an ancestor's values.
 | `history(n)` | Tree n's `changes`, its `drawing()` with those marked, and `values_at(node)`, which gives a node's likely values and any that are just as cheap |
 
 A node is a number. The items come first, in your order, and `tree.common_ancestor(names)` finds an
-ancestor. In each best tree an ancestor has three branches, so where nothing decides between ways
-to branch, there are several trees.
+ancestor. With three or more items, each ancestor in a best tree has three branches, so where nothing
+decides between ways to branch, there are several trees. Unless `certainty` is `all_best_trees`, a
+tie that wasn't found may break one of the groupings.
 
 ## How it searches
 It builds some trees by adding the items in a random order, and improves each by pruning and
@@ -104,16 +105,17 @@ parsimony.stet, and in proved.stet.
 **Input and costs**
 - `search` refuses an input exactly when it has no items, a repeated name, a trait with no values or
   a repeated one, a value that its trait doesn't list, an item with the wrong number of values, two
-  prices for one pair or a price for keeping a value. Otherwise it works on just your names, values
-  and prices.
+  different prices for one pair or a price above 0 for keeping a value. Otherwise it works on just
+  your names, values and prices.
 - A change costs the least that any series of steps between its two values does, by your prices, and
   `via` is such a series. So costs are the same in both directions, and no detour is cheaper.
 
 **Trees**
 - Each tree that's returned, and the consensus, has your items, in your order.
-- Two trees that differ only in drawing order or rooting are equal, and no two of `trees` are.
+- Two trees that differ only in drawing order or rooting are equal, and no two of `trees` are. That's
+  for items in the same order. Trees from searches that list them differently are never equal.
 - `groupings()` names a grouping exactly when every one of `trees` has it, and `consensus` has just
-  those. A tie that's dropped for being past `tie_limit` has all that were shared at the time.
+  those.
 
 **Histories**
 - A history's score is the sum of its changes, and no other values for the ancestors, or for what's
@@ -143,8 +145,10 @@ inputs. test/large.stet also runs searches of up to 1,000 items.
 - That a trait without prices takes time and memory in step with its values.
 - That branch and bound gives up only at its limits, and that `lowest_score` means that more than
   `tie_limit` trees tie. A search that always said `best_found` would meet the proofs.
-- Regrafting, so how good a `best_found` tree is. It stops only where no move helps, looks around
-  the ties for one that breaks a grouping, and recovers a known tree of 150 items.
+- Regrafting, so how good a `best_found` tree is. No move improves any of `trees`, if there are at
+  most `tie_limit`. If there are more, that's only sure of the nearest moves, which swap two pieces
+  across one branch. It recovers a known tree of 150 items.
+- That a tie which regrafting drops for being past `tie_limit` breaks no shared grouping.
 - That each of `trees` pays for a change on the branch of each of `groupings()`.
 - That a history has the fewest changes of all that cost the same, so that an unknown value adds none
   on other branches either.

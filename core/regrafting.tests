@@ -83,3 +83,25 @@ test "a better tree is explored too, even if the limit was used up on the way th
     expect score > ties.score or Set.of(neighbor.groupings()).has_all(shared)
   }
 }
+
+test "no swap improves a tree that's kept, and nor does any move if the ties fit the limit" (
+  seed: Int,
+) {
+  var rng = random.new(seed)
+  traits = model.random_traits(6, 3, edit rng)
+  items = model.random_items(7, traits, edit rng)
+  study = Study(traits, items)
+  packed = packing.pack(study)
+  limit = rng.between(1, 4)
+  var ties = climb_from_random_starts(study.names, packed, 1, limit, edit rng)
+  explore_ties(study.names, packed, limit, edit ties)
+
+  for tree in ties.trees {
+    own = Set.of(tree.groupings())
+    for (neighbor, score) in neighbors(tree, traits, items) {
+      // A swap across one branch replaces just that branch's grouping.
+      is_swap = neighbor.groupings().count(grouping => not own.has(grouping)) == 1
+      if is_swap or ties.trees.size <= limit { expect score >= ties.score }
+    }
+  }
+}
