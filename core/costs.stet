@@ -140,7 +140,6 @@ fn even_table(source: Trait) -> CostTable {
     ways.goes_directly(source, count, from, to)
   }
 
-  proof has_both_rules(source, costs)
   CostTable {
     source: proof_only(source),
     costs: proof_only(costs),

@@ -191,6 +191,7 @@ fn even_cost(column: Column, counts: [Int]) -> Cost? {
     }
   }
 
+  // Its prices have turned out to be all the same.
   proof one_cost_is_even(column, cost)
   cost
 }

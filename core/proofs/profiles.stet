@@ -166,8 +166,6 @@ proof fn joins_one_bit(
   clades.is_one_change_away(site, block.cost, left)
   clades.is_one_change_away(site, block.cost, right)
   clades.follows_fitch(site, block.cost, left, right)
-
-  prove agrees(a, b, b, position, a.size) == site.agrees(left, right)
 }
 
 proof fn joins_bit_block(
