@@ -72,6 +72,9 @@ ancestor. With three or more items, each ancestor in a best tree has three branc
 decides between ways to branch, there are several trees. Unless `certainty` is `all_best_trees`, a
 tie that wasn't found may break one of the groupings.
 
+Drawings print names and values as they are. So one with a line break spoils the picture, and an item
+named "#5" looks like an ancestor.
+
 ## How it searches
 It builds some trees by adding the items in a random order, and improves each by pruning and
 regrafting. With few items, branch and bound then finds the best for certain. A third argument, as
