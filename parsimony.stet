@@ -3,6 +3,7 @@
 pub module
 
 import random
+import ./core/aside { may_set_aside }
 import ./core/branch_and_bound
 import ./core/folding
 import ./core/history { score_of }
@@ -49,6 +50,8 @@ pub data Options {
   starts: Positive = 10,
   // The same input and options always give the same findings.
   seed: Int = 0,
+  // The names of items, such as fragments, to leave out of the core. They're still searched.
+  set_aside: List<Text> = [],
 }
 
 pub type Certainty =
@@ -68,6 +71,10 @@ pub type Findings {
   // The tree that has just the groupings that all of those share.
   pub readonly consensus: Tree,
   pub readonly certainty: Certainty,
+  // The different trees that are left when the set-aside items are cut from `trees`.
+  pub readonly core_trees: List<Tree>,
+  // The tree that has just the groupings that all of those share.
+  pub readonly core_consensus: Tree,
 }
   claim not @trees.is_empty() and @trees.all_distinct(each => each)
   // Tree's own claims say that its items are its leaves, once each.
@@ -78,6 +85,11 @@ pub type Findings {
   claim if @certainty is :all_best_trees { has_every_tie(@study, @score, @trees) }
   claim every group: [Int] {
     @consensus.has_group(group) == every each in @trees { each.has_group(group) }
+  }
+  claim not @core_trees.is_empty() and @core_trees.all_distinct(each => each)
+  claim every each in @core_trees { each.items() == @core_consensus.items() }
+  claim every group: [Int] {
+    @core_consensus.has_group(group) == every each in @core_trees { each.has_group(group) }
   }
 
 // Whether no tree of the study's items is cheaper, however many branches its ancestors have.
@@ -100,18 +112,21 @@ spec fn has_every_tie(study: Study, score: Int, trees: [Tree]) -> Bool {
 // shown as growing from beside the first item, so put the oldest or most distant item first.
 pub fn search(traits: [Trait], items: [Item], options: Options = Options {}) -> Findings
     fails InputError {
-  claim fails == not is_acceptable(traits, items)
+  spec names = items.map(item => item.name)
+
+  claim fails == not (is_acceptable(traits, items) and may_set_aside(names, options.set_aside))
   claim if succeeds { result.study.is_of(traits, items) }
 
   study = Study(traits, items)
+  set_aside = aside.find_items(study.names, options.set_aside)
   (best, is_exact) = if items.size <= 3 {
     (only_tree(study), true)
   } else {
     best_trees(study, options)
   }
 
-  trees = best.trees.keys().sorted_by(each => each.parents)
-  prove every each in best.trees { trees.has(each) }
+  trees = best.in_order()
+  core = if set_aside.is_empty() { best } else { aside.core_trees(trees, set_aside) }
 
   Findings {
     study,
@@ -119,6 +134,8 @@ pub fn search(traits: [Trait], items: [Item], options: Options = Options {}) -> 
     trees,
     consensus: best.consensus(),
     certainty: certainty_of(is_exact, best.is_overflowing),
+    core_trees: core.in_order(),
+    core_consensus: core.consensus(),
   }
 }
 
@@ -142,7 +159,7 @@ fn best_trees(study: Study, options: Options) -> (Ties, Bool) {
   claim result.0.names == study.names and has_true_score(result.0, study)
   claim if result.1 { settles_every_tree(result.0, study) }
 
-  Options { exact_up_to, try_limit, tie_limit, starts, seed } = options
+  Options { exact_up_to, try_limit, tie_limit, starts, seed, .. } = options
   names = study.names
   packed = packing.pack(study)
   var rng = random.new(seed)
@@ -211,6 +228,22 @@ pub fn Findings.groupings(self) -> List<List<Text>> {
   }
 
   @consensus.groupings()
+}
+
+// The groupings that all of the core trees share, smallest first. Each is the side of a branch that
+// doesn't have the first core item.
+pub fn Findings.core_groupings(self) -> List<List<Text>> {
+  claim every names: [Text] {
+    result.has(names) == every each in @core_trees { each.has_grouping(names) }
+  }
+
+  prove every names: [Text] {
+    @core_consensus.has_grouping(names) == every each in @core_trees { each.has_grouping(names) }
+  } by {
+    tree.shares_groupings(@core_consensus, @core_trees, names)
+  }
+
+  @core_consensus.groupings()
 }
 
 // The ancestors' likely values and the changes on each branch, for one of `trees`.

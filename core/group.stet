@@ -27,6 +27,14 @@ pub fn Group.new() -> Group {
   Group { words: [] }
 }
 
+pub fn Group.is_empty(self) -> Bool { @words.is_empty() }
+
+pub fn Group.contains(self, item: Size) -> Bool {
+  claim result == @has(item)
+
+  item / 64 < @words.size and (@words[item / 64] >> (item % 64)) & 1 == 1
+}
+
 pub fn Group.add(edit self, added: Size) {
   claim every item: Size { @has(item) == ((old self).has(item) or item == added) }
 

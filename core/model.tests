@@ -73,9 +73,7 @@ pub fn regrafts(branches: Branches, item_count: Size) -> List<Branches> {
   for (piece, fork) in branches + branches.map(((a, b)) => (b, a)) {
     if fork < item_count { continue }
     moved = side(branches, piece, fork)
-    neighbors =
-      branches.filter_map(((a, b)) => if a == fork { b } else if b == fork { a } else { none })
-    ends = neighbors.filter(node => node != piece)
+    ends = neighbors_of(branches, fork).filter(node => node != piece)
     rest = branches.filter(((a, b)) => a != fork and b != fork) + [(ends[0], ends[1])]
     for position, (a, b) in rest {
       if moved.has(a) { continue }
@@ -205,4 +203,54 @@ fn subtree_costs(
 // The branches of a tree that's given by each node's parent.
 pub fn branches_of(parents: [Size]) -> Branches {
   List.filled_by(parents.size, node => (Size(node), parents[node]))
+}
+
+// The tree without one item. The other nodes keep their numbers.
+fn without_item(branches: Branches, item: Size) -> Branches {
+  fork = neighbors_of(branches, item)[0]
+  ends = neighbors_of(branches, fork).filter(node => node != item)
+  branches.filter(((a, b)) => a != fork and b != fork) + [(ends[0], ends[1])]
+}
+
+fn neighbors_of(branches: Branches, node: Size) -> List<Size> {
+  branches.filter_map(((a, b)) => if a == node { b } else if b == node { a } else { none })
+}
+
+// The tree with only these items.
+fn with_only(branches: Branches, names: [Text], kept: [Text]) -> Branches {
+  var left = copy branches
+  for item, name in names {
+    if not kept.has(name) { left = without_item(left, item) }
+  }
+
+  left
+}
+
+// The names on the side of a branch that's away from the first core item.
+fn far_side(branches: Branches, branch: (Size, Size), names: [Text], core: [Text]) -> List<Text> {
+  (a, b) = branch
+  sides = [side(branches, a, b), side(branches, b, a)].map(nodes => {
+    nodes.filter(node => node < names.size).sorted().map(item => names[item])
+  })
+
+  if sides[0].has(core[0]) { sides[1] } else { sides[0] }
+}
+
+// The groupings of the tree that's left when only the core items are kept.
+pub fn core_groupings(branches: Branches, names: [Text], core: [Text]) -> List<List<Text>> {
+  left = with_only(branches, names, core)
+  inner = left.filter(((a, b)) => a >= names.size and b >= names.size)
+  inner.map(branch => far_side(left, branch, names, core)).sorted()
+}
+
+pub fn shared_core_groupings(trees: [Branches], names: [Text], core: [Text]) -> List<List<Text>> {
+  all = trees.map(tree => core_groupings(tree, names, core))
+  all[0].filter(grouping => all.all(others => others.has(grouping)))
+}
+
+// One or more names to set aside, in any order, which leave at least three.
+pub fn random_aside(names: [Text], edit rng: random.Rng) -> List<Text> {
+  var shuffled = copy names
+  rng.shuffle(edit shuffled)
+  shuffled[..rng.between(1, names.size - 3)]
 }

@@ -103,6 +103,15 @@ pub fn Ties.wanted_score(self) -> Int {
   if @is_overflowing { @score - 1 } else { @score }
 }
 
+// The trees, in an order that doesn't depend on when each was met.
+pub fn Ties.in_order(self) -> List<Tree> {
+  claim result.all_distinct(tree => tree) and not result.is_empty()
+  claim every tree in result { @trees.has(tree) }
+  claim every tree in @trees { result.has(tree) }
+
+  @trees.keys().sorted_by(tree => tree.parents)
+}
+
 // The tree that has just the shared groupings.
 pub fn Ties.consensus(self) -> Tree {
   claim result.items() == @names

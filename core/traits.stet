@@ -32,6 +32,10 @@ pub type InputError =
   | conflicting_prices(TraitPair)
   | too_costly(Text)
   | wrong_value_count(ValueCount)
+  | unknown_set_aside(Text)
+  | repeated_set_aside(Text)
+  // How many items would be left, after setting the others aside.
+  | too_few_core_items(Int)
 
 pub data TraitValue { trait_name: Text, value: Text }
 pub data TraitPair { trait_name: Text, between: (Text, Text) }
@@ -55,6 +59,9 @@ pub InputError is Shown {
       :wrong_value_count(count) => {
         "item \"{count.item_name}\" has {count.found} values, but needs {count.expected}"
       }
+      :unknown_set_aside(name) => "\"{name}\" is set aside, but no item has that name"
+      :repeated_set_aside(name) => "\"{name}\" is set aside twice"
+      :too_few_core_items(count) => "setting those aside leaves {count} of the 3 core items needed"
     }
   }
 }

@@ -307,6 +307,50 @@ internal fn Tree.with_only(self, groups: [Group]) -> Tree {
   Tree(@names, parents)
 }
 
+// The tree that's left when some items are cut off. At least three have to remain.
+internal fn Tree.without(self, cut: Group) -> Tree {
+  claim result.names == names_without(@names, cut)
+
+  // What hangs from each node, by its number in the new tree.
+  var hanging = List.filled(@top() + 1, List<Size>()), next: Size = 0
+  for item in 0..@names.size {
+    if cut.contains(item) { continue }
+    hanging[@parents[item]].push(next)
+    next += 1
+  }
+
+  // An ancestor stays only if two or more things still hang from it.
+  var branches = List<(Size, Size)>(), highest = List<Size>()
+  for node in @names.size..=@top() {
+    var left = replace(edit hanging[node], [])
+    if left.size >= 2 {
+      for child in left { branches.push((child, next)) }
+
+      highest = replace(edit left, [next])
+      next += 1
+    }
+
+    if node < @top() { hanging[@parents[node]].append(left) }
+  }
+
+  // Nothing is above the highest, so with only two children it's just a point on a branch.
+  if highest is [a, b] {
+    branches.truncate(branches.size - 2)
+    branches.push((a, b))
+  }
+
+  Tree.of_branches(Frozen.of(names_without(@names, cut)), branches)
+}
+
+pub fn names_without(names: [Text], cut: Group) -> List<Text> {
+  var left = List<Text>()
+  for item, name in names {
+    if not cut.contains(item) { left.push(name) }
+  }
+
+  left
+}
+
 // The groupings, smallest first. Each is a branch that splits the items into two sides of two or
 // more, and is given as the side that doesn't have the first item.
 pub fn Tree.groupings(self) -> List<List<Text>> {

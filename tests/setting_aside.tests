@@ -1,0 +1,122 @@
+// Setting items aside, as a caller sees it.
+
+import parsimony { Findings, InputError, Item, Options, Trait, search }
+import random
+import ../core/model { Branches }
+
+const the_six = "A 00000, B 00000, C 11011, D 11010, E 00110, F 00110"
+
+// Each digit of a row is a trait with the values 0 and 1.
+fn search_rows(rows: Str, set_aside: [Text] = [], tie_limit: parsimony.Positive = 100) -> Findings {
+  items = rows.split(',').map(row => {
+    words = row.words().list()
+    Item.of_letters(words[0], words[1])
+  })
+
+  traits = List.filled_by(items[0].values.size, n => Trait { name: "{n}", values: ["0", "1"] })
+  search(traits, items, Options { set_aside, tie_limit })
+}
+
+fn joined(groupings: [List<Text>]) -> List<Text> { groupings.map(names => names.join("+")) }
+
+fn has_the_usual_core(found: Findings) -> Bool {
+  found.core_trees == [found.core_consensus]
+    and found.core_consensus.newick() == "(A,B,((C,D),(E,F)));"
+    and joined(found.core_groupings()) == ["C+D", "E+F", "C+D+E+F"]
+}
+
+test "an item with nothing known wipes out every grouping, but none of the core's" {
+  found = search_rows("{the_six}, X ?????", ["X"])
+  expect found.score == 5 and found.trees.size == 9 and found.groupings() == []
+  expect has_the_usual_core(found)
+}
+
+test "the first item can be set aside" {
+  found = search_rows("X 1????, {the_six}", ["X"])
+  expect found.score == 5 and found.trees.size == 3
+  expect joined(found.groupings()) == ["A+B", "E+F", "A+B+E+F"]
+  expect has_the_usual_core(found)
+}
+
+test "a set-aside item's evidence counts" {
+  found = search_rows("A 00, B 00, C 1?, D ?1, X 11", ["X"])
+  expect found.score == 2 and found.trees.size == 3 and found.core_trees.size == 1
+  expect joined(found.core_groupings()) == ["C+D"]
+  expect search_rows("A 00, B 00, C 1?, D ?1").groupings() == []
+}
+
+test "two fragments can wander together" {
+  six = "A 000000, B 000000, C 110110, D 110100, E 001100, F 001100"
+  found = search_rows("{six}, X ???1?1, Y ???1?1", ["Y", "X"])
+  expect found.score == 6 and found.trees.size == 7
+  expect joined(found.groupings()) == ["X+Y", "C+D+E+F+X+Y"]
+  expect has_the_usual_core(found)
+}
+
+test "names that are unknown, repeated or too many are refused" {
+  expect search_rows(the_six, ["Z"]) fails :unknown_set_aside("Z")
+  expect search_rows(the_six, ["C", "C"]) fails :repeated_set_aside("C")
+  expect search_rows(the_six, ["C", "D", "E", "F"]) fails :too_few_core_items(2)
+  expect search_rows("A 0, B 1", ["B"]) fails :too_few_core_items(1)
+}
+
+test "a refusal says why" {
+  expect InputError.unknown_set_aside("Z").text() == `"Z" is set aside, but no item has that name`
+  expect InputError.repeated_set_aside("C").text() == `"C" is set aside twice`
+  expect InputError.too_few_core_items(2).text()
+    == "setting those aside leaves 2 of the 3 core items needed"
+}
+
+test "three core items are enough" {
+  found = search_rows(the_six, ["D", "E", "F"])
+  expect found.core_trees.map(tree => tree.newick()) == ["(A,B,C);"]
+  expect found.core_groupings() == []
+}
+
+test "with nothing set aside, the core's results are the ordinary ones" {
+  found = search_rows(each("A 0", "A 0, B 1", "{the_six}, X 1????"))
+  expect found.core_trees == found.trees and found.core_consensus == found.consensus
+  expect found.core_groupings() == found.groupings()
+}
+
+// A made-up search, with some of its items set aside.
+type Trial { traits: List<Trait>, items: List<Item>, core: List<Text>, found: Findings }
+
+fn Trial.new(seed: Int, most_items: Size) -> Trial {
+  var rng = random.new(seed)
+  traits = model.random_traits(rng.below(2 * most_items), 3, edit rng)
+  var items = model.random_items(rng.between(4, most_items), traits, edit rng)
+  names = model.letter_names(items.size)
+  set_aside = model.random_aside(names, edit rng).first_items(rng.between(1, 5))
+  for edit item in items {
+    if not set_aside.has(item.name) { continue }
+    known = rng.float()
+    item.values = item.values.map(value => if rng.chance(known) { value } else { none })
+  }
+
+  (exact_up_to, tie_limit) = (rng.below(9), rng.between(1, 4))
+  found = search(traits, items, Options { exact_up_to, tie_limit, starts: 1, seed, set_aside })
+  Trial { traits, items, core: names.filter(name => not set_aside.has(name)), found }
+}
+
+fn Trial.names(self) -> List<Text> { @items.map(item => item.name) }
+
+fn Trial.trees(self) -> List<Branches> { @found.trees.map(tree => model.branches_of(tree.parents)) }
+
+test "set-aside items are leaves of each best tree, and count in its score" (seed: Int) {
+  trial = Trial(seed, 8)
+  costs = trial.traits.map(source => model.cheapest_costs(source))
+  expect trial.found.trees.all(tree => tree.items() == trial.names())
+  for tree in trial.trees() {
+    expect model.score(tree, trial.traits, costs, trial.items) == trial.found.score
+  }
+}
+
+test "the core trees are the best trees without the set-aside items, once each" (seed: Int) {
+  trial = Trial(seed, 10)
+  (found, names, core) = (trial.found, trial.names(), trial.core)
+  cut = Set.of(trial.trees().map(tree => model.core_groupings(tree, names, core)))
+  expect found.core_trees.map(tree => tree.groupings().sorted()).sorted() == cut.keys().sorted()
+  expect found.core_trees.all(tree => tree.items() == core)
+  expect found.core_groupings().sorted() == model.shared_core_groupings(trial.trees(), names, core)
+}
