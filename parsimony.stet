@@ -6,8 +6,10 @@ import random
 import ./core/aside { may_set_aside }
 import ./core/branch_and_bound
 import ./core/folding
+import ./core/group { Group }
 import ./core/history { score_of }
 import ./core/packing { Packed }
+import ./core/places
 import ./core/regrafting
 import ./core/scoring
 import ./core/study { Study, is_acceptable }
@@ -29,11 +31,13 @@ pub type TraitValue = traits.TraitValue
 pub type TraitPair = traits.TraitPair
 pub type ValueCount = traits.ValueCount
 
-// What's found. core/tree.stet and core/history.stet describe these.
+// What's found. core/tree.stet, core/history.stet and core/places.stet describe these.
 pub type Tree = tree.Tree
 pub type History = history.History
 pub type Change = history.Change
 pub type Estimate = history.Estimate
+pub type Place = places.Place
+pub type Home = places.Home
 
 pub type Positive = Size where it >= 1
 
@@ -75,6 +79,8 @@ pub type Findings {
   pub readonly core_trees: List<Tree>,
   // The tree that has just the groupings that all of those share.
   pub readonly core_consensus: Tree,
+  // Where each set-aside item belongs, in the items' order.
+  pub readonly places: List<Place>,
 }
   claim not @trees.is_empty() and @trees.all_distinct(each => each)
   // Tree's own claims say that its items are its leaves, once each.
@@ -122,7 +128,7 @@ pub fn search(traits: [Trait], items: [Item], options: Options = Options {}) -> 
   (best, is_exact) = if items.size <= 3 {
     (only_tree(study), true)
   } else {
-    best_trees(study, options)
+    best_trees(study, options, set_aside)
   }
 
   trees = best.in_order()
@@ -136,6 +142,7 @@ pub fn search(traits: [Trait], items: [Item], options: Options = Options {}) -> 
     certainty: certainty_of(is_exact, best.is_overflowing),
     core_trees: core.in_order(),
     core_consensus: core.consensus(),
+    places: places.find_all(study.names, best.bonds),
   }
 }
 
@@ -155,7 +162,7 @@ fn only_tree(study: Study) -> Ties {
 }
 
 // Also returns whether their score is known to be the lowest.
-fn best_trees(study: Study, options: Options) -> (Ties, Bool) {
+fn best_trees(study: Study, options: Options, set_aside: Group) -> (Ties, Bool) {
   claim result.0.names == study.names and has_true_score(result.0, study)
   claim if result.1 { settles_every_tree(result.0, study) }
 
@@ -163,7 +170,8 @@ fn best_trees(study: Study, options: Options) -> (Ties, Bool) {
   names = study.names
   packed = packing.pack(study)
   var rng = random.new(seed)
-  var best = regrafting.climb_from_random_starts(names, packed, starts, tie_limit, edit rng)
+  var best =
+    regrafting.climb_from_random_starts(names, packed, starts, tie_limit, edit rng, set_aside)
   is_exact = names.size <= exact_up_to
     and branch_and_bound.offer_best_trees(names, packed, try_limit, edit best)
 

@@ -49,6 +49,47 @@ pub fn Group.add_all(edit self, other: Group) {
   for at, word in other.words { @words[at] |= word }
 }
 
+// The items that both have.
+pub fn Group.common(self, other: Group) -> Group {
+  claim every item: Size { result.has(item) == (@has(item) and other.has(item)) }
+
+  of_words(List.filled_by(@words.size, at => @words[at] & other.word(at)))
+}
+
+pub fn Group.without(self, other: Group) -> Group {
+  claim every item: Size { result.has(item) == (@has(item) and not other.has(item)) }
+
+  of_words(List.filled_by(@words.size, at => @words[at] & ~other.word(at)))
+}
+
+pub fn Group.has_all(self, other: Group) -> Bool {
+  for at, word in other.words {
+    if word & ~@word(at) != 0 { return false }
+  }
+
+  true
+}
+
+fn Group.word(self, at: Size) -> u64 { @words.get(at) else 0 }
+
+fn of_words(take words: List<u64>) -> Group {
+  claim every at: Size { result.word(at) == ((old words).get(at) else 0) }
+
+  last = words.find_last_where(word => word != 0) else return Group()
+  words.truncate(last + 1)
+  Group { words }
+}
+
+// The items that are numbered below `count`.
+pub fn first_items(count: Size) -> Group {
+  claim every item: Size { result.has(item) == (item < count) }
+
+  var items = Group()
+  for item in 0..count { items.add(item) }
+
+  items
+}
+
 pub fn Group.list(self) -> List<Size> {
   claim result == @items()
 

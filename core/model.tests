@@ -254,3 +254,40 @@ pub fn random_aside(names: [Text], edit rng: random.Rng) -> List<Text> {
   rng.shuffle(edit shuffled)
   shuffled[..rng.between(1, names.size - 3)]
 }
+
+// The core items beyond the core branch that an item joins. For the first core item's own branch,
+// that's just that item.
+pub fn joined_branch(branches: Branches, names: [Text], core: [Text], name: Str) -> List<Text> {
+  item = names.find_where(each => each == name) else panic("it's one of the items")
+  left = with_only(branches, names, core + [names[item]])
+  fork = neighbors_of(left, item)[0]
+  ends = neighbors_of(left, fork).filter(node => node != item)
+  beyond = far_side(without_item(left, item), (ends[0], ends[1]), names, core)
+  if beyond.size == core.size - 1 { [core[0]] } else { beyond }
+}
+
+// A home that's empty means that the item is anywhere.
+pub data Place { home: List<Text>, is_beside: Bool, outside: List<List<Text>> }
+
+fn is_within(inner: [Text], outer: [Text]) -> Bool { inner.all(name => outer.has(name)) }
+
+fn is_inside(inner: [Text], outer: [Text]) -> Bool { is_within(inner, outer) and inner != outer }
+
+pub fn place(trees: [Branches], names: [Text], core: [Text], name: Str) -> Place {
+  joined = trees.map(tree => joined_branch(tree, names, core, name))
+  shared = shared_core_groupings(trees, names, core)
+  homes = (shared + core.map(each => List.filled(1, each))).filter(home => {
+    joined.all(branch => is_within(branch, home))
+  })
+
+  home: List<Text> = homes.min_by(each => each.size) else []
+  if joined.all(branch => branch == home) { return Place { home, is_beside: true, outside: [] } }
+
+  avoided = shared.filter(grouping => {
+    (home.is_empty() or is_within(grouping, home))
+      and not joined.any(branch => is_inside(branch, grouping))
+  })
+
+  outside = avoided.filter(grouping => not avoided.any(other => is_inside(grouping, other)))
+  Place { home, is_beside: false, outside }
+}

@@ -2,6 +2,7 @@
 
 import random
 import ./draft { Draft, End }
+import ./group { Group }
 import ./packing { Packed }
 import ./profiles { Profile }
 import ./ties { Ties }
@@ -43,6 +44,7 @@ pub fn climb_from_random_starts(
   starts: Size,
   tie_limit: Size,
   edit rng: random.Rng,
+  aside: Group = Group(),
 ) -> Ties {
   require starts > 0
   proved require packed.is_ready() and packed.items.size == names.size
@@ -51,7 +53,7 @@ pub fn climb_from_random_starts(
 
   var climber = Climber(names, packed)
   climber.start_afresh(packed, edit rng)
-  var ties = Ties(tie_limit, climber.draft.tree(), climber.score)
+  var ties = Ties(tie_limit, climber.draft.tree(), climber.score, aside)
   for _ in 1..starts {
     climber.start_afresh(packed, edit rng)
     ties.offer(climber.draft.tree(), climber.score)

@@ -1,5 +1,6 @@
 // The best trees that a search has met so far, and the groupings that they share.
 
+import ./bonds { Bonds }
 import ./group { Group }
 import ./tree { Tree }
 
@@ -10,6 +11,8 @@ pub type Ties {
   pub readonly trees: Set<Tree>,
   // The groups that all of the trees have, smallest first.
   pub readonly shared: List<Group>,
+  // What all of the trees say about the core and the set-aside items.
+  pub readonly bonds: Bonds,
   // Whether more than `limit` different trees with this score have been offered.
   pub readonly is_overflowing: Bool,
 }
@@ -37,17 +40,19 @@ pub spec fn Ties.improves_on(self, earlier: Ties) -> Bool {
         and every tree in earlier.trees { @trees.has(tree) }))
 }
 
-pub fn Ties.new(limit: Size, take tree: Tree, score: Int) -> Ties {
+pub fn Ties.new(limit: Size, take tree: Tree, score: Int, aside: Group = Group()) -> Ties {
   claim result.score == score and result.names == tree.items() and not result.is_overflowing
   claim every other: Tree { result.trees.has(other) == (other == tree) }
 
   shared = tree.groups()
+  bonds = Bonds(tree, aside)
   Ties {
     names: proof_only(tree.items()),
     limit,
     score,
     trees: Set.of([tree]),
     shared,
+    bonds,
     is_overflowing: false,
   }
 }
@@ -75,7 +80,7 @@ pub fn Ties.offer(edit self, take tree: Tree, score: Int) -> ignorable Bool {
   claim if result { score == @score }
 
   if score < @score {
-    self = Ties(@limit, tree, score)
+    self = Ties(@limit, tree, score, @bonds.aside)
     return true
   }
 
@@ -93,6 +98,7 @@ pub fn Ties.offer(edit self, take tree: Tree, score: Int) -> ignorable Bool {
   }
 
   @shared.retain(each => groups.has(each))
+  @bonds.narrow_to(tree)
   @trees.add(tree)
   true
 }

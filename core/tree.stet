@@ -217,6 +217,23 @@ internal fn Tree.groups(self) -> List<Group> {
   groups
 }
 
+// The items on each side of each branch. Those below a node are at twice its number, and all the
+// others come next.
+internal fn Tree.sides(self) -> List<Group> {
+  all = group.first_items(@names.size)
+  groups = @groups()
+  var sides = List<Group>()
+  for node in 0..@top() {
+    var below = Group()
+    if node < @names.size { below.add(node) } else { below.add_all(groups[node - @names.size]) }
+    above = all.without(below)
+    sides.push(below)
+    sides.push(above)
+  }
+
+  sides
+}
+
 internal spec fn Tree.items_under(self, node: Int) -> [Int] {
   items_under(@names.size, @parents, node)
 }

@@ -1,6 +1,6 @@
 // Setting items aside, as a caller sees it.
 
-import parsimony { Findings, InputError, Item, Options, Trait, search }
+import parsimony { Findings, InputError, Item, Options, Place, Trait, search }
 import random
 import ../core/model { Branches }
 
@@ -19,6 +19,8 @@ fn search_rows(rows: Str, set_aside: [Text] = [], tie_limit: parsimony.Positive 
 
 fn joined(groupings: [List<Text>]) -> List<Text> { groupings.map(names => names.join("+")) }
 
+fn places(found: Findings) -> List<Text> { found.places.map(place => place.text()) }
+
 fn has_the_usual_core(found: Findings) -> Bool {
   found.core_trees == [found.core_consensus]
     and found.core_consensus.newick() == "(A,B,((C,D),(E,F)));"
@@ -29,19 +31,40 @@ test "an item with nothing known wipes out every grouping, but none of the core'
   found = search_rows("{the_six}, X ?????", ["X"])
   expect found.score == 5 and found.trees.size == 9 and found.groupings() == []
   expect has_the_usual_core(found)
+  expect found.places == [Place { item_name: "X", home: :anywhere, outside: [] }]
+}
+
+test "a fragment's place is as exact as its values allow" {
+  (values, tree_count, place) = each(
+    ("????1", 1, "X is beside C"),
+    ("10010", 1, "X is beside C + D"),
+    ("1????", 3, "X is among C + D"),
+    ("???1?", 7, "X is among C + D + E + F"),
+    ("0001?", 3, "X is among C + D + E + F, outside C + D, outside E + F"),
+    ("???0?", 3, "X is anywhere, outside C + D + E + F"),
+  )
+
+  found = search_rows("{the_six}, X {values}", ["X"])
+  expect found.score == 5 and found.trees.size == tree_count
+  expect has_the_usual_core(found) and places(found) == [place]
+}
+
+test "the first core item can be a home, but all the others together can't" {
+  expect places(search_rows("A 10, B 00, C 01, D 01, X 10", ["X"])) == ["X is beside A"]
+  expect places(search_rows("A 00, B 10, C 10, X 1?", ["X"])) == ["X is anywhere"]
 }
 
 test "the first item can be set aside" {
   found = search_rows("X 1????, {the_six}", ["X"])
   expect found.score == 5 and found.trees.size == 3
   expect joined(found.groupings()) == ["A+B", "E+F", "A+B+E+F"]
-  expect has_the_usual_core(found)
+  expect has_the_usual_core(found) and places(found) == ["X is among C + D"]
 }
 
 test "a set-aside item's evidence counts" {
   found = search_rows("A 00, B 00, C 1?, D ?1, X 11", ["X"])
   expect found.score == 2 and found.trees.size == 3 and found.core_trees.size == 1
-  expect joined(found.core_groupings()) == ["C+D"]
+  expect joined(found.core_groupings()) == ["C+D"] and places(found) == ["X is among C + D"]
   expect search_rows("A 00, B 00, C 1?, D ?1").groupings() == []
 }
 
@@ -51,6 +74,7 @@ test "two fragments can wander together" {
   expect found.score == 6 and found.trees.size == 7
   expect joined(found.groupings()) == ["X+Y", "C+D+E+F+X+Y"]
   expect has_the_usual_core(found)
+  expect places(found) == ["X is among C + D + E + F", "Y is among C + D + E + F"]
 }
 
 test "names that are unknown, repeated or too many are refused" {
@@ -71,12 +95,13 @@ test "three core items are enough" {
   found = search_rows(the_six, ["D", "E", "F"])
   expect found.core_trees.map(tree => tree.newick()) == ["(A,B,C);"]
   expect found.core_groupings() == []
+  expect places(found) == ["D is beside C", "E is beside C", "F is beside C"]
 }
 
 test "with nothing set aside, the core's results are the ordinary ones" {
   found = search_rows(each("A 0", "A 0, B 1", "{the_six}, X 1????"))
   expect found.core_trees == found.trees and found.core_consensus == found.consensus
-  expect found.core_groupings() == found.groupings()
+  expect found.core_groupings() == found.groupings() and found.places == []
 }
 
 // A made-up search, with some of its items set aside.
@@ -119,4 +144,23 @@ test "the core trees are the best trees without the set-aside items, once each" 
   expect found.core_trees.map(tree => tree.groupings().sorted()).sorted() == cut.keys().sorted()
   expect found.core_trees.all(tree => tree.items() == core)
   expect found.core_groupings().sorted() == model.shared_core_groupings(trial.trees(), names, core)
+}
+
+fn in_model_form(place: Place) -> model.Place {
+  outside = place.outside.sorted()
+  match place.home {
+    :beside(home) => model.Place { home, is_beside: true, outside }
+    :among(home) => model.Place { home, is_beside: false, outside }
+    :anywhere => model.Place { home: [], is_beside: false, outside }
+  }
+}
+
+test "each place is the one that the returned trees give" (seed: Int) {
+  trial = Trial(seed, 10)
+  (found, names, core) = (trial.found, trial.names(), trial.core)
+  expect found.places.map(place => place.item_name) == names.filter(name => not core.has(name))
+  for place in found.places {
+    expect in_model_form(place) == model.place(trial.trees(), names, core, place.item_name)
+    expect place.outside == found.core_groupings().filter(each => place.outside.has(each))
+  }
 }
