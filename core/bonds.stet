@@ -26,15 +26,18 @@ pub fn Bonds.new(tree: Tree, take aside: Group) -> Bonds {
   Bonds { aside, companies }
 }
 
-// Keeps only what this tree agrees with.
-pub fn Bonds.narrow_to(edit self, tree: Tree) {
+// Keeps only what this tree agrees with. Returns whether anything was lost, which means that the
+// tree breaks a core grouping or changes a place.
+pub fn Bonds.narrow_to(edit self, tree: Tree) -> Bool {
   own = Bonds(tree, @aside)
   var agreed = Map<Group, Group>()
   for part, company in @companies {
     if own.companies.get(part) is some(other) { agreed[part] = company.common(other) }
   }
 
+  if agreed == @companies { return false }
   @companies = agreed
+  true
 }
 
 // Whether the item always joins on this part's branch, or on its side of that.

@@ -291,3 +291,14 @@ pub fn place(trees: [Branches], names: [Text], core: [Text], name: Str) -> Place
   outside = avoided.filter(grouping => not avoided.any(other => is_inside(grouping, other)))
   Place { home, is_beside: false, outside }
 }
+
+// All that some trees agree on: their groupings, their core groupings and the other items' places.
+pub data Agreement { groupings: List<List<Text>>, core: List<List<Text>>, places: List<Place> }
+
+pub fn agreement(trees: [Branches], names: [Text], core: [Text]) -> Agreement {
+  Agreement {
+    groupings: shared_groupings(trees, names),
+    core: shared_core_groupings(trees, names, core),
+    places: names.filter(name => not core.has(name)).map(name => place(trees, names, core, name)),
+  }
+}

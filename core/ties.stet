@@ -58,7 +58,7 @@ pub fn Ties.new(limit: Size, take tree: Tree, score: Int, aside: Group = Group()
 }
 
 // Returns whether the tree was kept. Past the limit, a tie is kept only if it breaks a shared
-// grouping, since dropping it would make that grouping look certain.
+// grouping or a core grouping, or changes a place, since dropping it would make that look certain.
 pub fn Ties.offer(edit self, take tree: Tree, score: Int) -> ignorable Bool {
   proved require tree.items() == @names
 
@@ -92,13 +92,13 @@ pub fn Ties.offer(edit self, take tree: Tree, score: Int) -> ignorable Bool {
     group.is_found(each, found)
   }
 
+  breaks_a_bond = @bonds.narrow_to(tree)
   if @trees.size >= @limit {
     @is_overflowing = true
-    if @shared.all(each => groups.has(each)) { return false }
+    if not breaks_a_bond and @shared.all(each => groups.has(each)) { return false }
   }
 
   @shared.retain(each => groups.has(each))
-  @bonds.narrow_to(tree)
   @trees.add(tree)
   true
 }

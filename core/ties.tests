@@ -1,4 +1,5 @@
 import random
+import ./aside
 import ./model
 
 fn six_item_trees() -> List<Tree> {
@@ -44,4 +45,24 @@ test "the consensus is that of every tie offered, whatever the limit" (seed: Int
   expect consensus.groupings().sorted() == model.shared_groupings(kept, names)
   expect consensus == Tree.of_branches(names, model.branches_of(consensus.parents))
   expect kept.size <= limit + 3
+}
+
+test "past the limit, a tie is kept just if it changes a grouping or a place" (seed: Int) {
+  var rng = random.new(seed)
+  names = model.letter_names(rng.between(4, 8))
+  set_aside = model.random_aside(names, edit rng)
+  core = names.filter(name => not set_aside.has(name))
+  first = model.random_tree(names.size, edit rng)
+  var ties = Ties(1, Tree.of_branches(names, first), 0, aside.find_items(names, set_aside))
+  var offered: List<model.Branches> = [first]
+
+  // Trees that are one move apart agree on a lot.
+  nearby = model.regrafts(first, names.size)
+  for _ in 0..6 {
+    before = model.agreement(offered, names, core)
+    branches = nearby[rng.below(nearby.size)]
+    offered.push(branches)
+    is_news = model.agreement(offered, names, core) != before
+    expect ties.offer(Tree.of_branches(names, branches), 0) == is_news
+  }
 }
