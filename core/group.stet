@@ -70,6 +70,14 @@ pub fn Group.has_all(self, other: Group) -> Bool {
   true
 }
 
+pub fn Group.has_any(self, other: Group) -> Bool {
+  for at, word in other.words {
+    if word & @word(at) != 0 { return true }
+  }
+
+  false
+}
+
 fn Group.word(self, at: Size) -> u64 { @words.get(at) else 0 }
 
 fn of_words(take words: List<u64>) -> Group {

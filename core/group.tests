@@ -21,4 +21,5 @@ test "groups combine and compare as sets do" (first: [u8], second: [u8], shared:
   expect a.common(b) == group_of(ours.filter(item => theirs.has(item)))
   expect a.without(b) == group_of(ours.filter(item => not theirs.has(item)))
   expect a.has_all(b) == theirs.all(item => ours.has(item)) and a.has_all(group_of(shared))
+  expect a.has_any(b) == theirs.any(item => ours.has(item))
 }

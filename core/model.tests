@@ -302,3 +302,30 @@ pub fn agreement(trees: [Branches], names: [Text], core: [Text]) -> Agreement {
     places: names.filter(name => not core.has(name)).map(name => place(trees, names, core, name)),
   }
 }
+
+// Whether a place allows the core branch that `joined_branch` gives.
+pub fn Place.allows(self, branch: [Text]) -> Bool {
+  if @is_beside { return branch == @home }
+  (@home.is_empty() or is_within(branch, @home))
+    and not @outside.any(grouping => is_inside(branch, grouping))
+}
+
+// The tree with one item cut off, and then put on each branch in turn.
+pub fn rejoinings(branches: Branches, item: Size) -> List<Branches> {
+  fork = neighbors_of(branches, item)[0]
+  rest = without_item(branches, item)
+  List.filled_by(rest.size, position => {
+    (a, b) = rest[position]
+    rest[..position] + rest[position + 1..] + [(a, fork), (b, fork), (item, fork)]
+  })
+}
+
+// The core items on the side of one of the tree's branches that's away from the first core item.
+pub fn core_beyond(
+  branches: Branches,
+  branch: (Size, Size),
+  names: [Text],
+  core: [Text],
+) -> List<Text> {
+  far_side(branches, branch, names, core).filter(name => core.has(name))
+}

@@ -2,6 +2,7 @@
 
 import random
 import ./draft { Draft, End }
+import ./fences { Fences, no_fences }
 import ./group { Group }
 import ./packing { Packed }
 import ./profiles { Profile }
@@ -9,14 +10,16 @@ import ./ties { Ties }
 import ./tree { Tree }
 
 // Regrafting the piece that `stem` leads to onto `branch` would take `saving` off the score. Of the
-// branch's two ends, it's the one nearer to the stem.
-type Move { stem: End, branch: End, saving: Int }
+// branch's two ends, it's the one nearer to the stem. A move that crosses a fence breaks a core
+// grouping or changes a place.
+type Move { stem: End, branch: End, saving: Int, crosses_a_fence: Bool }
 
 // A branch that's yet to be tried, the other one that leaves its fork, and how far off that fork
 // is.
-type Visit { branch: End, sibling: End, depth: Size }
+type Visit { branch: End, sibling: End, depth: Size, is_past_a_fence: Bool }
 
-// How far a piece may move. The nearest moves just swap it with a piece across one branch.
+// How far a piece may move. The nearest moves just swap it with a piece across one branch. That's a
+// branch of the core tree, so they go on past any set-aside items that join it.
 type Reach = nearest | anywhere
 
 type Climber {
@@ -121,7 +124,13 @@ fn Climber.make(edit self, move: Move) {
 //
 // The piece isn't really pruned. Views that face away from it don't include it, and a walk outward
 // from its fork works out the others.
-fn Climber.moves(edit self, stem: End, reach: Reach, least_saving: Int) -> List<Move> {
+fn Climber.moves(
+  edit self,
+  stem: End,
+  reach: Reach,
+  least_saving: Int,
+  fences: Fences = no_fences,
+) -> List<Move> {
   var moves = List<Move>()
   (left, right) = @draft.others(stem)
   (a, b) = (@draft.across[left], @draft.across[right])
@@ -132,33 +141,44 @@ fn Climber.moves(edit self, stem: End, reach: Reach, least_saving: Int) -> List<
 
   for (ahead, other) in [(a, b), (b, a)] {
     @behind[0].copy_from(@draft.views[other])
-    plan_visits(@draft, ahead, 0, edit @visits)
+    plan_visits(@draft, ahead, 0, fences.is_crossed(stem, ahead), edit @visits)
 
     // allow(may-not-terminate): the walk only goes outward, so each branch is visited once
-    while @visits.pop() is some(Visit { branch, sibling, depth }) {
+    while @visits.pop() is some(Visit { branch, sibling, depth, is_past_a_fence }) {
       beside = @draft.views[@draft.across[sibling]]
       @draft.layout.join(@behind[depth], beside, edit @behind[depth + 1])
       far_end = @draft.across[branch]
       cost = @draft.layout.graft_cost(@behind[depth + 1], @draft.views[far_end], piece, limit)
-      if cost <= limit { moves.push(Move { stem, branch, saving: cost_now - cost }) }
-      if reach is :anywhere { plan_visits(@draft, far_end, depth + 1, edit @visits) }
+      if cost <= limit {
+        moves.push(Move { stem, branch, saving: cost_now - cost, crosses_a_fence: is_past_a_fence })
+      }
+
+      if reach is :nearest and fences.is_at_core_fork(branch) { continue }
+      has_crossed = is_past_a_fence or fences.is_crossed(stem, far_end)
+      plan_visits(@draft, far_end, depth + 1, has_crossed, edit @visits)
     }
   }
 
   moves
 }
 
-fn plan_visits(draft: Draft, arrival: End, depth: Size, edit visits: List<Visit>) {
+fn plan_visits(
+  draft: Draft,
+  arrival: End,
+  depth: Size,
+  is_past_a_fence: Bool,
+  edit visits: List<Visit>,
+) {
   if draft.is_item(arrival) { return }
   (left, right) = draft.others(arrival)
-  visits.push(Visit { branch: left, sibling: right, depth })
-  visits.push(Visit { branch: right, sibling: left, depth })
+  visits.push(Visit { branch: left, sibling: right, depth, is_past_a_fence })
+  visits.push(Visit { branch: right, sibling: left, depth, is_past_a_fence })
 }
 
 // Tries moves of the best trees, to find more that tie, and better ones beyond those. The newest
 // comes first, since that leads furthest away. After `tie_limit` trees of a score, it only tries
 // the nearest moves. Those are quick, and they break any grouping whose branch has no change to pay
-// for.
+// for. Set-aside items are always tried everywhere, so that their places rule out no tie.
 pub fn explore_ties(names: Frozen<List<Text>>, packed: Packed, tie_limit: Size, edit ties: Ties) {
   proved require ties.names == names and packed.is_ready() and packed.items.size == names.size
 
@@ -191,8 +211,14 @@ fn Climber.explore(edit self, tree: Tree, reach: Reach, edit ties: Ties) -> List
   @draft.load(tree)
   @score = ties.score
   var kept = List<Tree>(), regions = tree.regions(ties.shared)
+  var fences = Fences(@draft, tree, ties.bonds)
   for stem in @draft.item_count()..@draft.across.size {
-    for move in @moves(stem, reach, least_saving: 0) {
+    is_set_aside = fences.is_set_aside(stem)
+    var moves = @moves(stem, if is_set_aside { :anywhere } else { reach }, least_saving: 0, fences)
+
+    // A far move shows all that those on the way to it would, so fewer trees have to be kept.
+    if is_set_aside { moves.reverse() }
+    for move in moves {
       if move.saving > 0 {
         @make(move)
         @climb()
@@ -203,12 +229,13 @@ fn Climber.explore(edit self, tree: Tree, reach: Reach, edit ties: Ties) -> List
       // A move breaks just the groupings that it crosses. Ties can be very many, so this is much
       // quicker than building each one for `offer` to refuse.
       breaks_nothing_shared = regions[@draft.node(stem)] == regions[@draft.node(move.branch)]
-      if ties.is_overflowing and breaks_nothing_shared { continue }
+      if ties.is_overflowing and breaks_nothing_shared and not move.crosses_a_fence { continue }
 
       neighbor = @tree_after(move)
       if ties.offer(neighbor, @score) {
         kept.push(neighbor)
         regions = tree.regions(ties.shared)
+        fences = Fences(@draft, tree, ties.bonds)
       }
     }
   }

@@ -1,3 +1,4 @@
+import ./aside
 import ./model
 import ./packing
 import ./study { Study }
@@ -104,4 +105,61 @@ test "no swap improves a tree that's kept, and nor does any move if the ties fit
       if is_swap or ties.trees.size <= limit { expect score >= ties.score }
     }
   }
+}
+
+test "a move is said to cross a fence just if it breaks a core grouping or changes a place" (
+  seed: Int,
+) {
+  var rng = random.new(seed)
+  names = model.letter_names(rng.between(4, 8))
+  set_aside = model.random_aside(names, edit rng)
+  core = names.filter(name => not set_aside.has(name))
+  first = model.random_tree(names.size, edit rng)
+  tree = Tree.of_branches(names, first)
+  var ties = Ties(9, tree, 0, aside.find_items(names, set_aside))
+  nearby = model.regrafts(first, names.size)
+  for _ in 0..rng.below(3) {
+    ties.offer(Tree.of_branches(names, nearby[rng.below(nearby.size)]), 0)
+  }
+
+  kept = ties.trees.map(each => model.branches_of(each.parents))
+  before = model.agreement(kept, names, core)
+
+  // With no traits, every move ties.
+  var climber =
+    Climber(names, packing.pack(Study([], model.random_items(names.size, [], edit rng))))
+  climber.draft.load(tree)
+  fences = Fences(climber.draft, tree, ties.bonds)
+  stem = rng.between(names.size, climber.draft.across.size - 1)
+  for move in climber.moves(stem, :anywhere, 0, fences) {
+    after =
+      model.agreement(kept + [model.branches_of(climber.tree_after(move).parents)], names, core)
+    expect move.crosses_a_fence == (after.core != before.core or after.places != before.places)
+  }
+}
+
+test "past the limit, a piece still reaches across a core branch that set-aside items join" {
+  names = model.letter_names(7)
+  tree = Tree.of_branches(names, [
+    (0, 7),
+    (1, 7),
+    (7, 8),
+    (4, 8),
+    (8, 9),
+    (5, 9),
+    (9, 10),
+    (6, 10),
+    (10, 11),
+    (2, 11),
+    (3, 11),
+  ])
+
+  var rng = random.new(0)
+  var climber = Climber(names, packing.pack(Study([], model.random_items(7, [], edit rng))))
+  var ties = Ties(1, tree, 0, aside.find_items(names, ["e", "f", "g"]))
+  climber.draft.load(tree)
+  moves =
+    climber.moves(climber.draft.across[2], :nearest, 0, Fences(climber.draft, tree, ties.bonds))
+  cores = moves.map(move => climber.tree_after(move).without(ties.bonds.aside).newick())
+  expect Set.of(cores) == Set.of(["(a,b,(c,d));", "(a,c,(b,d));", "(a,d,(b,c));"])
 }

@@ -47,6 +47,9 @@ test "a fragment's place is as exact as its values allow" {
   found = search_rows("{the_six}, X {values}", ["X"])
   expect found.score == 5 and found.trees.size == tree_count
   expect has_the_usual_core(found) and places(found) == [place]
+
+  limited = search_rows("{the_six}, X {values}", ["X"], tie_limit: 1)
+  expect has_the_usual_core(limited) and places(limited) == [place]
 }
 
 test "the first core item can be a home, but all the others together can't" {
@@ -162,5 +165,35 @@ test "each place is the one that the returned trees give" (seed: Int) {
   for place in found.places {
     expect in_model_form(place) == model.place(trial.trees(), names, core, place.item_name)
     expect place.outside == found.core_groupings().filter(each => place.outside.has(each))
+  }
+}
+
+test "moving an item to a branch that its place rules out raises the score" (seed: Int) {
+  trial = Trial(seed, 9)
+  (found, names) = (trial.found, trial.names())
+  costs = trial.traits.map(source => model.cheapest_costs(source))
+  for place in found.places {
+    item = names.find(place.item_name) else panic("it's one of the items")
+    allowed = in_model_form(place)
+    for tree in trial.trees() {
+      expect allowed.allows(model.joined_branch(tree, names, trial.core, place.item_name))
+      for moved in model.rejoinings(tree, item) {
+        if allowed.allows(model.joined_branch(moved, names, trial.core, place.item_name)) {
+          continue
+        }
+
+        expect model.score(moved, trial.traits, costs, trial.items) > found.score
+      }
+    }
+  }
+}
+
+test "every best tree pays for a change along the branch of each core grouping" (seed: Int) {
+  trial = Trial(seed, 20)
+  for position, tree in trial.trees() {
+    paid = trial.found.history(position).changes.filter(change => change.cost > 0)
+    supported =
+      paid.map(change => model.core_beyond(tree, tree[change.node], trial.names(), trial.core))
+    expect trial.found.core_groupings().all(grouping => supported.has(grouping))
   }
 }
