@@ -254,6 +254,9 @@ pub fn Findings.core_groupings(self) -> List<List<Text>> {
   @core_consensus.groupings()
 }
 
+// The core consensus as lines of text, with each set-aside item's place in a note.
+pub fn Findings.core_drawing(self) -> Text { places.drawing(@core_consensus, @places) }
+
 // The ancestors' likely values and the changes on each branch, for one of `trees`.
 pub fn Findings.history(self, position: Size = 0) -> History {
   require position < @trees.size

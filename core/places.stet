@@ -2,6 +2,7 @@
 
 import ./bonds { Bonds }
 import ./group { Group }
+import ./tree { Tree }
 
 // What's true of a set-aside item in all of the best trees, ignoring the other set-aside items.
 pub data Place {
@@ -89,3 +90,27 @@ fn largest_outside(
 }
 
 fn names_of(part: Group, names: [Text]) -> List<Text> { part.list().map(item => names[item]) }
+
+// The core consensus as lines of text. Each place is a note in brackets on the line of its home, or
+// on the top line if it has none.
+pub fn drawing(consensus: Tree, places: [Place]) -> Text {
+  var notes = List.filled<Text>(consensus.top() + 1, "")
+  for place in places {
+    (node, words): (Size, Str) = match place.home {
+      :beside(names) => (node_of(consensus, names), "beside this")
+      :among(names) => (node_of(consensus, names), "among these")
+      :anywhere => (consensus.top(), "anywhere")
+    }
+
+    outside = place.outside.map(names => ", outside #{node_of(consensus, names)}").join("")
+    edit note = notes[node]
+    note.add(if note.is_empty() { "   " } else { " " })
+    note.add("[{place.item_name} is {words}{outside}]")
+  }
+
+  consensus.drawing_with(notes)
+}
+
+fn node_of(consensus: Tree, names: [Text]) -> Size {
+  consensus.common_ancestor(names.map(name => name[..])) else panic("a place names core items")
+}

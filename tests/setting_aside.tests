@@ -105,6 +105,24 @@ test "with nothing set aside, the core's results are the ordinary ones" {
   found = search_rows(each("A 0", "A 0, B 1", "{the_six}, X 1????"))
   expect found.core_trees == found.trees and found.core_consensus == found.consensus
   expect found.core_groupings() == found.groupings() and found.places == []
+  expect found.core_drawing() == found.consensus.drawing()
+}
+
+test "a drawing notes each place, and has only the core items as leaves" {
+  fragments = "U ????1, V 11011, W 10010, X 0001?, Y ???0?, Z ?????"
+  found = search_rows("{the_six}, {fragments}", ["U", "V", "W", "X", "Y", "Z"])
+  expect found.core_drawing() == """
+    #9   [Y is anywhere, outside #8] [Z is anywhere]
+    ├─ A
+    ├─ B
+    └─ #8   [X is among these, outside #6, outside #7]
+       ├─ #6   [W is beside this]
+       │  ├─ C   [U is beside this] [V is beside this]
+       │  └─ D
+       └─ #7
+          ├─ E
+          └─ F
+    """
 }
 
 // A made-up search, with some of its items set aside.
