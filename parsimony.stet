@@ -13,6 +13,7 @@ import ./core/places
 import ./core/regrafting
 import ./core/scoring
 import ./core/study { Study, is_acceptable }
+import ./core/suggestions
 import ./core/ties { Ties }
 import ./core/traits
 import ./core/tree
@@ -256,6 +257,15 @@ pub fn Findings.core_groupings(self) -> List<List<Text>> {
 
 // The core consensus as lines of text, with each set-aside item's place in a note.
 pub fn Findings.core_drawing(self) -> Text { places.drawing(@core_consensus, @places) }
+
+// Up to `most` items that may be worth setting aside, with the one that wanders most first. It's a
+// rule of thumb, which considers all of the items, whatever this search set aside.
+pub fn Findings.suggest_set_aside(self, most: Size) -> List<Text> {
+  // A search of the same items will accept them.
+  claim result.size <= most and may_set_aside(@study.names, result)
+
+  suggestions.suggest(@study, @trees, most)
+}
 
 // The ancestors' likely values and the changes on each branch, for one of `trees`.
 pub fn Findings.history(self, position: Size = 0) -> History {

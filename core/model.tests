@@ -329,3 +329,24 @@ pub fn core_beyond(
 ) -> List<Text> {
   far_side(branches, branch, names, core).filter(name => core.has(name))
 }
+
+// Which items to set aside, by the rule of thumb. The first of the trees ranks them.
+pub fn suggestions(trees: [Branches], traits: [Trait], items: [Item], most: Size) -> List<Text> {
+  names = items.map(item => item.name)
+  costs = traits.map(source => cheapest_costs(source))
+  first_score = score(trees[0], traits, costs, items)
+  counted = List.filled_by(items.size, item => {
+    moved = rejoinings(trees[0], item)
+    (moved.count(tree => score(tree, traits, costs, items) <= first_score), item)
+  })
+
+  ranked = counted.sorted().reversed().map(((_, item)) => names[item])
+  choices = List.filled_by(min(most, names.size - 3) + 1, size => copy ranked[..size])
+  counts = choices.map(choice => {
+    shared_core_groupings(trees, names, names.filter(name => not choice.has(name))).size
+  })
+
+  choices[
+    counts.find_where(count => counts.all(other => other <= count)) else panic("one is highest")
+  ]
+}

@@ -243,6 +243,20 @@ fn Climber.explore(edit self, tree: Tree, reach: Reach, edit ties: Ties) -> List
   kept
 }
 
+// For each item, how many branches it could rejoin without raising the tree's score, if it were cut
+// off. That includes the one that it was on.
+pub fn rejoin_counts(names: Frozen<List<Text>>, packed: Packed, tree: Tree) -> List<Int> {
+  proved require packed.is_ready() and packed.items.size == names.size
+
+  var climber = Climber(names, packed), counts = List<Int>()
+  climber.draft.load(tree)
+  for item in 0..names.size {
+    counts.push(1 + climber.moves(climber.draft.across[item], :anywhere, least_saving: 0).size)
+  }
+
+  counts
+}
+
 // This leaves the draft as it was, so its views stay right.
 fn Climber.tree_after(edit self, move: Move) -> Tree {
   gap = @draft.prune(move.stem)

@@ -125,6 +125,23 @@ test "a drawing notes each place, and has only the core items as leaves" {
     """
 }
 
+test "two fragments are suggested together, since one alone gains nothing" {
+  found = search_rows("{the_six}, X ?????, Y ?????")
+  expect found.trees.size == 99 and found.groupings() == []
+  expect found.suggest_set_aside(each(0, 1)) == []
+  expect found.suggest_set_aside(each(2, 5, 1_000_000)) == ["Y", "X"]
+}
+
+test "what was set aside makes no difference to the suggestions from the same trees" {
+  found = search_rows("{the_six}, X ?????, Y ?????", each(["X"], ["A"]))
+  expect found.suggest_set_aside(5) == ["Y", "X"]
+}
+
+test "nothing is suggested if nothing wanders, or too few items would be left" {
+  rows = each(the_six, "A 0", "A 0, B ?", "A 0, B 1, C ?", "A 0, B 1, C ?, D ?")
+  expect search_rows(rows).suggest_set_aside(5) == []
+}
+
 // A made-up search, with some of its items set aside.
 type Trial { traits: List<Trait>, items: List<Item>, core: List<Text>, found: Findings }
 
@@ -214,4 +231,15 @@ test "every best tree pays for a change along the branch of each core grouping" 
       paid.map(change => model.core_beyond(tree, tree[change.node], trial.names(), trial.core))
     expect trial.found.core_groupings().all(grouping => supported.has(grouping))
   }
+}
+
+test "suggestions follow the rule of thumb, and a search accepts them" (seed: Int, most: u8) {
+  trial = Trial(seed, 9)
+  set_aside = trial.found.suggest_set_aside(most % 8)
+  expect set_aside == model.suggestions(trial.trees(), trial.traits, trial.items, most % 8)
+  expect search(trial.traits, trial.items, Options {
+    exact_up_to: 0,
+    tie_limit: 1,
+    set_aside,
+  }).places.size == set_aside.size
 }
