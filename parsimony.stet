@@ -94,9 +94,13 @@ pub type Findings {
     @consensus.has_group(group) == every each in @trees { each.has_group(group) }
   }
   claim not @core_trees.is_empty() and @core_trees.all_distinct(each => each)
+  claim @core_consensus.items().all_distinct(name => name)
   claim every each in @core_trees { each.items() == @core_consensus.items() }
   claim every group: [Int] {
     @core_consensus.has_group(group) == every each in @core_trees { each.has_group(group) }
+  }
+  claim every place in @places {
+    every each in @trees { place.is_true_of(each, @core_consensus.items()) }
   }
 
 // Whether no tree of the study's items is cheaper, however many branches its ancestors have.
@@ -124,47 +128,54 @@ pub fn search(traits: [Trait], items: [Item], options: Options = Options {}) -> 
   claim fails == not (is_acceptable(traits, items) and may_set_aside(names, options.set_aside))
   claim if succeeds { result.study.is_of(traits, items) }
 
+  // An item has a place if it's set aside, and otherwise it's in the core.
+  claim if succeeds {
+    every name in names {
+      result.places.any(place => place.item_name == name) == options.set_aside.has(name)
+        and result.core_consensus.items().has(name) != options.set_aside.has(name)
+    }
+  }
+
   study = Study(traits, items)
   set_aside = aside.find_items(study.names, options.set_aside)
   (best, is_exact) = if items.size <= 3 {
-    (only_tree(study), true)
+    (only_tree(study, set_aside), true)
   } else {
     best_trees(study, options, set_aside)
   }
 
-  trees = best.in_order()
-  core = if set_aside.is_empty() { best } else { aside.core_trees(trees, set_aside) }
-
+  core = aside.find_core(study.names, best)
   Findings {
     study,
     score: best.score,
-    trees,
+    trees: best.in_order(),
     consensus: best.consensus(),
     certainty: certainty_of(is_exact, best.is_overflowing),
-    core_trees: core.in_order(),
-    core_consensus: core.consensus(),
-    places: places.find_all(study.names, best.bonds),
+    core_trees: core.trees,
+    core_consensus: core.consensus,
+    places: core.places,
   }
 }
 
 // Up to three items have only one tree.
-fn only_tree(study: Study) -> Ties {
+fn only_tree(study: Study, set_aside: Group) -> Ties {
   proved require study.names.size <= 3
 
   claim result.names == study.names and has_true_score(result, study)
-  claim settles_every_tree(result, study)
+  claim settles_every_tree(result, study) and result.bonds.aside == set_aside
 
   star = tree.star(study.names)
   prove every other: Tree {
     if other.items() == study.names { other == star }
   }
 
-  Ties(1, star, history.reconstruct(study, star).score)
+  Ties(1, star, history.reconstruct(study, star).score, set_aside)
 }
 
 // Also returns whether their score is known to be the lowest.
 fn best_trees(study: Study, options: Options, set_aside: Group) -> (Ties, Bool) {
   claim result.0.names == study.names and has_true_score(result.0, study)
+  claim result.0.bonds.aside == set_aside
   claim if result.1 { settles_every_tree(result.0, study) }
 
   Options { exact_up_to, try_limit, tie_limit, starts, seed, .. } = options

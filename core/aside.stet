@@ -2,6 +2,7 @@
 
 import ./costs { first_repeat }
 import ./group { Group }
+import ./places { Place }
 import ./ties { Ties }
 import ./traits { InputError }
 import ./tree { Tree, names_without }
@@ -32,6 +33,46 @@ pub fn find_items(names: [Text], set_aside: [Text]) -> Group {
   left = names.size - set_aside.size
   if left < 3 and not set_aside.is_empty() { fail InputError.too_few_core_items(left) }
   items
+}
+
+// What the best trees say about the core, and about the items that were set aside.
+pub data Core { trees: List<Tree>, consensus: Tree, places: List<Place> }
+
+pub fn find_core(names: [Text], best: Ties) -> Core {
+  proved require best.names == names and names.all_distinct(name => name)
+
+  spec core_names = result.consensus.items()
+
+  claim core_names.all_distinct(name => name)
+  claim every item, name in names {
+    core_names.has(name) != best.bonds.aside.has(item)
+      and result.places.any(place => place.item_name == name) == best.bonds.aside.has(item)
+  }
+
+  claim not result.trees.is_empty() and result.trees.all_distinct(each => each)
+  claim every each in result.trees { each.items() == core_names }
+  claim every items: [Int] {
+    result.consensus.has_group(items) == every each in result.trees { each.has_group(items) }
+  }
+
+  claim every place in result.places {
+    every each in best.trees { place.is_true_of(each, core_names) }
+  }
+
+  aside = best.bonds.aside
+  if aside.is_empty() {
+    return Core { trees: best.in_order(), consensus: best.consensus(), places: [] }
+  }
+
+  cores = core_trees(best.trees.keys(), aside)
+  found = places.find_all(names, best.bonds)
+  prove every at, place in found {
+    every each in best.trees { place.is_true_of(each, cores.names) }
+  } by {
+    places.is_true(place, aside.items()[at], best.bonds, each, cores.names)
+  }
+
+  Core { trees: cores.in_order(), consensus: cores.consensus(), places: found }
 }
 
 // The different trees that are left when some items are cut from each of these.

@@ -1,6 +1,8 @@
 // Where each set-aside item belongs among the core items.
 
-import ./bonds { Bonds }
+part proofs/places
+
+import ./bonds { Bonds, is_part }
 import ./group { Group }
 import ./tree { Tree }
 
@@ -35,8 +37,43 @@ pub Place is Shown {
   }
 }
 
+// Whether the tree has the item where its place says, given the core items' names.
+pub spec fn Place.is_true_of(self, tree: Tree, core: [Text]) -> Bool {
+  any item, name in tree.items() { name == @item_name and @is_true_at(tree, core, item) }
+}
+
+spec fn Place.is_true_at(self, tree: Tree, core: [Text], item: Int) -> Bool {
+  (every grouping in @outside { joins(tree, core, item, grouping, false) }) and match @home {
+    :beside(home) => joins(tree, core, item, home, true) and joins(tree, core, item, home, false)
+    :among(home) => joins(tree, core, item, home, true)
+    :anywhere => true
+  }
+}
+
+// Whether a branch parts a grouping from the rest of the core, and has the item with the grouping,
+// or else with the rest. An item that joins on the grouping's own branch has one of each.
+spec fn joins(tree: Tree, core: [Text], item: Int, grouping: [Text], is_within: Bool) -> Bool {
+  any side in 0..2 * tree.parents.size {
+    tree.is_on_side(side, item) and has_just(tree, core, side, grouping, is_within)
+  }
+}
+
+spec fn has_just(tree: Tree, core: [Text], side: Int, grouping: [Text], is_within: Bool) -> Bool {
+  every other, name in tree.items() {
+    if core.has(name) {
+      tree.is_on_side(side, other) == (grouping.has(name) == is_within)
+    }
+  }
+}
+
 // The place of each set-aside item, in the items' order.
 pub fn find_all(names: [Text], bonds: Bonds) -> List<Place> {
+  proved require names.all_distinct(name => name)
+
+  claim result.size == bonds.aside.items().size
+  claim every at, item in bonds.aside.items() { names.get(item) == result[at].item_name }
+  claim every at, item in bonds.aside.items() { follows_from(result[at], names, bonds, item) }
+
   core = group.first_items(names.size).without(bonds.aside)
   homes = possible_homes(core, bonds)
   bonds.aside.list().map(item => place_of(item, names, core, homes, bonds))
@@ -59,9 +96,14 @@ fn possible_homes(core: Group, bonds: Bonds) -> List<Group> {
 }
 
 fn place_of(item: Size, names: [Text], core: Group, homes: [Group], bonds: Bonds) -> Place {
+  proved require names.all_distinct(name => name) and is_core(core, names, bonds)
+
+  claim item < names.size and result.item_name == names[item]
+  claim follows_from(result, names, bonds, item)
+
   item_name = names[item]
   home = homes.first_where(part => bonds.keeps_with(part, item)) else {
-    outside = largest_outside(item, core, core, homes, bonds).map(part => names_of(part, names))
+    outside = largest_outside(item, core, names, core, homes, bonds)
     return Place { item_name, home: :anywhere, outside }
   }
 
@@ -69,27 +111,45 @@ fn place_of(item: Size, names: [Text], core: Group, homes: [Group], bonds: Bonds
     return Place { item_name, home: :beside(names_of(home, names)), outside: [] }
   }
 
-  outside = largest_outside(item, home, core, homes, bonds).map(part => names_of(part, names))
+  outside = largest_outside(item, home, names, core, homes, bonds)
   Place { item_name, home: :among(names_of(home, names)), outside }
 }
 
 fn largest_outside(
   item: Size,
   within: Group,
+  names: [Text],
   core: Group,
   homes: [Group],
   bonds: Bonds,
-) -> List<Group> {
-  var largest = List<Group>()
+) -> List<List<Text>> {
+  proved require names.all_distinct(name => name) and is_core(core, names, bonds)
+
+  claim every grouping in result { is_bound(item, grouping, false, names, bonds) }
+
+  var largest = List<Group>(), outside = List<List<Text>>()
   for part in reverse homes {
+    invariant every grouping in outside { is_bound(item, grouping, false, names, bonds) }
+
     if not within.has_all(part) or largest.any(larger => larger.has_all(part)) { continue }
-    if part.list().size >= 2 and bonds.keeps_with(core.without(part), item) { largest.push(part) }
+    rest = core.without(part)
+    if part.list().size < 2 or not bonds.keeps_with(rest, item) { continue }
+    grouping = names_of(part, names)
+    prove agrees(rest, grouping, false, names, bonds)
+    largest.push(part)
+    outside.push(grouping)
   }
 
-  largest.reversed()
+  outside.reversed()
 }
 
-fn names_of(part: Group, names: [Text]) -> List<Text> { part.list().map(item => names[item]) }
+fn names_of(part: Group, names: [Text]) -> List<Text> {
+  proved require names.all_distinct(name => name)
+
+  claim every item, name in names { result.has(name) == part.has(item) }
+
+  part.list().map(item => names[item])
+}
 
 // The core consensus as lines of text. Each place is a note in brackets on the line of its home, or
 // on the top line if it has none.

@@ -52,7 +52,7 @@ pub fn climb_from_random_starts(
   require starts > 0
   proved require packed.is_ready() and packed.items.size == names.size
 
-  claim result.names == names
+  claim result.names == names and result.bonds.aside == aside
 
   var climber = Climber(names, packed)
   climber.start_afresh(packed, edit rng)

@@ -23,6 +23,7 @@ pub type Ties {
   claim every items: [Int] {
     if every tree in @trees { tree.has_group(items) } { group.is_among(items, @shared) }
   }
+  claim every tree in @trees { @bonds.hold_in(tree) }
 
 // Whether there's no need to offer a tree that has this score: it's beaten, or it's a tie that's
 // kept already or isn't wanted.
@@ -34,15 +35,17 @@ pub spec fn Ties.settles(self, tree: Tree, score: Int) -> Bool {
 // Whether it still settles every tree that it did.
 pub spec fn Ties.improves_on(self, earlier: Ties) -> Bool {
   @names == earlier.names
+    and @bonds.aside == earlier.bonds.aside
     and (@score < earlier.score
       or (@score == earlier.score
         and (@is_overflowing or not earlier.is_overflowing)
         and every tree in earlier.trees { @trees.has(tree) }))
 }
 
-pub fn Ties.new(limit: Size, take tree: Tree, score: Int, aside: Group = Group()) -> Ties {
+pub fn Ties.new(limit: Size, take tree: Tree, score: Int, take aside: Group = Group()) -> Ties {
   claim result.score == score and result.names == tree.items() and not result.is_overflowing
   claim every other: Tree { result.trees.has(other) == (other == tree) }
+  claim result.bonds.aside == old aside
 
   shared = tree.groups()
   bonds = Bonds(tree, aside)

@@ -217,15 +217,30 @@ internal fn Tree.groups(self) -> List<Group> {
   groups
 }
 
-// The items on each side of each branch. Those below a node are at twice its number, and all the
+// Each branch has two sides. The items below a node are the side at twice its number, and all the
 // others come next.
+pub spec fn Tree.is_on_side(self, side: Int, item: Int) -> Bool {
+  0 <= item < @names.size and descends(@parents, item, side / 2) == (side % 2 == 0)
+}
+
 internal fn Tree.sides(self) -> List<Group> {
+  claim result.size == 2 * @top()
+  claim every side, each in result {
+    every item: Size { each.has(item) == @is_on_side(side, item) }
+  }
+
   all = group.first_items(@names.size)
   groups = @groups()
   var sides = List<Group>()
   for node in 0..@top() {
+    invariant sides.size == 2 * node
+    invariant every side, each in sides {
+      every item: Size { each.has(item) == @is_on_side(side, item) }
+    }
+
     var below = Group()
     if node < @names.size { below.add(node) } else { below.add_all(groups[node - @names.size]) }
+    prove every item: Size { below.has(item) == @is_on_side(2 * node, item) }
     above = all.without(below)
     sides.push(below)
     sides.push(above)
@@ -360,8 +375,20 @@ internal fn Tree.without(self, cut: Group) -> Tree {
 }
 
 pub fn names_without(names: [Text], cut: Group) -> List<Text> {
+  claim if names.all_distinct(name => name) {
+    result.all_distinct(name => name)
+      and every item, name in names { result.has(name) != cut.has(item) }
+  }
+
   var left = List<Text>()
   for item, name in names {
+    invariant every each in left {
+      any done in 0..item { names[done] == each and not cut.has(done) }
+    }
+
+    invariant every done in 0..item { cut.has(done) or left.has(names[done]) }
+    invariant if names.all_distinct(each => each) { left.all_distinct(each => each) }
+
     if not cut.contains(item) { left.push(name) }
   }
 
