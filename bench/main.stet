@@ -51,6 +51,23 @@ fn time(case: Case) {
   _ = Stdout.flush()
 }
 
+// Sets aside 20 of 200 items, in which each value is known with this chance.
+fn time_fragments(known: F64, is_priced: Bool) {
+  case = Case { items: 200, sites: 1000, mutation: 0.02, is_priced }
+  var items = evolve(case), rng = random.new(2), set_aside = List<Text>()
+  for position in 0..items.size by 10 {
+    edit item = items[position]
+    item.values = item.values.map(value => if rng.chance(known) { value } else { none })
+    set_aside.push(item.name)
+  }
+
+  start = Clock.monotonic()
+  found = parsimony.search(sites(case), items, Options { set_aside })
+  elapsed = Clock.monotonic() - start
+  Console.print("{case}, 20 aside with {known} known: {elapsed.ms()} ms, {found.trees.size} trees")
+  _ = Stdout.flush()
+}
+
 fn main() {
   for is_priced in [false, true] {
     time(Case { items: 20, sites: 1000, mutation: 0.05, is_priced })
@@ -58,5 +75,7 @@ fn main() {
     time(Case { items: 100, sites: 1000, mutation: 0.05, is_priced })
     time(Case { items: 500, sites: 1000, mutation: 0.02, is_priced })
     time(Case { items: 1000, sites: 100, mutation: 0.01, is_priced })
+    time_fragments(0.03, is_priced)
+    time_fragments(0.0, is_priced)
   }
 }

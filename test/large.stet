@@ -6,7 +6,7 @@ import random
 const bases = "ACGT"
 
 // Every third site has prices, so both kinds of scoring are used. Costs go up to the limit.
-fn sites(count: Size) -> List<Trait> {
+pub fn sites(count: Size) -> List<Trait> {
   List.filled_by(count, n => {
     var prices = List<Price>()
     if n % 3 == 0 {
@@ -18,7 +18,7 @@ fn sites(count: Size) -> List<Trait> {
 }
 
 // Each item is an imperfect copy of an earlier one, with a few of its values unknown.
-fn copies(count: Size, site_count: Size, mutation: F64) -> List<Item> {
+pub fn copies(count: Size, site_count: Size, mutation: F64) -> List<Item> {
   var rng = random.new(1)
   var rows: List<List<u8>> = [List.filled_by(site_count, _ => bases[rng.below(4)])]
   for _ in 1..count {
@@ -32,7 +32,7 @@ fn copies(count: Size, site_count: Size, mutation: F64) -> List<Item> {
   })
 }
 
-fn check(holds: Bool, rule: Str) {
+pub fn check(holds: Bool, rule: Str) {
   if not holds { panic("{rule}") }
 }
 
