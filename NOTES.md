@@ -31,17 +31,7 @@ None.
   value can only cost 0.
 - One, two or three items have a single tree, with one ancestor.
 - The best trees are listed in a fixed order, which says nothing about how likely each is.
-- A search may set items aside, named in any order. The others are the core. A name that's unknown or
-  repeated is refused, and so are names that leave fewer than three core items.
-- A core tree is a best tree with the set-aside items cut from it, and grows from beside the first
-  core item. With nothing set aside, the core's trees, groupings and consensus are the ordinary ones.
-- A set-aside item's home is the smallest shared core grouping, or single core item, that it always
-  joins on the branch of or inside. It's beside its home if that's always on the branch, and otherwise
-  among it. With no home it's anywhere. Unless it's beside, its place also lists the largest shared
-  core groupings, within any home, that it never joins inside.
 - The first core item can be a home, like any other. All the other core items together can't, since
   they aren't a grouping.
-- Past the tie limit, a tie is also kept if it breaks a core grouping or changes a place.
-- Suggestions rank all the items by how many branches of the first best tree each could rejoin without
-  raising its score, with the later item first on a tie. They're the shortest start of that ranking,
-  up to the number asked for, that leaves the most shared core groupings and at least three items.
+- The core trees are listed in a fixed order too, and a place's `outside` is smallest first.
+- A search of one or two items is still accepted, so long as it sets nothing aside.

@@ -65,6 +65,7 @@ demo/main.stet is a longer example, with ties, prices and an ancestor's values.
 | `trees` | The best trees, each with `newick()`, `drawing()`, `groupings()`, `parents` and `children()` |
 | `groupings()`, `consensus` | The groupings that all of those share, as lists of names or as one tree |
 | `certainty` | `all_best_trees`; or `lowest_score`, if more trees tie than the limit; or `best_found`, if a cheaper tree may exist |
+| `core_trees`, `core_groupings()`, `core_consensus`, `places`, `core_drawing()`, `suggest_set_aside(n)` | See "Setting fragments aside" |
 | `history(n)` | Tree n's `changes`, its `drawing()` with those marked, and `values_at(node)`, which gives a node's likely values and any that are just as cheap |
 
 A node is a number. The items come first, in your order, and `tree.common_ancestor(names)` finds an
@@ -75,6 +76,91 @@ tie that wasn't found may break one of the groupings.
 Drawings print names and values as they are. So one with a line break spoils the picture, and an item
 named "#5" looks like an ancestor.
 
+## Setting fragments aside
+A fragment fits many places equally well, and wipes out every grouping that it crosses. If you set it
+aside, it's still a leaf of every best tree, and its values still count. But you also get the
+groupings of the other items, which are called the *core*, and where the fragment belongs among them.
+
+```stet
+import trees/parsimony { Item, Options, Trait }
+
+fn main() {
+  traits = List.filled_by(5, n => Trait { name: "reading {n}", values: ["0", "1"] })
+  items = [
+    Item.of_letters("Abbey", "00000"),
+    Item.of_letters("Bristol", "00000"),
+    Item.of_letters("Cairo", "11011"),
+    Item.of_letters("Dublin", "11010"),
+    Item.of_letters("Exeter", "00110"),
+    Item.of_letters("Fulda", "00110"),
+    Item.of_letters("Flyleaf", "???1?"),
+    Item.of_letters("Scrap", "??0??"),
+  ]
+
+  first = parsimony.search(traits, items)
+  set_aside = first.suggest_set_aside(3)
+  Console.print("{first.groupings().size} groupings, so set aside {set_aside.join(" and ")}")
+
+  found = parsimony.search(traits, items, Options { set_aside })
+  for grouping in found.core_groupings() { Console.print(grouping.join(" + ")) }
+  for place in found.places { Console.print(place.text()) }
+
+  Console.print(found.core_drawing())
+}
+```
+```text
+0 groupings, so set aside Scrap and Flyleaf
+Cairo + Dublin
+Exeter + Fulda
+Cairo + Dublin + Exeter + Fulda
+Flyleaf is among Cairo + Dublin + Exeter + Fulda
+Scrap is anywhere, outside Exeter + Fulda
+#9   [Scrap is anywhere, outside #7]
+├─ Abbey
+├─ Bristol
+└─ #8   [Flyleaf is among these]
+   ├─ #6
+   │  ├─ Cairo
+   │  └─ Dublin
+   └─ #7
+      ├─ Exeter
+      └─ Fulda
+```
+
+`set_aside` may name any items, even the first, in any order. It's refused if a name is unknown or
+repeated, or if fewer than three core items would be left.
+
+**The core.** `core_trees` are the different trees that are left when the set-aside items are cut
+from `trees`. They grow from beside the first core item, and number their nodes by the core items
+alone. `core_groupings()` and `core_consensus` are what they all share. With nothing set aside,
+these are the ordinary results.
+
+**Places.** `places` has one for each set-aside item, in the items' order. It's judged on all of
+`trees`, ignoring the other set-aside items. An item's `home` is the smallest shared core grouping,
+or single core item, that it always joins on the branch of, or inside.
+
+| `home` | The item joins |
+|-|-|
+| `beside(names)` | Always on that very branch |
+| `among(names)` | On that branch or inside, but not always on the branch |
+| `anywhere` | With no such home |
+
+With the last two, `outside` lists the largest shared core groupings, within any home, that it never
+joins inside, though it may join on their own branches. `core_drawing()` draws the core consensus,
+with each place in brackets on the line of its home, or on the top line if it has none.
+
+On any of `trees`, moving a set-aside item to a branch that its place rules out raises the score,
+however small `tie_limit` is. So `trees` can go far past that limit, to about 2,000 for 20 blank
+fragments among 200 items. Unless `certainty` is `all_best_trees`, a tie that wasn't found may still
+break a core grouping or change a place.
+
+**Suggestions.** `suggest_set_aside(n)` is only a rule of thumb. It ranks all of the items, whatever
+was set aside, by how many branches of the first best tree each could rejoin without raising its
+score, with the later item first on a tie. It suggests as many from the top, up to n, as leave
+`trees` the most shared core groupings and at least three core items, and the fewest if that's a
+tie. It goes through all of `trees` for each number that it tries, so keep n small with very many
+items.
+
 ## How it searches
 It builds some trees by adding the items in a random order, and improves each by pruning and
 regrafting. With few items, branch and bound then finds the best for certain. A third argument, as
@@ -84,9 +170,10 @@ in `Options { starts: 50 }`, changes the defaults. The same arguments always giv
 |-|-|-|
 | `exact_up_to` | 20 | The most items for which branch and bound is tried |
 | `try_limit` | 20,000,000 | How many placements it may try before it gives up. That's enough for any ten items |
-| `tie_limit` | 100 | How many tied trees to keep and to search around. Past this, a tie is kept only if it breaks a shared grouping, and only its nearest moves are tried |
+| `tie_limit` | 100 | How many tied trees to keep and to search around. Past this, a tie is kept only if it breaks a shared grouping or core grouping, or changes a place. Only its nearest moves are tried, and every move of a set-aside item |
 | `starts` | 10 | How many trees to build and improve |
 | `seed` | 0 | The random orders |
+| `set_aside` | None | The names of the items to leave out of the core |
 
 These times are from bench/main.stet, on one core, with the defaults. It needs under 100 MB.
 
@@ -97,6 +184,8 @@ These times are from bench/main.stet, on one core, with the defaults. It needs u
 | 100 items, 1,000 sites | 0.04 s | 0.7 s |
 | 500 items, 1,000 sites | 0.6 s | 19 s |
 | 1,000 items, 100 sites, with countless ties | 12 s | 65 s |
+| 200 items, 1,000 sites, setting aside 20 that have 3% of their values | 0.9 s | 19 s |
+| The same, but those 20 are blank | 3 s | 50 s |
 
 A trait without prices may list thousands of values. One with prices should list only those that it
 needs, since its memory grows with the square of their number, and its time with up to the cube.
@@ -108,8 +197,9 @@ parsimony.stet, and in proved.stet.
 **Input and costs**
 - `search` refuses an input exactly when it has no items, a repeated name, a trait with no values or
   a repeated one, a value that its trait doesn't list, an item with the wrong number of values, two
-  different prices for one pair or a price above 0 for keeping a value. Otherwise it works on just
-  your names, values and prices.
+  different prices for one pair or a price above 0 for keeping a value, or when the names that it
+  sets aside include an unknown or repeated one, or leave fewer than three items. Otherwise it works
+  on just your names, values and prices.
 - A change costs the least that any series of steps between its two values does, by your prices, and
   `via` is such a series. So costs are the same in both directions, and no detour is cheaper.
 
@@ -119,6 +209,15 @@ parsimony.stet, and in proved.stet.
   for items in the same order. Trees from searches that list them differently are never equal.
 - `groupings()` names a grouping exactly when every one of `trees` has it, and `consensus` has just
   those.
+
+**Setting aside**
+- All the rest that's proved here holds whatever is set aside.
+- Each item that you set aside has a place and isn't in the core trees. Each other item is in them,
+  and has no place.
+- No two of `core_trees` are equal. `core_groupings()` names a grouping exactly when every one of
+  them has it, and `core_consensus` has just those. Cutting them from `trees` is only tested.
+- Each place is true of every one of `trees`. That it says as much as it could is only tested.
+- `suggest_set_aside(n)` gives at most n names, which a search of the same items will accept.
 
 **Histories**
 - A history's score is the sum of its changes, and no other values for the ancestors, or for what's
@@ -143,7 +242,8 @@ The proofs above rely on these checks. Each is itself proved right, and panics i
 
 ## What's only tested
 Most of these are compared with a slow model that tries every tree, move or assignment, on small
-inputs. test/large.stet also runs searches of up to 1,000 items.
+inputs. test/large.stet also runs searches of up to 1,000 items, and test/fragments.stet sets aside
+20 of 200.
 - That a search ends, and that none of those checks ever fails.
 - That a trait without prices takes time and memory in step with its values.
 - That branch and bound gives up only at its limits, and that `lowest_score` means that more than
@@ -151,13 +251,20 @@ inputs. test/large.stet also runs searches of up to 1,000 items.
 - Regrafting, so how good a `best_found` tree is. No move improves any of `trees`, if there are at
   most `tie_limit`. If there are more, that's only sure of the nearest moves, which swap two pieces
   across one branch. It recovers a known tree of 150 items.
-- That a tie which regrafting drops for being past `tie_limit` breaks no shared grouping.
-- That each of `trees` pays for a change on the branch of each of `groupings()`.
+- That a tie which regrafting drops for being past `tie_limit` breaks no shared grouping, and that no
+  dropped tie breaks a core grouping or changes a place.
+- That each of `trees` pays for a change on the branch of each of `groupings()`, and somewhere along
+  the branch of each of `core_groupings()`.
+- That `core_trees` are just what's left of `trees`, and that `places` are in the items' order.
+- That a place has the smallest home, and all the largest groupings that its item stays outside. A
+  search that always said `anywhere` would meet the proofs.
+- That moving a set-aside item to a branch that its place rules out raises the score.
+- Which items are suggested.
 - That a history has the fewest changes of all that cost the same, so that an unknown value adds none
   on other branches either.
 - An ancestor's `alternatives` are just the values that cost no more, and which of those is chosen.
-- `newick()`, `drawing()`, `children()`, `common_ancestor`, `Trait.ordered` and `Item.of_letters`,
-  and what an `InputError` says.
+- `newick()`, `drawing()`, `core_drawing()`, `children()`, `common_ancestor`, `Trait.ordered` and
+  `Item.of_letters`, and what an `InputError` or a `Place` says as text.
 
 ## Where the proofs are
 A module's own lemmas are in core/proofs/. These files in core/ have nothing but proofs:

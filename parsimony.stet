@@ -49,7 +49,8 @@ pub data Options {
   // regrafting. Noisy values need far more tries. The default is enough for any ten items.
   try_limit: Size = 20_000_000,
   // How many tied trees to keep and to search around. Past this, one is kept only if it breaks a
-  // shared grouping, and only its nearest moves are tried.
+  // shared grouping or core grouping, or changes a place. Only its nearest moves are tried, and
+  // every move of a set-aside item.
   tie_limit: Positive = 100,
   // How many trees to build in a random order, and improve by pruning and regrafting.
   starts: Positive = 10,
