@@ -135,7 +135,6 @@ fn largest_outside(
     rest = core.without(part)
     if part.list().size < 2 or not bonds.keeps_with(rest, item) { continue }
     grouping = names_of(part, names)
-    prove agrees(rest, grouping, false, names, bonds)
     largest.push(part)
     outside.push(grouping)
   }

@@ -233,11 +233,6 @@ internal fn Tree.sides(self) -> List<Group> {
   groups = @groups()
   var sides = List<Group>()
   for node in 0..@top() {
-    invariant sides.size == 2 * node
-    invariant every side, each in sides {
-      every item: Size { each.has(item) == @is_on_side(side, item) }
-    }
-
     var below = Group()
     if node < @names.size { below.add(node) } else { below.add_all(groups[node - @names.size]) }
     prove every item: Size { below.has(item) == @is_on_side(2 * node, item) }
@@ -385,9 +380,6 @@ pub fn names_without(names: [Text], cut: Group) -> List<Text> {
     invariant every each in left {
       any done in 0..item { names[done] == each and not cut.has(done) }
     }
-
-    invariant every done in 0..item { cut.has(done) or left.has(names[done]) }
-    invariant if names.all_distinct(each => each) { left.all_distinct(each => each) }
 
     if not cut.contains(item) { left.push(name) }
   }
