@@ -1,7 +1,12 @@
 # Notes
 
 ## Open questions
-None.
+- **What should a history show if starting from the original would cost more than the score?** Say
+  that May is the original, and A, B and C all have April. The score is 0, but a top ancestor with May
+  needs three changes. The ticket asks for May there, which would break rule 2 below. So rule 2 is
+  kept, and on that tree the trait's history is just as if it named no original. Two other answers
+  are possible: start from the cheapest value that's nearest to the original, or show a change from
+  the original above the top, outside the score.
 
 ## What must always hold
 1. Every item is a leaf of every tree, exactly once.
@@ -18,10 +23,15 @@ None.
    true of every tree that's returned.
 9. On any tree that's returned, moving one set-aside item to a branch that its place rules out raises
    the score, however small the tie limit.
+10. Naming an original value changes no score, tree, grouping, place or suggestion.
+11. A trait that names no original has the same values and changes, whatever the other traits name.
 
 ## Other rules
-- Of a tree's cheapest histories, one with the fewest changes is given. Among those, the top ancestor
-  agrees with the first item if it can, and every other node with its parent.
+- The top ancestor has a trait's original value if any of the tree's cheapest histories gives it that
+  value, even if that takes more changes at the same cost. This is decided tree by tree.
+- Of the cheapest histories that are left, one with the fewest changes is given. Among those, the top
+  ancestor agrees with the first item if it can, and every other node with its parent.
+- An original that its trait doesn't list is refused by the search, as an `undeclared_value`.
 - A grouping is never reported if one of the returned trees pays for no change on its branch. Nor is
   a core grouping, if one of them pays for no change anywhere along its branch.
 - A change that costs 0 is still marked, if a node's value differs from its parent's.
