@@ -3,9 +3,16 @@
 import ./costs { CostTable, first_repeat, is_sound, state_of }
 import ./traits { InputError, Item, Trait, ValueCount }
 
-// One trait, with the state that each item has, if it's known.
-pub data Column { name: Text, values: List<Text>, table: CostTable, observed: List<Size?> }
+// One trait, with its original state and the state that each item has, if they're known.
+pub data Column {
+  name: Text,
+  values: List<Text>,
+  table: CostTable,
+  observed: List<Size?>,
+  original: Size?,
+}
   where values.size == table.state_count
+    and (original else 0) < values.size
     and every known in observed { (known else 0) < values.size }
 
 pub type Study { pub readonly names: Frozen<List<Text>>, pub readonly columns: List<Column> }
@@ -33,8 +40,16 @@ pub spec fn Column.is_of(self, source: Trait, position: Int, items: [Item]) -> B
   @name == source.name
     and @values == source.values
     and identical(@table.source, source)
+    and @has_original_of(source)
     and @observed.size == items.size
     and every at, item in items { @stands_for(@observed[at], item, position) }
+}
+
+spec fn Column.has_original_of(self, source: Trait) -> Bool {
+  match @original {
+    some(state) => source.original == @values[state]
+    none => source.original is none
+  }
 }
 
 spec fn Column.stands_for(self, known: Size?, item: Item, position: Int) -> Bool {
@@ -53,8 +68,9 @@ pub spec fn is_acceptable(traits: [Trait], items: [Item]) -> Bool {
     and every position, source in traits { is_sound(source) and lists_all(source, position, items) }
 }
 
+// Whether the trait lists its original, and each value that an item has for it.
 spec fn lists_all(source: Trait, position: Int, items: [Item]) -> Bool {
-  every item in items {
+  (if source.original is some(value) { source.values.has(value) }) and every item in items {
     if item.values.get(position) is some(some(value)) { source.values.has(value) }
   }
 }
@@ -97,12 +113,13 @@ fn Column.new(source: Trait, position: Size, items: [Item]) -> Column {
   claim if succeeds { result.is_of(source, position, items) }
 
   table = CostTable(source)
+  original: Size? = if source.original is some(value) { state_of(source, value) } else { none }
   var observed = List<Size?>()
   for item in items {
     observed.push(if item.values[position] is some(value) { state_of(source, value) } else { none })
   }
 
-  Column { name: source.name, values: source.values, table, observed }
+  Column { name: source.name, values: source.values, table, observed, original }
 }
 
 pub fn Study.item_count(self) -> Size { @names.size }

@@ -10,6 +10,12 @@ test "values become states, and ? is unknown" {
   expect study.columns[1].observed == [none, 1]
 }
 
+test "an original becomes a state too" {
+  traits = [two_sites()[0], Trait { ..two_sites()[1], original: "é" }]
+  study = Study(traits, [Item.of_letters("x", "AA")])
+  expect study.columns.map(column => column.original) == [none, 1]
+}
+
 fn refusal(traits: [Trait], items: [Item]) -> Text {
   _ = Study(traits, items) catch e { return "{e}" }
   "accepted"

@@ -12,6 +12,9 @@ pub data Trait {
   // What a change between two values costs, unless `prices` has that pair.
   cost: Cost = 1,
   prices: List<Price> = [],
+  // The value that came first, if that's known. A history starts from it, unless that would cost
+  // more than the tree's score. It makes no difference to which trees are found.
+  original: Text? = none,
 }
 
 // What a change between two values costs, in either direction.
@@ -68,7 +71,12 @@ pub InputError is Shown {
 
 // A trait whose values lie along a line, such as small, medium and large. A change costs `step` for
 // each place that it moves.
-pub fn Trait.ordered(name: Str, take values: List<Text>, step: Cost = 1) -> Trait fails InputError {
+pub fn Trait.ordered(
+  name: Str,
+  take values: List<Text>,
+  step: Cost = 1,
+  take original: Text? = none,
+) -> Trait fails InputError {
   var prices = List<Price>()
   for high in 0..values.size {
     for low in 0..high {
@@ -77,7 +85,7 @@ pub fn Trait.ordered(name: Str, take values: List<Text>, step: Cost = 1) -> Trai
     }
   }
 
-  Trait { name, values, prices }
+  Trait { name, values, prices, original }
 }
 
 // An item whose values are one character each, as in "GAT?ACA", where ? is an unknown value.
