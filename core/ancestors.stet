@@ -52,9 +52,9 @@ pub proof fn none_is_cheaper(tree: Tree, column: Column, states: [Size]) {
   is_always_bounded(tree, column, states, tree.parents.size)
 }
 
-// A state for each node. Of the cheapest choices it takes one with the fewest changes, or else an
-// unknown value could add some. Among those, the top agrees with the first item and each other node
-// with its parent.
+// A state for each node. Of the cheapest choices it keeps those whose top has the original, if any
+// do. Then it takes one with the fewest changes, or else an unknown value could add some. Among
+// those, the top agrees with the first item and each other node with its parent.
 pub fn cheapest_states(tree: Tree, column: Column) -> List<Size> {
   require column.observed.size == tree.items().size
 
@@ -65,7 +65,7 @@ pub fn cheapest_states(tree: Tree, column: Column) -> List<Size> {
   }
 
   (below, changes) = subtotals(tree, column)
-  top = top_state(below[tree.top()], changes[tree.top()], column.observed[0] else 0)
+  top = starting_state(column, below[tree.top()], changes[tree.top()])
   var states = List.filled(tree.top() + 1, top)
   for node, parent in reverse tree.parents {
     invariant states.size == tree.top() + 1 and states[tree.top()] == top
@@ -93,6 +93,14 @@ pub fn cheapest_states(tree: Tree, column: Column) -> List<Size> {
   }
 
   states
+}
+
+// The top's state, given its subtotals. An original that isn't among the cheapest is passed over,
+// since the changes from it would add up to more than the tree's score.
+fn starting_state(column: Column, below: [Int], changes: [Int]) -> Size {
+  usual = top_state(below, changes, column.observed[0] else 0)
+  original = column.original else return usual
+  if below[original] == below[usual] { original } else { usual }
 }
 
 // For each node and each state, whether any of the cheapest assignments gives the node that state.

@@ -43,7 +43,16 @@ test "a detour is shown, and an unknown item doesn't change its cost" {
 
 test "a history is the cheapest, with the fewest changes, and marks just those" (seed: Int) {
   var rng = random.new(seed)
-  traits = model.random_traits(2, 4, edit rng)
+  expect_best_history(model.random_traits(2, 4, edit rng), edit rng)
+}
+
+test "a history starts from each original that costs no more, and goes on as usual" (seed: Int) {
+  var rng = random.new(seed)
+  expect_best_history(model.with_originals(model.random_traits(2, 4, edit rng), edit rng), edit rng)
+}
+
+// Tries the traits on some random items and a random tree.
+fn expect_best_history(traits: [Trait], edit rng: random.Rng) {
   items = model.random_items(rng.between(1, 5), traits, edit rng)
   tree = Tree.of_branches(model.letter_names(items.size), model.random_tree(items.size, edit rng))
   history = reconstruct(Study(traits, items), tree)
@@ -74,14 +83,25 @@ fn expect_cheapest(tree: Tree, source: Trait, known: [Text?], estimates: [Estima
     expect ([estimate.value] + estimate.alternatives).sorted() == possible.keys().sorted()
   }
 
-  marked = List.filled_by(tree.top(), node => {
-    estimates[node].value != estimates[tree.parents[node]].value
-  })
-
-  fewest = model.least(cheapest.map(states => changes_in(tree, states)))
-  expect marked.count(is_marked => is_marked) == fewest
+  expect_preferred(tree, source, cheapest, estimates)
 
   lowest
+}
+
+// Narrows the cheapest assignments down by each preference in turn.
+fn expect_preferred(tree: Tree, source: Trait, cheapest: [List<Size>], estimates: [Estimate]) {
+  chosen: List<Size> =
+    estimates.map(estimate => source.values.find(estimate.value) else panic("it's listed"))
+  from_original = cheapest.filter(states => source.original == source.values[states[tree.top()]])
+  allowed = if from_original.is_empty() { cheapest } else { from_original }
+  fewest = model.least(allowed.map(states => changes_in(tree, states)))
+  var left = allowed.filter(states => changes_in(tree, states) == fewest)
+  expect left.has(chosen)
+
+  for node, parent in reverse tree.parents {
+    left.retain(states => states[parent] == chosen[parent])
+    expect (chosen[node] == chosen[parent]) == left.any(states => states[node] == states[parent])
+  }
 }
 
 fn changes_in(tree: Tree, states: [Size]) -> Int {

@@ -111,6 +111,14 @@ pub fn random_traits(count: Size, most_values: Size, edit rng: random.Rng) -> Li
   traits
 }
 
+// The same traits, with most of them naming an original.
+pub fn with_originals(traits: [Trait], edit rng: random.Rng) -> List<Trait> {
+  traits.map(source => Trait {
+    ..source,
+    original: if rng.chance(0.3) { none } else { rng.choice(source.values) },
+  })
+}
+
 pub fn random_items(count: Size, traits: [Trait], edit rng: random.Rng) -> List<Item> {
   letter_names(count).map(name => {
     values = traits.map(source => if rng.chance(0.15) { none } else { rng.choice(source.values) })

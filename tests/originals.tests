@@ -1,6 +1,6 @@
 // Naming a trait's original value, as a caller sees it.
 
-import parsimony { Findings, Item, Options, Trait, TraitValue, search }
+import parsimony { Findings, History, Item, Options, Price, Trait, TraitValue, search }
 import ../core/model
 
 fn month(take original: Text?) -> Trait {
@@ -22,6 +22,98 @@ fn search_rows(traits: [Trait], rows: Str) -> Findings {
   search(traits, items)
 }
 
+// Each node's value for the first trait. The items come first, and the top ancestor is last.
+fn values(history: History) -> List<Text> {
+  List.filled_by(history.tree.top() + 1, node => history.values_at(node)[0].value)
+}
+
+fn changes(history: History) -> List<Text> {
+  history.changes.map(change => {
+    label: Text = history.tree.items().get(change.node) else "#{change.node}"
+    "{label} {change}"
+  })
+}
+
+test "the top ancestor has the original, and the other cheapest values are its alternatives" {
+  found = search_rows([month("May")], "A April, B May, C June")
+  history = found.history()
+  top = history.values_at(history.tree.top())[0]
+  expect found.score == 2 and top.value == "May" and top.alternatives == ["April", "June"]
+  expect changes(history) == ["A month: May → April (1)", "C month: May → June (1)"]
+}
+
+test "an original turns its own trait's changes round, and no others" {
+  verse = Trait { name: "verse", values: ["kept", "lost"], cost: 5 }
+  rows = "A April kept, B May kept, C April lost, D May lost"
+  found = search_rows([month("May"), verse], rows)
+  expect found.score == 7 and found.trees.size == 1 and found.groupings() == [["C", "D"]]
+  expect values(found.history())[4..] == ["May", "May"]
+  expect found.history().drawing() == """
+    #5
+    ├─ A   month: May → April (1)
+    ├─ B
+    └─ #4   verse: kept → lost (5)
+       ├─ C   month: May → April (1)
+       └─ D
+    """
+
+  expect changes(search_rows([month(none), verse], rows).history())
+    == ["B month: April → May (1)", "D month: April → May (1)", "#4 verse: kept → lost (5)"]
+}
+
+test "a hole in the first item is filled with the original" {
+  (original, change) =
+    each(("May", "B month: May → April (1)"), ("April", "C month: April → May (1)"))
+  found = search_rows([month(original)], "A ?, B April, C May")
+  expect found.score == 1 and values(found.history()) == [original, "April", "May", original]
+  expect changes(found.history()) == [change]
+}
+
+test "if no value is known, every node has the original" {
+  found = search_rows([month("June")], "A ?, B ?, C ?")
+  expect found.score == 0 and changes(found.history()) == []
+  expect values(found.history()) == ["June", "June", "June", "June"]
+}
+
+fn size(take original: Text) -> Trait {
+  Trait.ordered("size", ["small", "medium", "large"], step: 1, original: original)
+}
+
+test "an ordered trait can name an original" {
+  found = search_rows([size("large")], "A small, B large")
+  expect found.score == 2 and values(found.history()) == ["small", "large", "large"]
+  expect changes(found.history()) == ["A size: large → small (2)"]
+}
+
+test "a trait with prices can name an original" {
+  prices = [Price { between: ("lark", "lard"), cost: 1 }]
+  bird = Trait { name: "bird", values: ["lark", "lard", "bard"], cost: 3, prices, original: "lard" }
+  found = search_rows([bird], "A lark, B lard, C ?")
+  expect found.score == 1 and values(found.history()) == ["lark", "lard", "lard", "lard"]
+  expect changes(found.history()) == ["A bird: lard → lark (1)"]
+}
+
+test "a history starts from an original that takes more changes, if they cost no more" {
+  found = search_rows([size("medium")], "A small, B large")
+  expect found.score == 2
+  expect changes(found.history()) == ["A size: medium → small (1)", "B size: medium → large (1)"]
+}
+
+test "an original that would cost more than the score is passed over" {
+  rows =
+    each("A April", "A April, B April, C April", "A April, B April, C May", "A ?, B June, C April")
+  found = search_rows([month("May")], rows)
+  expect found.history().changes.sum(change => change.cost) == found.score
+  expect values(found.history()).last() == "April"
+  expect changes(found.history()) == changes(search_rows([month(none)], rows).history())
+}
+
+test "each tied tree starts from the original if it can" {
+  found = search_rows([month("May")], "A ?, B April, C April, D May")
+  tops = List.filled_by(3, n => "{found.trees[n].newick()} {values(found.history(n))[5]}")
+  expect tops.sorted() == ["(A,B,(C,D)); April", "(A,C,(B,D)); April", "(A,D,(B,C)); May"]
+}
+
 test "an original that its trait doesn't list is refused, even if no value is known" {
   original: Text = each("may", "July", "May ", "")
   rows = each("A April, B May, C June", "A ?, B ?, C ?")
@@ -32,8 +124,7 @@ test "an original that its trait doesn't list is refused, even if no value is kn
 }
 
 test "an ordered trait's original is refused in the same way" {
-  size = Trait.ordered("size", ["small", "large"], original: "huge")
-  expect search_rows([size], "A small") fails :undeclared_value(TraitValue {
+  expect search_rows([size("huge")], "A small") fails :undeclared_value(TraitValue {
     trait_name: "size",
     value: "huge",
   })
