@@ -1,6 +1,7 @@
 // Naming a trait's original value, as a caller sees it.
 
-import parsimony { Findings, History, Item, Options, Price, Trait, TraitValue, search }
+import parsimony { Estimate, Findings, History, Item, Options, Price, Trait, TraitValue, search }
+import random
 import ../core/model
 
 fn month(take original: Text?) -> Trait {
@@ -128,4 +129,66 @@ test "an ordered trait's original is refused in the same way" {
     trait_name: "size",
     value: "huge",
   })
+}
+
+test "a search with a fragment set aside finds what it did without originals" {
+  digits = List.filled_by(5, n => Trait { name: "{n}", values: ["0", "1"], original: "0" })
+  rows = "A 00000, B 00000, C 11011, D 11010, E 00110, F 00110, X 1????"
+  items = rows.split(',').map(row => Item.of_letters(row.trim()[..1], row.trim()[2..]))
+  found = search(digits, items, Options { set_aside: ["X"] })
+  expect found.score == 5 and found.trees.size == 3
+  expect found.core_groupings() == [["C", "D"], ["E", "F"], ["C", "D", "E", "F"]]
+  expect found.places.map(place => place.text()) == ["X is among C + D"]
+}
+
+// One made-up search, before and after most of its traits name an original.
+type Trial { traits: List<Trait>, before: Findings, after: Findings }
+
+fn Trial.new(seed: Int) -> Trial {
+  var rng = random.new(seed)
+  plain = model.random_traits(rng.between(1, 12), 4, edit rng)
+  traits = model.with_originals(plain, edit rng)
+  items = model.random_items(rng.between(1, 9), plain, edit rng)
+  var options = Options { exact_up_to: rng.below(9), tie_limit: rng.between(1, 4), starts: 1, seed }
+  if items.size > 3 and rng.chance(0.5) {
+    options.set_aside = model.random_aside(model.letter_names(items.size), edit rng)
+  }
+
+  Trial { traits, before: search(plain, items, options), after: search(traits, items, options) }
+}
+
+test "originals change no score, tree, grouping, place or suggestion" (seed: Int) {
+  Trial { before, after, .. } = Trial(seed)
+  expect after.score == before.score and after.certainty == before.certainty
+  expect after.trees == before.trees and after.groupings() == before.groupings()
+  expect after.core_trees == before.core_trees and after.core_groupings() == before.core_groupings()
+  expect after.places == before.places
+  expect after.suggest_set_aside(9) == before.suggest_set_aside(9)
+}
+
+// One trait's estimate at each node, with the top's last.
+fn estimates(history: History, position: Size) -> List<Estimate> {
+  List.filled_by(history.tree.top() + 1, node => history.values_at(node)[position])
+}
+
+fn choices(estimate: Estimate) -> List<Text> { ([estimate.value] + estimate.alternatives).sorted() }
+
+test "a trait's history only changes if its own original is possible at the top" (seed: Int) {
+  trial = Trial(seed)
+  for n in 0..trial.after.trees.size {
+    (before, after) = (trial.before.history(n), trial.after.history(n))
+    expect after.changes.sum(change => change.cost) == trial.before.score
+    for position, source in trial.traits {
+      (was, now) = (estimates(before, position), estimates(after, position))
+      expect now.map(each => choices(each)) == was.map(each => choices(each))
+      top = after.tree.top()
+      if source.original is some(original) and choices(was[top]).has(original) {
+        expect now[top].value == original
+      } else {
+        expect now == was
+        expect after.changes.filter(change => change.trait_name == source.name)
+          == before.changes.filter(change => change.trait_name == source.name)
+      }
+    }
+  }
 }
