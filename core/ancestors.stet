@@ -38,6 +38,14 @@ pub spec fn is_cheapest(tree: Tree, column: Column, states: [Size]) -> Bool {
   }
 }
 
+// Whether the top has the trait's original, if any of the cheapest assignments gives it that.
+pub spec fn starts_from_original(tree: Tree, column: Column, states: [Size]) -> Bool {
+  original = column.original else return true
+  states.get(tree.top()) == original or every other: [Size] {
+    if is_cheapest(tree, column, other) { other[tree.top()] != original }
+  }
+}
+
 // The least that a trait's changes can cost on a tree. `cheapest_states` finds states that cost
 // just this, and `none_is_cheaper` shows that no others cost less.
 pub spec fn least_cost(tree: Tree, column: Column) -> Int {
@@ -59,6 +67,7 @@ pub fn cheapest_states(tree: Tree, column: Column) -> List<Size> {
   require column.observed.size == tree.items().size
 
   claim is_cheapest(tree, column, result)
+  claim starts_from_original(tree, column, result)
   claim total_cost(tree, column, result) == least_cost(tree, column)
   claim every item, known in column.observed {
     if known is none { result[item] == result[tree.parents[item]] }

@@ -61,9 +61,13 @@ pub spec fn explains(history: History, study: Study) -> Bool {
     }
 }
 
-// No other values for the ancestors, or for what's unknown, would cost less.
+// No other values for the ancestors, or for what's unknown, would cost less. The top has the
+// original, unless that would cost more.
 spec fn TraitHistory.explains(self, tree: Tree, column: Column) -> Bool {
-  @name == column.name and @values == column.values and is_cheapest(tree, column, @states)
+  @name == column.name
+    and @values == column.values
+    and is_cheapest(tree, column, @states)
+    and ancestors.starts_from_original(tree, column, @states)
 }
 
 // A tree's score: the least that the changes in all of the traits can cost on it.
