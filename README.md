@@ -49,12 +49,13 @@ demo/main.stet is a longer example, with ties, prices and an ancestor's values.
 - **A `Trait`** lists its values. A change between two of them costs `cost`, unless `prices` has
   that pair, as in `Price { between: ("lark", "lard"), cost: 1 }`. `Trait.ordered` prices values
   that lie along a line. A cost is a whole number from 0 to a billion, and holds in both directions.
-  If a detour through other values is cheaper, a change takes it, and lists them in `via`.
+  If a detour through other values is cheaper, a change takes it, and lists them in `via`. A trait
+  may also name its `original` value.
 - **An `Item`** has a value for each trait, or `none` where that's unknown.
   `Item.of_letters("wren", "GAT?ACA")` is short for values of one character.
 - **The first item should be the oldest or the most distant.** Trees have no root, so no score
-  depends on this. But they're shown as growing from beside that item, which sets the direction of
-  each change, and which side of a branch is called the grouping.
+  depends on this. But they're shown as growing from beside that item, which sets which side of a
+  branch is called the grouping, and the direction of each change unless an original does.
 
 `search` fails with an `InputError` if, say, a name is repeated or a value isn't one of its trait's.
 
@@ -75,6 +76,46 @@ tie that wasn't found may break one of the groupings.
 
 Drawings print names and values as they are. So one with a line break spoils the picture, and an item
 named "#5" looks like an ancestor.
+
+## Naming the original value
+If you know which value came first, name it as the trait's `original`. A history's top ancestor then
+has that value, instead of following the first item. Here the oldest copy has a slip:
+
+```stet
+import trees/parsimony { Item, Trait }
+
+fn main() {
+  traits = [Trait { name: "month", values: ["April", "May", "June"], original: "May" }]
+  items = [
+    Item { name: "Abbey", values: ["April"] },
+    Item { name: "Bristol", values: ["May"] },
+    Item { name: "Cairo", values: ["June"] },
+  ]
+
+  history = parsimony.search(traits, items).history()
+  Console.print(history.drawing())
+
+  top = history.values_at(history.tree.top())[0]
+  Console.print("The top has {top.value}, but {top.alternatives.join(" or ")} is just as cheap")
+}
+```
+```text
+#3
+├─ Abbey   month: May → April (1)
+├─ Bristol
+└─ Cairo   month: May → June (1)
+The top has May, but April or June is just as cheap
+```
+
+For an ordered trait, write `Trait.ordered("size", ["small", "large"], original: "large")`. `search`
+fails with `undeclared_value` if the trait doesn't list its original. Otherwise it takes no notice,
+so the score, trees, groupings, places and suggestions stay the same, as do the other traits' values
+and changes.
+
+**An original is passed over on a tree where starting from it would cost more than the score,** since
+the changes have to add up to that. If Cairo had April too, the top would have April, and the one
+change would be April → May on Bristol, just as with no original. To tell when that has happened,
+compare the top's value with the original.
 
 ## Setting fragments aside
 A fragment fits many places equally well, and wipes out every grouping that it crosses. If you set it
@@ -196,10 +237,10 @@ parsimony.stet, and in proved.stet.
 
 **Input and costs**
 - `search` refuses an input exactly when it has no items, a repeated name, a trait with no values or
-  a repeated one, a value that its trait doesn't list, an item with the wrong number of values, two
-  different prices for one pair or a price above 0 for keeping a value, or when the names that it
-  sets aside include an unknown or repeated one, or leave fewer than three items. Otherwise it works
-  on just your names, values and prices.
+  a repeated one, a value or an original that its trait doesn't list, an item with the wrong number
+  of values, two different prices for one pair or a price above 0 for keeping a value, or when the
+  names that it sets aside include an unknown or repeated one, or leave fewer than three items.
+  Otherwise it works on just your names, values, prices and originals.
 - A change costs the least that any series of steps between its two values does, by your prices, and
   `via` is such a series. So costs are the same in both directions, and no detour is cheaper.
 
@@ -225,6 +266,8 @@ parsimony.stet, and in proved.stet.
 - A branch has one change for each trait in which `values_at` differs at its two ends, from the one
   value to the other, and no other changes.
 - An item keeps the values that you gave it. No change is marked on its branch where one is unknown.
+- The top ancestor has a trait's original if any of that tree's cheapest histories gives it that
+  value. All the rest that's proved here holds whatever originals are named.
 
 **Certainty**
 - With `all_best_trees` or `lowest_score`, no tree of your items is cheaper than `score`.
@@ -242,8 +285,8 @@ The proofs above rely on these checks. Each is itself proved right, and panics i
 
 ## What's only tested
 Most of these are compared with a slow model that tries every tree, move or assignment, on small
-inputs. test/large.stet also runs searches of up to 1,000 items, and test/fragments.stet sets aside
-20 of 200.
+inputs. test/large.stet also runs searches of up to 1,000 items, test/fragments.stet sets aside
+20 of 200, and test/originals.stet names originals for 200.
 - That a search ends, and that none of those checks ever fails.
 - That a trait without prices takes time and memory in step with its values.
 - That branch and bound gives up only at its limits, and that `lowest_score` means that more than
@@ -261,7 +304,10 @@ inputs. test/large.stet also runs searches of up to 1,000 items, and test/fragme
 - That moving a set-aside item to a branch that its place rules out raises the score.
 - Which items are suggested.
 - That a history has the fewest changes of all that cost the same, so that an unknown value adds none
-  on other branches either.
+  on other branches either. Where it starts from an original, it has the fewest of those that do,
+  which may be more.
+- That naming an original changes no score, tree, grouping, place or suggestion, and no other trait's
+  values or changes. Nor does it change its own trait's, on a tree where it's passed over.
 - An ancestor's `alternatives` are just the values that cost no more, and which of those is chosen.
 - `newick()`, `drawing()`, `core_drawing()`, `children()`, `common_ancestor`, `Trait.ordered` and
   `Item.of_letters`, and what an `InputError` or a `Place` says as text.
