@@ -232,17 +232,24 @@ A trait without prices may list thousands of values. One with prices should list
 needs, since its memory grows with the square of their number, and its time with up to the cube.
 
 ## What's proved
-These hold for every input, whenever a call returns. The main claims are on `Findings`, in
-parsimony.stet, and in proved.stet.
+These hold whenever a call returns, for every input, whatever is set aside and whatever originals
+are named. What they say of groupings and places is about the trees that are returned. Unless
+`certainty` is `all_best_trees`, there may be other best trees that disagree.
+
+The main claims are on `Findings`, in parsimony.stet, and in proved.stet.
 
 **Input and costs**
-- `search` refuses an input exactly when it has no items, a repeated name, a trait with no values or
-  a repeated one, a value or an original that its trait doesn't list, an item with the wrong number
-  of values, two different prices for one pair or a price above 0 for keeping a value, or when the
-  names that it sets aside include an unknown or repeated one, or leave fewer than three items.
-  Otherwise it works on just your names, values, prices and originals.
-- A change costs the least that any series of steps between its two values does, by your prices, and
-  `via` is such a series. So costs are the same in both directions, and no detour is cheaper.
+- `search` refuses an input exactly when it has one of these faults. Which error it gives is only
+  tested.
+  - There are no items, or two items or two traits have the same name.
+  - A trait has no values, or lists one twice.
+  - An item has the wrong number of values.
+  - An item, a price or an original has a value that its trait doesn't list.
+  - A pair has two different prices, or keeping a value has a price above 0.
+  - `set_aside` has an unknown or repeated name, or isn't empty and leaves fewer than three items.
+- Any other input is searched with your names, values, costs and originals, just as you gave them.
+- A change takes the cheapest route between its two values, by your prices, and `via` lists the
+  values on the way. It costs the same in both directions.
 
 **Trees**
 - Each tree that's returned, and the consensus, has your items, in your order.
@@ -252,36 +259,37 @@ parsimony.stet, and in proved.stet.
   those.
 
 **Setting aside**
-- All the rest that's proved here holds whatever is set aside.
 - Each item that you set aside has a place and isn't in the core trees. Each other item is in them,
   and has no place.
 - No two of `core_trees` are equal. `core_groupings()` names a grouping exactly when every one of
-  them has it, and `core_consensus` has just those. Cutting them from `trees` is only tested.
-- Each place is true of every one of `trees`. That it says as much as it could is only tested.
+  them has it, and `core_consensus` has just those. That the core trees really are `trees` with the
+  set-aside items cut off is only tested.
+- In every one of `trees`, a set-aside item joins on a branch that its place allows. That no
+  narrower place would be true, such as `beside` for `among`, is only tested.
 - `suggest_set_aside(n)` gives at most n names, which a search of the same items will accept.
 
 **Histories**
 - A history's score is the sum of its changes, and no other values for the ancestors, or for what's
   unknown, explain that tree more cheaply.
-- A branch has one change for each trait in which `values_at` differs at its two ends, from the one
-  value to the other, and no other changes.
-- An item keeps the values that you gave it. No change is marked on its branch where one is unknown.
-- The top ancestor has a trait's original if any of that tree's cheapest histories gives it that
-  value. All the rest that's proved here holds whatever originals are named.
+- The changes agree with `values_at`. Where a node's value differs from its parent's, its branch has
+  one change, from the parent's value to its own. There are no other changes.
+- An item keeps the values that you gave it. Where its value is unknown, its own branch has no change
+  in that trait. That it adds no change to other branches is only tested.
+- The top ancestor has a trait's original exactly when starting from it costs no more on that tree.
 
 **Certainty**
 - With `all_best_trees` or `lowest_score`, no tree of your items is cheaper than `score`.
-- With `all_best_trees`, no tree that ties is missing, of those whose ancestors have three branches.
-- The vector code gives the true cost of a graft, no sum in it wraps, and leaving traits or values
-  out of it changes no tree's score.
+- With `all_best_trees`, `trees` has every tree with that score whose ancestors each have three
+  branches.
+- The search's fast way of scoring gives a tree its true score, even with the largest costs.
 
 ## What's checked on every call
-The proofs above rely on these checks. Each is itself proved right, and panics if it fails.
-- Each tree is in standard form as it's built: every item is a leaf exactly once, nothing else is a
-  leaf, and it's in one piece.
-- Each tree that's returned really costs `score`, and so does its history. With four or more items,
-  the search scores each one afresh, and checks that its ancestors have three branches.
-- Each tree that branch and bound finds still has its shape once it's in standard form.
+The search tests these as it runs, and panics rather than return an answer that breaks one. The
+proofs above rely on that, and the checks themselves are proved right.
+- Each tree is in one piece, every item is a leaf exactly once, and nothing else is a leaf.
+- Each of `trees` really costs `score`, and so does its history. With four or more items, each of
+  its ancestors has three branches.
+- A tree that branch and bound finds keeps its shape when its nodes are renumbered for you.
 
 ## What's only tested
 Most of these are compared with a slow model that tries every tree, move or assignment, on small
