@@ -109,6 +109,38 @@ test "an original that would cost more than the score is passed over" {
   expect changes(found.history()) == changes(search_rows([month(none)], rows).history())
 }
 
+fn month_and_verse(rows: Str) -> History {
+  verse = Trait { name: "verse", values: ["kept", "lost"], cost: 5, original: "kept" }
+  search_rows([month("May"), verse], rows).history()
+}
+
+test "a history says which original it passed over" {
+  history = month_and_verse("A April kept, B April kept, C May lost, D May lost")
+  expect history.score == 6
+  expect history.values_at(history.tree.top()).map(each => each.value) == ["April", "kept"]
+  expect history.drawing() == """
+    #5   [month doesn't start from its original, May]
+    ├─ A
+    ├─ B
+    └─ #4   month: April → May (1), verse: kept → lost (5)
+       ├─ C
+       └─ D
+    """
+}
+
+test "a history that starts from each original has no note" {
+  history = month_and_verse("A April kept, B May kept, C May lost, D May lost")
+  expect history.values_at(history.tree.top()).map(each => each.value) == ["May", "kept"]
+  expect history.drawing() == """
+    #5
+    ├─ A   month: May → April (1)
+    ├─ B
+    └─ #4   verse: kept → lost (5)
+       ├─ C
+       └─ D
+    """
+}
+
 test "each tied tree starts from the original if it can" {
   found = search_rows([month("May")], "A ?, B April, C April, D May")
   tops = List.filled_by(3, n => "{found.trees[n].newick()} {values(found.history(n))[5]}")
