@@ -224,3 +224,19 @@ test "a trait's history only changes if its own original is possible at the top"
     }
   }
 }
+
+test "a drawing's top line names just the originals that the top doesn't have" (seed: Int) {
+  trial = Trial(seed)
+  for n in 0..trial.after.trees.size {
+    history = trial.after.history(n)
+    at_top = history.values_at(history.tree.top())
+    var notes = List<Text>()
+    for position, source in trial.traits {
+      if source.original is some(original) and at_top[position].value != original {
+        notes.push("[{source.name} doesn't start from its original, {original}]")
+      }
+    }
+
+    expect history.drawing().lines()[0] == "#{history.tree.top()}   {notes.join(" ")}".trim_end()
+  }
+}
