@@ -1,12 +1,7 @@
 # Notes
 
 ## Open questions
-- **What should a history show if starting from the original would cost more than the score?** Say
-  that May is the original, and A, B and C all have April. The score is 0, but a top ancestor with May
-  needs three changes. The ticket asks for May there, which would break rule 2 below. So rule 2 is
-  kept, and on that tree the trait's history is just as if it named no original. Two other answers
-  are possible: start from the cheapest value that's nearest to the original, or show a change from
-  the original above the top, outside the score.
+None.
 
 ## What must always hold
 1. Every item is a leaf of every tree, exactly once.

@@ -67,7 +67,7 @@ demo/main.stet is a longer example, with ties, prices and an ancestor's values.
 | `groupings()`, `consensus` | The groupings that all of those share, as lists of names or as one tree |
 | `certainty` | `all_best_trees`; or `lowest_score`, if more trees tie than the limit; or `best_found`, if a cheaper tree may exist |
 | `core_trees`, `core_groupings()`, `core_consensus`, `places`, `core_drawing()`, `suggest_set_aside(n)` | See "Setting fragments aside" |
-| `history(n)` | Tree n's `changes`, its `drawing()` with those marked, and `values_at(node)`, which gives a node's likely values and any that are just as cheap |
+| `history(n)` | Tree n's `changes`, the originals that it `passed_over`, its `drawing()` with those marked, and `values_at(node)`, which gives a node's likely values and any that are just as cheap |
 
 A node is a number. The items come first, in your order, and `tree.common_ancestor(names)` finds an
 ancestor. With three or more items, each ancestor in a best tree has three branches, so where nothing
@@ -114,8 +114,9 @@ and changes.
 
 **An original is passed over on a tree where starting from it would cost more than the score,** since
 the changes have to add up to that. If Cairo had April too, the top would have April, and the one
-change would be April → May on Bristol, just as with no original. To tell when that has happened,
-compare the top's value with the original.
+change would be April → May on Bristol, just as with no original. The history's `passed_over` lists
+each such `trait_name`, in the traits' order, with its original as the `value`. Its drawing names
+them on the top line, as in `#3   [month doesn't start from its original, May]`.
 
 ## Setting fragments aside
 A fragment fits many places equally well, and wipes out every grouping that it crosses. If you set it
@@ -276,6 +277,8 @@ The main claims are on `Findings`, in parsimony.stet, and in proved.stet.
 - An item keeps the values that you gave it. Where its value is unknown, its own branch has no change
   in that trait. That it adds no change to other branches is only tested.
 - The top ancestor has a trait's original exactly when starting from it costs no more on that tree.
+- `passed_over` names a trait exactly when it has an original that the top ancestor doesn't. Its
+  order and its values are only tested.
 
 **Certainty**
 - With `all_best_trees` or `lowest_score`, no tree of your items is cheaper than `score`.

@@ -104,3 +104,21 @@ pub proof fn a_change_has_its_price(traits: [Trait], items: [Item], options: Opt
     }
   }
 }
+
+// An original is never passed over in silence, and none is listed that the top has.
+pub proof fn a_history_lists_what_it_passes_over(
+  traits: [Trait],
+  items: [Item],
+  options: Options,
+  n: Size,
+) {
+  claim if search(traits, items, options) returns found
+      and n < found.trees.size
+      and found.history(n) returns past
+      and past.values_at(past.tree.top()) returns top {
+    top.size == traits.size and every position, source in traits {
+      past.passed_over.any(each => each.trait_name == source.name)
+        == (source.original is some(original) and top[position].value != original)
+    }
+  }
+}

@@ -3,7 +3,7 @@
 
 import ./ancestors { cost_up_to, is_assignment, is_cheapest, least_cost, total_cost }
 import ./study { Column, Study }
-import ./traits { Cost, Trait }
+import ./traits { Cost, Trait, TraitValue }
 import ./tree { Tree }
 import ./ways { change_cost, change_stops }
 
@@ -12,6 +12,8 @@ pub type History {
   pub readonly tree: Tree,
   pub readonly changes: List<Change>,
   pub readonly score: Int,
+  // Each trait's original that the top ancestor doesn't have, in the traits' order.
+  pub readonly passed_over: List<TraitValue>,
   traits: List<TraitHistory>,
 }
   claim @score == @changes.sum(change => change.cost)
@@ -51,6 +53,8 @@ pub spec fn explains(history: History, study: Study) -> Bool {
     and (every position, column in study.columns {
       history.traits[position].explains(history.tree, column)
         and marks_each_once(history.changes, history.tree, column, history.traits[position].states)
+        and history.passed_over.any(each => each.trait_name == column.name)
+          == history.traits[position].passes_over(history.tree, column)
     })
     and history.score == cost_of_traits(history.tree, study.columns, history.traits)
     and every change in history.changes {
@@ -68,6 +72,10 @@ spec fn TraitHistory.explains(self, tree: Tree, column: Column) -> Bool {
     and @values == column.values
     and is_cheapest(tree, column, @states)
     and ancestors.starts_from_original(tree, column, @states)
+}
+
+spec fn TraitHistory.passes_over(self, tree: Tree, column: Column) -> Bool {
+  column.original is some(state) and @states.get(tree.top()) != state
 }
 
 // A tree's score: the least that the changes in all of the traits can cost on it.
@@ -102,7 +110,30 @@ pub fn reconstruct(study: Study, tree: Tree) -> History {
   }
 
   score = changes.sum(change => change.cost)
-  History { tree, changes, score, traits }
+  passed_over = originals_passed_over(study, tree, traits)
+  History { tree, changes, score, passed_over, traits }
+}
+
+fn originals_passed_over(study: Study, tree: Tree, traits: [TraitHistory]) -> List<TraitValue> {
+  require traits.size == study.columns.size
+
+  claim every position, column in study.columns {
+    result.any(each => each.trait_name == column.name) == traits[position].passes_over(tree, column)
+  }
+
+  var passed_over = List<TraitValue>()
+  for done, column in study.columns {
+    invariant every position, other in study.columns {
+      passed_over.any(each => each.trait_name == other.name)
+        == (position < done and traits[position].passes_over(tree, other))
+    }
+
+    if column.original is some(state) and traits[done].states[tree.top()] != state {
+      passed_over.push(TraitValue { trait_name: column.name, value: column.values[state] })
+    }
+  }
+
+  passed_over
 }
 
 spec fn cost_of_traits(tree: Tree, columns: [Column], traits: [TraitHistory]) -> Int {
@@ -213,12 +244,19 @@ fn TraitHistory.estimate(self, node: Size) -> Estimate {
 }
 
 // The tree as lines of text, with each branch's changes and their costs beside the node below it.
+// The top line names each original that was passed over.
 pub fn History.drawing(self) -> Text {
   var notes = List.filled<Text>(@tree.top() + 1, "")
   for change in @changes {
     edit note = notes[change.node]
     note.add(if note.is_empty() { "   " } else { ", " })
     note.add(change.text())
+  }
+
+  for original in @passed_over {
+    edit note = notes[@tree.top()]
+    note.add(if note.is_empty() { "   " } else { " " })
+    note.add("[{original.trait_name} doesn't start from its original, {original.value}]")
   }
 
   @tree.drawing_with(notes)

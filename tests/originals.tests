@@ -118,6 +118,7 @@ test "a history says which original it passed over" {
   history = month_and_verse("A April kept, B April kept, C May lost, D May lost")
   expect history.score == 6
   expect history.values_at(history.tree.top()).map(each => each.value) == ["April", "kept"]
+  expect history.passed_over == [TraitValue { trait_name: "month", value: "May" }]
   expect history.drawing() == """
     #5   [month doesn't start from its original, May]
     ├─ A
@@ -131,6 +132,7 @@ test "a history says which original it passed over" {
 test "a history that starts from each original has no note" {
   history = month_and_verse("A April kept, B May kept, C May lost, D May lost")
   expect history.values_at(history.tree.top()).map(each => each.value) == ["May", "kept"]
+  expect history.passed_over == []
   expect history.drawing() == """
     #5
     ├─ A   month: May → April (1)
@@ -225,18 +227,20 @@ test "a trait's history only changes if its own original is possible at the top"
   }
 }
 
-test "a drawing's top line names just the originals that the top doesn't have" (seed: Int) {
+test "a history lists and draws just the originals that the top doesn't have" (seed: Int) {
   trial = Trial(seed)
   for n in 0..trial.after.trees.size {
     history = trial.after.history(n)
     at_top = history.values_at(history.tree.top())
-    var notes = List<Text>()
+    var missing = List<TraitValue>(), notes = List<Text>()
     for position, source in trial.traits {
       if source.original is some(original) and at_top[position].value != original {
+        missing.push(TraitValue { trait_name: source.name, value: original })
         notes.push("[{source.name} doesn't start from its original, {original}]")
       }
     }
 
+    expect history.passed_over == missing
     expect history.drawing().lines()[0] == "#{history.tree.top()}   {notes.join(" ")}".trim_end()
   }
 }
