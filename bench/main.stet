@@ -7,9 +7,9 @@ const bases = "ACGT"
 
 // `mutation` is the chance that a site is redrawn when a sequence is copied, so 1.0 is pure noise.
 // If it's priced, some changes cost less than others, which takes the slower kind of scoring.
-data Case { items: Size, sites: Size, mutation: F64, is_priced: Bool }
+pub data Case { items: Size, sites: Size, mutation: F64, is_priced: Bool }
 
-fn sites(case: Case) -> List<Trait> {
+pub fn sites(case: Case) -> List<Trait> {
   var prices = List<Price>()
   if case.is_priced {
     prices = [Price { between: ("A", "G"), cost: 1 }, Price { between: ("C", "T"), cost: 1 }]
@@ -24,7 +24,7 @@ fn sites(case: Case) -> List<Trait> {
 }
 
 // One sequence after another is replaced by two imperfect copies.
-fn evolve(case: Case) -> List<Item> {
+pub fn evolve(case: Case) -> List<Item> {
   var rng = random.new(1)
   var sequences: List<List<u8>> = [List.filled_by(case.sites, _ => bases[rng.below(4)])]
   while sequences.size < case.items {
