@@ -52,3 +52,18 @@ test "a state that no item has may lie between three that they do" {
   traits = [Trait { name: "word", values: ["a", "b", "c", "hub"], cost: 4, prices }]
   expect_ladder_score(traits, model.letter_names(3).map(name => Item.of_letters(name, name)))
 }
+
+// Each step of a search takes time in step with the blocks.
+test "weights take no more blocks than one cost does, and give the model's score" (seed: Int) {
+  var rng = random.new(seed)
+  spread = rng.choice([2, 100, max_cost]) else 1
+  even = List.filled_by(rng.between(1, 600), n => {
+    Trait { name: "{n}", values: model.letter_names(rng.between(2, 4))[..] }
+  })
+
+  weighted = even.map(source => Trait { ..source, cost: rng.between(1, spread) })
+  items = model.random_items(6, even, edit rng)
+  expect_ladder_score(weighted, items)
+  (before, after) = (pack(Study(even, items)).layout, pack(Study(weighted, items)).layout)
+  expect after.bit_blocks.size == before.bit_blocks.size and after.lane_blocks.is_empty()
+}
