@@ -229,6 +229,8 @@ These times are from bench/main.stet, on one core, with the defaults. It needs u
 | 200 items, 1,000 sites, setting aside 20 that have 3% of their values | 0.9 s | 19 s |
 | The same, but those 20 are blank | 3 s | 50 s |
 
+Giving each trait its own `cost` takes about as long as one cost for all.
+
 A trait without prices may list thousands of values. One with prices should list only those that it
 needs, since its memory grows with the square of their number, and its time with up to the cube.
 

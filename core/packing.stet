@@ -5,7 +5,8 @@ part proofs/packing
 import ./clades { Clade, Site, score }
 import ./lone_states { holders, is_kept, is_lone, keeps }
 import ./profiles {
-  BitBlock, Bits, LaneBlock, Lanes, Layout, Profile, bit_count, cell, fits, is_bounded, lane_count,
+  BitBlock, Bits, Extra, LaneBlock, Lanes, Layout, Profile, bit_count, cell, extra_at, fits,
+  is_bounded, is_set, lane_count,
 }
 import ./shortcuts { evened }
 import ./study { Column, Study }
@@ -77,47 +78,31 @@ pub fn pack(study: Study) -> Packed {
     if even.state_count > 1 and cost > 0 { evens.push(even) }
   }
 
-  by_cost = evens.group_by(even => even.cost)
-  entries = by_cost.entry_list()
-  prove every clade: Clade {
-    entries.sum(entry => evens_score(entry.value, clade)) == evens_score(evens, clade)
-  } by {
-    sum_by_groups(evens, even => even.cost, by_cost, even => even.site().least(clade))
-  }
-
-  for done, entry in entries {
-    invariant packed.items.size == study.names.size and packed.describes_items()
-    invariant every clade: Clade {
-      score(packed.layout.sites(), clade)
-        == entries[..done].sum(each => evens_score(each.value, clade))
-    }
-
-    packed.add_bit_blocks(entry.value, entry.key)
-  }
-
+  packed.add_bit_blocks(evens)
   packed.add_lane_blocks(uneven)
   packed.blank = packed.layout.blank()
   packed
 }
 
-// A block has as many rows as its widest trait, so traits of like width go together.
-fn Packed.add_bit_blocks(edit self, traits: [EvenTrait], cost: Cost) {
-  proved require @describes_items() and every even in traits { even.cost == cost > 0 }
+// A block is quickest if its traits cost the same, and it has as many rows as its widest trait. So
+// traits of like cost go together, and then those of like width.
+fn Packed.add_bit_blocks(edit self, traits: [EvenTrait]) {
+  proved require @describes_items() and every even in traits { even.cost > 0 }
 
   claim @describes_items() and @items.size == old @items.size
   claim every clade: Clade {
     @score(clade) == (old self).score(clade) + evens_score(traits, clade)
   }
 
-  by_width = traits.sorted_by(even => even.state_count)
+  sorted = traits.sorted_by(even => (even.cost, even.state_count))
   var start = 0
-  while start < by_width.size {
-    invariant 0 <= start <= by_width.size and every clade: Clade {
-      @score(clade) == (old self).score(clade) + evens_score(by_width[..start], clade)
+  while start < sorted.size {
+    invariant 0 <= start <= sorted.size and every clade: Clade {
+      @score(clade) == (old self).score(clade) + evens_score(sorted[..start], clade)
     }
 
-    end = min(start + bit_count, by_width.size)
-    @add_bit_block(by_width[start..end], cost)
+    end = min(start + bit_count, sorted.size)
+    @add_bit_block(sorted[start..end])
     start = end
   }
 }
@@ -238,21 +223,23 @@ fn without_lone_states(column: Column, counts: [Int], cost: Cost) -> (EvenTrait,
 
 fn number_of(known: Size?, kept: [Size]) -> Size? { Size(try kept.find(try known)) }
 
-// The traits have to be sorted by their number of states.
-fn Packed.add_bit_block(edit self, traits: [EvenTrait], cost: Cost) {
-  proved require 0 < traits.size <= bit_count and cost > 0 and @describes_items()
-  proved require every even in traits {
-    even.cost == cost and even.state_count <= traits[traits.size - 1].state_count
-  }
+// The first trait has to be the cheapest.
+fn Packed.add_bit_block(edit self, traits: [EvenTrait]) {
+  proved require 0 < traits.size <= bit_count and @describes_items()
+  proved require every even in traits { even.cost >= traits[0].cost > 0 }
 
   claim @describes_items() and @items.size == old @items.size
   claim every clade: Clade {
     @score(clade) == (old self).score(clade) + evens_score(traits, clade)
   }
 
-  state_count = traits[traits.size - 1].state_count
-  block = BitBlock(state_count, cost, proof_only(bit_sites(traits, state_count, cost)))
-  @layout.bit_blocks.push(block)
+  state_count = traits.map(even => even.state_count).max() else panic("a block has a trait")
+  cost = traits[0].cost
+  extras = extras_for(traits.map(even => Cost(even.cost - cost)))
+  @layout.bit_blocks.push(
+    BitBlock(state_count, cost, extras, proof_only(bit_sites(traits, state_count, cost)))
+  )
+  spec block = @layout.bit_blocks[@layout.bit_blocks.size - 1]
   prove profiles.bit_sites(@layout.bit_blocks)
     == profiles.bit_sites(old @layout.bit_blocks) + block.sites
   prove every clade: Clade {
@@ -277,6 +264,47 @@ fn Packed.add_bit_block(edit self, traits: [EvenTrait], cost: Cost) {
       :item(item),
     )
   }
+}
+
+// Extras that add up to these amounts. Each one at least halves the largest that's left, and uses
+// up one of the different amounts, so there are only a few.
+fn extras_for(amounts: [Cost]) -> List<Extra> {
+  proved require amounts.size <= bit_count
+
+  claim every position in 0..bit_count {
+    extra_at(result, position) == (amounts.get(position) else 0)
+  }
+
+  var extras = List<Extra>(), left = copy amounts
+
+  // allow(may-not-terminate): the largest amount that's left falls each time
+  while left.max() is some(largest) and largest > 0 {
+    invariant left.size == amounts.size and every position in 0..bit_count {
+      extra_at(extras, position) + (left.get(position) else 0) == (amounts.get(position) else 0)
+    }
+
+    cost = left.filter(amount => amount > largest / 2).min() else panic("the largest is one")
+    extras.push(Extra { traits: at_least(left, cost), cost })
+    left = left.map(amount => if amount >= cost { Cost(amount - cost) } else { amount })
+  }
+
+  extras
+}
+
+// A bit for each amount that's at least this much.
+fn at_least(amounts: [Cost], least: Cost) -> Bits {
+  proved require amounts.size <= bit_count
+
+  claim every position in 0..bit_count {
+    is_set(result, position) == (position < amounts.size and amounts[position] >= least)
+  }
+
+  var row: Bits = [0; 4]
+  for position, amount in amounts {
+    if amount >= least { row[position / 64] |= u64(1) << (position % 64) }
+  }
+
+  row
 }
 
 // An unknown value fits every state, and so does a bit that no trait uses.

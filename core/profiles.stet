@@ -1,8 +1,8 @@
 // Fast scoring for the search. A profile sums up a subtree as it looks from the branch that leads
 // to it, and three profiles say exactly what it costs to graft a subtree onto a branch.
 //
-// Traits whose changes all cost the same use Fitch's algorithm, 256 at a time. The others use
-// Sankoff's, 16 at a time.
+// Traits that each have one cost for all of their changes use Fitch's algorithm, 256 at a time. The
+// others use Sankoff's, 16 at a time.
 
 part proofs/bits, proofs/blocks, proofs/lanes, proofs/profiles
 
@@ -46,18 +46,29 @@ pub fn Profile.copy_from(edit self, other: Profile) {
   @lanes.copy_from(other.lanes)
 }
 
+// Something that's added to the cost of a change, in each of these traits.
+pub data Extra { traits: Bits, cost: Cost }
+
 // A block's sites are the traits that its bits or lanes stand for.
 pub type BitBlock {
   pub readonly state_count: Size,
+  // What a change costs in its cheapest trait.
   pub readonly cost: Cost,
+  // These add up to how much more it costs in each of the others.
+  pub readonly extras: List<Extra>,
   pub readonly sites: ProofOnly<List<Site>>,
 }
-  claim are_bit_sites(@sites, @state_count, @cost)
+  claim are_bit_sites(@sites, @state_count, @cost, @extras)
 
-pub fn BitBlock.new(state_count: Size, cost: Cost, take sites: ProofOnly<List<Site>>) -> BitBlock {
-  proved require are_bit_sites(sites, state_count, cost)
+pub fn BitBlock.new(
+  state_count: Size,
+  cost: Cost,
+  take extras: List<Extra>,
+  take sites: ProofOnly<List<Site>>,
+) -> BitBlock {
+  proved require are_bit_sites(sites, state_count, cost, extras)
 
-  BitBlock { state_count, cost, sites }
+  BitBlock { state_count, cost, extras, sites }
 }
 
 pub type LaneBlock {
@@ -166,11 +177,14 @@ pub simd fn Layout.graft_cost(self, a: Profile, b: Profile, piece: Profile, limi
     invariant start == @bits_before(at) and total == @bit_increase(a, b, piece, at)
 
     end = start + block.state_count
-    count = count_misfits(a.bits[start..end], b.bits[start..end], piece.bits[start..end])
+    (found, count) = find_misfits(a.bits[start..end], b.bits[start..end], piece.bits[start..end])
     total += count * block.cost
     prove total
-      == @bit_increase(a, b, piece, at + 1)
+      <= @bit_increase(a, b, piece, at + 1)
       <= @bit_increase(a, b, piece, @bit_blocks.size)
+    if total > limit { return total }
+    total += extra_cost(found, block.extras)
+    prove total == @bit_increase(a, b, piece, at + 1)
     if total > limit { return total }
     start = end
   }
@@ -217,11 +231,12 @@ inline fn join_bits(a: [Bits], b: [Bits], edit out: [Bits]) {
   proof joins_by_bits(a, b, out)
 }
 
-// The number of traits in which the piece has no state in common with the join of `a` and `b`.
-inline fn count_misfits(a: [Bits], b: [Bits], piece: [Bits]) -> Int {
+// The traits in which the piece has no state in common with the join of `a` and `b`, and their
+// number.
+inline fn find_misfits(a: [Bits], b: [Bits], piece: [Bits]) -> (Bits, Int) {
   require b.size == a.size, piece.size == a.size
 
-  claim result == misfits(a, b, piece, bit_count)
+  claim result.0 == misfit_bits(a, b, piece) and result.1 == misfits(a, b, piece, bit_count)
 
   var agree: Bits = [0; 4], fits_both: Bits = [0; 4], fits_either: Bits = [0; 4]
   for state in 0..a.size {
@@ -239,15 +254,41 @@ inline fn count_misfits(a: [Bits], b: [Bits], piece: [Bits]) -> Int {
     }
   }
 
-  var count = 0
+  var found: Bits = [0; 4], count = 0
   for k in 0..4 {
     invariant count == misfits(a, b, piece, k * 64)
+    invariant every done in 0..k { found[done] == misfit_word(a, b, piece, done) }
 
     proof counts_a_word(a, b, piece, k, 64)
-    count += (~(fits_both[k] | (~agree[k] & fits_either[k]))).count_ones()
+    found[k] = ~(fits_both[k] | (~agree[k] & fits_either[k]))
+    count += found[k].count_ones()
   }
 
-  count
+  (found, count)
+}
+
+// What the extras add to a change in each of the traits that were found.
+inline fn extra_cost(found: Bits, extras: [Extra]) -> Int {
+  claim result == extras_of(found, extras, bit_count)
+
+  var total = 0
+  proof has_no_extras(found, bit_count)
+  for done, extra in extras {
+    invariant total == extras_of(found, extras[..done], bit_count)
+
+    var count = 0
+    for k in 0..4 {
+      invariant count == overlap(found, extra.traits, k * 64)
+
+      proof overlaps_a_word(found, extra.traits, k, 64)
+      count += (found[k] & extra.traits[k]).count_ones()
+    }
+
+    proof adds_an_extra(found, extras[..done + 1], bit_count)
+    total += count * extra.cost
+  }
+
+  total
 }
 
 inline fn join_lanes(costs: [Lanes], a: [Lanes], b: [Lanes], edit out: [Lanes]) {

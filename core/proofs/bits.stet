@@ -92,6 +92,27 @@ spec fn misfit_word(a: [Bits], b: [Bits], piece: [Bits], k: Int) -> u64 {
   ~(agreement(a, b, piece, k, a.size) | (~agreement(a, b, b, k, a.size) & either))
 }
 
+spec fn misfit_bits(a: [Bits], b: [Bits], piece: [Bits]) -> Bits {
+  [
+    misfit_word(a, b, piece, 0),
+    misfit_word(a, b, piece, 1),
+    misfit_word(a, b, piece, 2),
+    misfit_word(a, b, piece, 3),
+  ]
+}
+
+proof fn finds_a_misfit(a: [Bits], b: [Bits], piece: [Bits], position: Int) {
+  require a.size == b.size == piece.size, 0 <= position < bit_count
+
+  claim has_bit(misfit_word(a, b, piece, position / 64), position % 64)
+    == is_misfit(a, b, piece, position)
+
+  agreement_by_bits(a, b, b, position, a.size)
+  agreement_by_bits(a, b, piece, position, a.size)
+  agreement_by_bits(a, a, piece, position, a.size)
+  agreement_by_bits(b, b, piece, position, a.size)
+}
+
 proof fn counts_a_word(a: [Bits], b: [Bits], piece: [Bits], k: Int, bits: Int) {
   require a.size == b.size == piece.size, 0 <= k < 4, 0 <= bits <= 64
   decreases bits
@@ -102,10 +123,64 @@ proof fn counts_a_word(a: [Bits], b: [Bits], piece: [Bits], k: Int, bits: Int) {
   if bits > 0 {
     counts_a_word(a, b, piece, k, bits - 1)
     position = k * 64 + bits - 1
-    agreement_by_bits(a, b, b, position, a.size)
-    agreement_by_bits(a, b, piece, position, a.size)
-    agreement_by_bits(a, a, piece, position, a.size)
-    agreement_by_bits(b, b, piece, position, a.size)
+    finds_a_misfit(a, b, piece, position)
     prove has_bit(misfit_word(a, b, piece, k), bits - 1) == is_misfit(a, b, piece, position)
   }
+}
+
+// What the extras add to a change in one trait.
+pub spec fn extra_at(extras: [Extra], position: Int) -> Int {
+  claim result >= 0
+
+  extras.sum(extra => if is_set(extra.traits, position) { Int(extra.cost) } else { 0 })
+}
+
+// What they add for all of the traits that were found, up to `end`.
+spec fn extras_of(found: Bits, extras: [Extra], end: Int) -> Int {
+  decreases end
+
+  claim result >= 0
+
+  if end <= 0 { return 0 }
+
+  last = end - 1
+  extras_of(found, extras, last) + if is_set(found, last) { extra_at(extras, last) } else { 0 }
+}
+
+spec fn overlap(a: Bits, b: Bits, end: Int) -> Int {
+  range_list(0, end).count(position => is_set(a, position) and is_set(b, position))
+}
+
+proof fn overlaps_a_word(a: Bits, b: Bits, k: Int, bits: Int) {
+  require 0 <= k < 4, 0 <= bits <= 64
+  decreases bits
+
+  claim overlap(a, b, k * 64 + bits) == overlap(a, b, k * 64) + count_ones(a[k] & b[k], bits)
+
+  if bits > 0 {
+    overlaps_a_word(a, b, k, bits - 1)
+    position = k * 64 + bits - 1
+    prove has_bit(a[k] & b[k], bits - 1) == (is_set(a, position) and is_set(b, position))
+  }
+}
+
+proof fn has_no_extras(found: Bits, end: Int) {
+  decreases end
+
+  claim extras_of(found, [], end) == 0
+
+  if end > 0 { has_no_extras(found, end - 1) }
+}
+
+proof fn adds_an_extra(found: Bits, extras: [Extra], end: Int) {
+  require not extras.is_empty(), end >= 0
+  decreases end
+
+  spec last = extras.size - 1
+
+  claim extras_of(found, extras, end)
+    == extras_of(found, extras[..last], end)
+      + overlap(found, extras[last].traits, end) * extras[last].cost
+
+  if end > 0 { adds_an_extra(found, extras, end - 1) }
 }

@@ -67,9 +67,17 @@ pub spec fn Layout.bit_increase(self, a: Profile, b: Profile, piece: Profile, co
   if not 0 < count <= @bit_blocks.size { return 0 }
 
   at = count - 1
-  found =
-    misfits(@bit_rows(a.bits, at), @bit_rows(b.bits, at), @bit_rows(piece.bits, at), bit_count)
-  @bit_increase(a, b, piece, at) + found * @bit_blocks[at].cost
+  @bit_increase(a, b, piece, at) + @bit_blocks[at].increase(
+    @bit_rows(a.bits, at),
+    @bit_rows(b.bits, at),
+    @bit_rows(piece.bits, at),
+    bit_count,
+  )
+}
+
+// What a block's first `end` traits add.
+spec fn BitBlock.increase(self, a: [Bits], b: [Bits], piece: [Bits], end: Int) -> Int {
+  misfits(a, b, piece, end) * @cost + extras_of(misfit_bits(a, b, piece), @extras, end)
 }
 
 pub spec fn Layout.lane_increase(self, a: Profile, b: Profile, piece: Profile, count: Int) -> Int {

@@ -6,10 +6,12 @@ pub spec fn site_of(column: Column) -> Site {
   Site { count: column.values.size, prices: :listed(column.table.costs), observed: column.observed }
 }
 
+// A bit that no trait uses has the block's own cost.
 spec fn bit_sites(traits: [EvenTrait], count: Int, cost: Int) -> [Site] {
-  range_list(0, bit_count).map(position => {
-    observed = if position < traits.size { traits[position].observed } else { [] }
-    Site { count, prices: :even(cost), observed }
+  range_list(0, bit_count).map(position => if position < traits.size {
+    Site { ..traits[position].site(), count }
+  } else {
+    Site { count, prices: :even(cost), observed: [] }
   })
 }
 
@@ -112,7 +114,7 @@ pub spec fn columns_score(columns: [Column], clade: Clade) -> Int {
 
 proof fn bit_sites_add_up(traits: [EvenTrait], count: Int, cost: Int, clade: Clade, end: Int) {
   require 0 <= end <= bit_count, count > 0, cost >= 0
-  require every even in traits { even.state_count <= count and even.cost == cost }
+  require every even in traits { even.state_count <= count }
   decreases end
 
   spec sites = bit_sites(traits, count, cost)

@@ -3,9 +3,11 @@
 
 part of profiles
 
-pub spec fn are_bit_sites(sites: [Site], state_count: Int, cost: Int) -> Bool {
-  sites.size == bit_count and every site in sites {
-    site.is_valid() and site.count == state_count and site.prices == :even(cost)
+pub spec fn are_bit_sites(sites: [Site], state_count: Int, cost: Int, extras: [Extra]) -> Bool {
+  sites.size == bit_count and every position, site in sites {
+    site.is_valid()
+      and site.count == state_count
+      and site.prices == :even(cost + extra_at(extras, position))
   }
 }
 
@@ -163,9 +165,10 @@ proof fn joins_one_bit(
     fits_join(a, b, state, position) == site.fits(:fork(left, right), state)
   }
 
-  clades.is_one_change_away(site, block.cost, left)
-  clades.is_one_change_away(site, block.cost, right)
-  clades.follows_fitch(site, block.cost, left, right)
+  cost = block.cost + extra_at(block.extras, position)
+  clades.is_one_change_away(site, cost, left)
+  clades.is_one_change_away(site, cost, right)
+  clades.follows_fitch(site, cost, left, right)
 }
 
 proof fn joins_bit_block(
@@ -203,16 +206,19 @@ proof fn grafts_bit_block(
   require 0 <= end <= bit_count
   decreases end
 
-  claim misfits(a, b, c, end) * block.cost == graft_score(block.sites[..end], left, right, piece)
+  claim block.increase(a, b, c, end) == graft_score(block.sites[..end], left, right, piece)
 
   if end > 0 {
     position = end - 1
     site = block.sites[position]
     grafts_bit_block(block, a, b, c, left, right, piece, position)
     joins_one_bit(block, a, b, left, right, position)
-    clades.is_one_change_away(site, block.cost, :fork(left, right))
-    clades.is_one_change_away(site, block.cost, piece)
-    clades.follows_fitch(site, block.cost, :fork(left, right), piece)
+    finds_a_misfit(a, b, c, position)
+    cost = block.cost + extra_at(block.extras, position)
+    clades.is_one_change_away(site, cost, :fork(left, right))
+    clades.is_one_change_away(site, cost, piece)
+    clades.follows_fitch(site, cost, :fork(left, right), piece)
+    prove is_set(misfit_bits(a, b, c), position) == is_misfit(a, b, c, position)
     prove is_misfit(a, b, c, position) == not site.agrees(:fork(left, right), piece)
   }
 }
