@@ -24,14 +24,16 @@ pub fn sites(case: Case) -> List<Trait> {
 }
 
 // One sequence after another is replaced by two imperfect copies.
-pub fn evolve(case: Case) -> List<Item> {
+pub fn evolve(case: Case, letters: Str = bases) -> List<Item> {
   var rng = random.new(1)
-  var sequences: List<List<u8>> = [List.filled_by(case.sites, _ => bases[rng.below(4)])]
+  var sequences: List<List<u8>> = [
+    List.filled_by(case.sites, _ => letters[rng.below(letters.size)]),
+  ]
   while sequences.size < case.items {
     original = sequences.swap_remove(rng.below(sequences.size))
     for _ in 0..2 {
       sequences.push(original.map(base => if rng.chance(case.mutation) {
-        bases[rng.below(4)]
+        letters[rng.below(letters.size)]
       } else {
         base
       }))

@@ -1,0 +1,38 @@
+// Times what it adds to a search to try for certainty. Build it to run it.
+
+import parsimony { Findings, Item, Options, Price, Trait }
+import ../bench/main as bench { Case }
+import ../test/large { check }
+import ./weights { timed }
+
+fn search_in_time(label: Str, traits: [Trait], items: [Item]) -> Findings {
+  (_, without) = timed("{label}, without trying", traits, items, Options { exact_up_to: 0 })
+  (found, elapsed) = timed(label, traits, items)
+  check(elapsed - without <= 11s, "trying for certainty adds about ten seconds at most")
+  found
+}
+
+fn time_proteins() {
+  letters = "ACDEFGHIKLMNPQRSTVWY"
+  values = letters.char_list().map(letter => "{letter}")
+  prices = [("I", "L"), ("D", "E"), ("K", "R")].map(pair => Price { between: pair, cost: 1 })
+  traits = List.filled_by(300, n => Trait { name: "{n}", values, cost: 2, prices })
+  items = bench.evolve(Case { items: 20, sites: 300, mutation: 0.1, is_priced: true }, letters)
+  found = search_in_time("proteins", traits, items)
+  check(found.score == 2157 and found.trees.size == 1, "the proteins have the ticket's tree")
+}
+
+fn time_an_ordered_trait() {
+  case = Case { items: 20, sites: 50, mutation: 0.1, is_priced: false }
+  traits = bench.sites(case) + [Trait.ordered("length", List.filled_by(100, n => "{n}"))]
+  var items = bench.evolve(case)
+  for n, edit item in items { item.values.push("{n * 37 % 100}") }
+
+  found = search_in_time("an ordered trait", traits, items)
+  check(found.score == 540 and found.trees.size == 1, "the ordered trait gives the ticket's tree")
+}
+
+fn main() {
+  time_proteins()
+  time_an_ordered_trait()
+}
