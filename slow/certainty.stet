@@ -1,6 +1,7 @@
 // Times what it adds to a search to try for certainty. Build it to run it.
 
 import parsimony { Findings, Item, Options, Price, Trait }
+import random
 import ../bench/main as bench { Case }
 import ../test/large { check }
 import ./weights { timed }
@@ -32,7 +33,27 @@ fn time_an_ordered_trait() {
   check(found.score == 540 and found.trees.size == 1, "the ordered trait gives the ticket's tree")
 }
 
+// Pure noise keeps branch and bound going until it gives up, whatever the traits are like.
+fn time_noise(seed: Int) {
+  var rng = random.new(seed)
+  letters = "ACGTDEFHIKLMNPQRSVWY"[..[3, 4, 8, 20][rng.below(4)]]
+  site_count = [20, 200, 2000][rng.below(3)]
+  (priced, spread) = ([0.0, 0.1, 1.0][rng.below(3)], [1, 1_000_000][rng.below(2)])
+  values = letters.char_list().map(letter => "{letter}")
+  traits = List.filled_by(site_count, n => {
+    var prices = List<Price>()
+    if rng.chance(priced) { prices.push(Price { between: ("A", "G"), cost: 1 }) }
+    Trait { name: "{n}", values, cost: 2 + rng.below(spread), prices }
+  })
+
+  case = Case { items: rng.between(11, 20), sites: site_count, mutation: 1.0, is_priced: false }
+  label = "{case.items} items, {site_count} sites, {values.size} values, {priced} priced, {spread} costs"
+  _ = search_in_time(label, traits, bench.evolve(case, letters))
+}
+
 fn main() {
+  for seed in 0..10 { time_noise(seed) }
+
   time_proteins()
   time_an_ordered_trait()
 }
