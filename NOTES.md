@@ -1,7 +1,8 @@
 # Notes
 
 ## Open questions
-None.
+- **Should ten items or fewer still be searched to the end if that takes over ten seconds?** They are,
+  since giving up sooner isn't allowed for them. Ten proteins of pure noise take about 25 seconds.
 
 ## What must always hold
 1. Every item is a leaf of every tree, exactly once.
@@ -20,6 +21,7 @@ None.
    the score, however small the tie limit.
 10. Naming an original value changes no score, tree, grouping, place or suggestion.
 11. A trait that names no original has the same values and changes, whatever the other traits name.
+12. The same input and options always give the same answer, however fast the machine is.
 
 ## Other rules
 - The top ancestor has a trait's original value if any of the tree's cheapest histories gives it that

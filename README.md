@@ -206,12 +206,13 @@ items.
 ## How it searches
 It builds some trees by adding the items in a random order, and improves each by pruning and
 regrafting. With few items, branch and bound then finds the best for certain. A third argument, as
-in `Options { starts: 50 }`, changes the defaults. The same arguments always give the same answer.
+in `Options { starts: 50 }`, changes the defaults. The same arguments always give the same answer,
+since its limits count work and never read a clock.
 
 | Option | Default | What it sets |
 |-|-|-|
 | `exact_up_to` | 20 | The most items for which branch and bound is tried |
-| `try_limit` | 20,000,000 | How many placements it may try before it gives up. That's enough for any ten items |
+| `try_limit` | 20,000,000 | How many placements it may try before it gives up. That's enough for any ten items, however long they take. With more, a slow try counts as several, so it adds about ten seconds at most. Raise it to wait longer, in proportion |
 | `tie_limit` | 100 | How many tied trees to keep and to search around. Past this, a tie is kept only if it breaks a shared grouping or core grouping, or changes a place. Only its nearest moves are tried, and every move of a set-aside item |
 | `starts` | 10 | How many trees to build and improve |
 | `seed` | 0 | The random orders |

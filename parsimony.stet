@@ -46,7 +46,9 @@ pub data Options {
   // Up to this many items are searched by branch and bound, which is sure to find the lowest score.
   exact_up_to: Size = 20,
   // How many times branch and bound may try an item on a branch, before it gives way to pruning and
-  // regrafting. Noisy values need far more tries. The default is enough for any ten items.
+  // regrafting. Noisy values need far more tries. With over ten items, a try counts as several if
+  // the traits make it slow. So the default is enough for any ten items, and otherwise lasts about
+  // ten seconds at most.
   try_limit: Size = 20_000_000,
   // How many tied trees to keep and to search around. Past this, one is kept only if it breaks a
   // shared grouping or core grouping, or changes a place. Only its nearest moves are tried, and

@@ -64,6 +64,23 @@ test "a search that runs out of tries doesn't claim to be certain" (seed: Int) {
   expect cut.certainty == :best_found or (cut.score == full.score and cut.trees == full.trees)
 }
 
+// Each item is a step further along one long trait, so there's little for branch and bound to try.
+fn certainty_along(item_count: Size, value_count: Size, try_limit: Size) -> Certainty {
+  traits = [Trait.ordered("length", List.filled_by(value_count, n => "{n}"))]
+  items = List.filled_by(item_count, n => Item { name: "{n}", values: ["{n}"] })
+  search(traits, items, Options { try_limit, starts: 1 }).certainty
+}
+
+test "slow tries use the limit up sooner, and a higher limit waits for them" {
+  expect certainty_along(11, 11, try_limit: 1000) == :all_best_trees
+  expect certainty_along(11, 60, try_limit: 1000) == :best_found
+  expect certainty_along(11, 60, try_limit: each(10_000, 1 << 56)) == :all_best_trees
+}
+
+test "with ten items, a slow try only counts once" {
+  expect certainty_along(10, 60, try_limit: 1000) == :all_best_trees
+}
+
 test "bad input is refused" {
   expect search(sites(1), []) fails :no_items
   expect search(sites(1), sequences(["A", "U"])) fails :undeclared_value(_)

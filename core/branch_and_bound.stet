@@ -7,6 +7,7 @@ part proofs/branch_and_bound
 
 import ./clades { Clade }
 import ./draft as drafts { Draft, End }
+import ./effort { Allowance }
 import ./folding { folded, whole }
 import ./grafts { embeds, is_proper }
 import ./linking { Graft, Links, is_listed }
@@ -27,15 +28,15 @@ type Search {
   // For each number of items placed, the ways to add the next one.
   placements: List<List<Placement>>,
   candidate: List<Placement> = [],
-  // How many more times it may try an item on a branch. It's negative once the search has given up.
-  tries_left: Int,
+  // Once this is spent, the search has given up.
+  allowance: Allowance,
 }
   claim identical(@draft.layout, @packed.layout)
   claim @order.size == @placements.size == @draft.names.size
   claim @order.all_distinct(item => item) and every item in @order { item < @order.size }
 
 // Offers `ties` every tree that it wants, and returns true, unless that would take more than
-// `try_limit` tries. The better its score is at first, the fewer are needed.
+// `try_limit` allows. The better its score is at first, the fewer are needed.
 pub fn offer_best_trees(
   names: Frozen<List<Text>>,
   packed: Packed,
@@ -54,7 +55,7 @@ pub fn offer_best_trees(
     draft: Draft(names, packed),
     order: List.filled_by(names.size, item => Size(item)),
     placements: List.filled(names.size, List<Placement>()),
-    tries_left: try_limit,
+    allowance: Allowance(try_limit, names.size, packed.layout),
   }
 
   search.draft.start_with(0, 1)
@@ -68,7 +69,7 @@ pub fn offer_best_trees(
   }
 
   search.grow(2, score, edit ties)
-  search.tries_left >= 0
+  not search.allowance.is_spent()
 }
 
 fn Search.grow(edit self, placed: Size, score: Int, edit ties: Ties) {
@@ -78,7 +79,9 @@ fn Search.grow(edit self, placed: Size, score: Int, edit ties: Ties) {
 
   claim @is_back_at(old self, placed) and ties.improves_on(old ties)
   claim every target: Tree {
-    if @tries_left >= 0 and target.items() == ties.names and stage.grows_into(@packed, target) {
+    if not @allowance.is_spent()
+        and target.items() == ties.names
+        and stage.grows_into(@packed, target) {
       ties.settles(target, @packed.score(whole(target)))
     }
   }
@@ -89,6 +92,7 @@ fn Search.grow(edit self, placed: Size, score: Int, edit ties: Ties) {
   }
 
   @draft.refresh(0)
+  @allowance.spend_on_step(forks: placed - 2)
   budget = ties.wanted_score() - score
   @choose_next(placed, budget)
 
@@ -113,14 +117,16 @@ fn Search.grow(edit self, placed: Size, score: Int, edit ties: Ties) {
     invariant @is_back_at(old self, placed) and ties.improves_on(old ties)
     invariant @order[placed] == item and @placements[placed] == options
     invariant every target: Tree {
-      if @tries_left >= 0 and target.items() == ties.names and stage.grows_into(@packed, target) {
+      if not @allowance.is_spent()
+          and target.items() == ties.names
+          and stage.grows_into(@packed, target) {
         ties.settles(target, @packed.score(whole(target)))
           or is_ahead(stage, @packed, item, options, position, target)
       }
     }
 
     Placement { branch, cost } = @placements[placed][position]
-    if score + cost > ties.wanted_score() or @tries_left < 0 {
+    if score + cost > ties.wanted_score() or @allowance.is_spent() {
       // The options are sorted, so whatever is still ahead costs at least this much.
       prove every target: Tree {
         if is_ahead(stage, @packed, item, options, position, target) {
@@ -193,7 +199,7 @@ fn Search.follow(edit self, placed: Size, score: Int, branch: End, edit ties: Ti
   claim @is_back_at(old self, placed) and ties.improves_on(old ties)
   claim @order[placed] == item and @placements[placed] == (old @placements)[placed]
   claim every target: Tree {
-    if @tries_left >= 0
+    if not @allowance.is_spent()
         and target.items() == ties.names
         and stage.after(item, branch, 0).grows_into(@packed, target) {
       ties.settles(target, @packed.score(whole(target)))
@@ -228,8 +234,7 @@ fn Search.choose_next(edit self, placed: Size, budget: Int) {
       are_placements(@placements[placed], @draft, @order[placed], budget)
     }
 
-    list_placements(@draft, @order[position], budget, edit @candidate)
-    @tries_left -= @draft.branches.size
+    list_placements(@draft, @order[position], budget, edit @candidate, edit @allowance)
     cheapest = @candidate.min_by(placement => placement.cost)?.cost
     if cheapest is some(cost) and cost <= highest { continue }
 
@@ -239,12 +244,20 @@ fn Search.choose_next(edit self, placed: Size, budget: Int) {
   }
 }
 
-fn list_placements(draft: Draft, item: Size, budget: Int, edit placements: List<Placement>) {
+fn list_placements(
+  draft: Draft,
+  item: Size,
+  budget: Int,
+  edit placements: List<Placement>,
+  edit allowance: Allowance,
+) {
   claim are_placements(placements, draft, item, budget)
+  claim allowance.is_spent() or not (old allowance).is_spent()
 
   placements.clear()
   for branch in draft.branches {
-    cost = draft.graft_cost(item, branch, limit: budget)
+    (cost, blocks_read) = draft.try_graft(item, branch, limit: budget)
+    allowance.spend_on_try(blocks_read)
     if cost <= budget { placements.push(Placement { branch, cost }) }
   }
 }

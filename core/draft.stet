@@ -198,6 +198,11 @@ pub fn Draft.graft_cost(self, piece: End, branch: End, limit: Int = Int.max_valu
   @layout.graft_cost(@views[branch], @views[@across[branch]], @views[piece], limit)
 }
 
+// Returns `graft_cost`, and how many blocks it had to read.
+pub fn Draft.try_graft(self, piece: End, branch: End, limit: Int) -> (Int, Size) {
+  @layout.try_graft(@views[branch], @views[@across[branch]], @views[piece], limit)
+}
+
 // The draft has to have all of its items.
 pub fn Draft.tree(self) -> Tree {
   claim result.items() == @names

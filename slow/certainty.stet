@@ -47,7 +47,8 @@ fn time_noise(seed: Int) {
   })
 
   case = Case { items: rng.between(11, 20), sites: site_count, mutation: 1.0, is_priced: false }
-  label = "{case.items} items, {site_count} sites, {values.size} values, {priced} priced, {spread} costs"
+  label =
+    "{case.items} items, {site_count} sites, {values.size} values, {priced} priced, {spread} costs"
   _ = search_in_time(label, traits, bench.evolve(case, letters))
 }
 

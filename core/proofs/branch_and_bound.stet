@@ -198,7 +198,7 @@ proof fn adds_alike(stage: Stage, links: Links, item: Size, branch: Int) {
 spec fn Search.is_back_at(self, earlier: Search, placed: Int) -> Bool {
   identical(@packed, earlier.packed)
     and @draft.names == earlier.draft.names
-    and @tries_left <= earlier.tries_left
+    and (@allowance.is_spent() or not earlier.allowance.is_spent())
     and 0 <= placed <= min(@order.size, earlier.order.size)
     and @order[..placed] == earlier.order[..placed]
     and (every at in 0..placed { @placements.get(at) == earlier.placements.get(at) })

@@ -1,0 +1,62 @@
+// How long branch and bound may go on. Its work is counted and not timed, so that it gives up at
+// the same point on every machine.
+//
+// Effort is in nanoseconds, as measured on one machine. slow/certainty.stet tries the figures on
+// traits of every kind.
+
+import ./profiles { Layout }
+
+// The default limit then lasts about seven seconds.
+const effort_per_try = 375
+
+// Up to this many items, only the tries count, so that the default limit is always enough.
+const few_items = 10
+
+// How many rows of prices, and of all the views, a processor's caches can keep close at hand.
+const cached_prices = 28_000
+const cached_views = 112_000
+
+pub type Allowance {
+  try_limit: Size,
+  counts_effort: Bool,
+  // What a try takes, by how many blocks it reads.
+  try_efforts: List<Size>,
+  join_effort: Size,
+  tries: Size = 0,
+  effort: Size = 0,
+}
+
+pub fn Allowance.new(try_limit: Size, item_count: Size, layout: Layout) -> Allowance {
+  var try_effort: Size = 10, join_effort: Size = 0
+  var try_efforts: List<Size> = [try_effort]
+  for block in layout.bit_blocks {
+    try_effort += 8 + block.state_count / 2 + block.extras.size
+    join_effort += 1 + block.state_count
+    try_efforts.push(try_effort)
+  }
+
+  price_rows = layout.lane_blocks.sum(block => block.costs.size)
+  view_rows = 4 * item_count * layout.lane_blocks.sum(block => block.state_count)
+  per_price: Size = if price_rows <= cached_prices { 1 } else { 2 }
+  per_state: Size = if view_rows <= cached_views { 1 } else { 2 }
+  for block in layout.lane_blocks {
+    try_effort += 8 + per_state * block.state_count
+    join_effort += per_state * block.state_count + per_price * block.costs.size
+    try_efforts.push(try_effort)
+  }
+
+  Allowance { try_limit, counts_effort: item_count > few_items, try_efforts, join_effort }
+}
+
+pub fn Allowance.is_spent(self) -> Bool {
+  @tries > @try_limit or (@counts_effort and @effort / effort_per_try > @try_limit)
+}
+
+// For trying an item on a branch.
+pub fn Allowance.spend_on_try(edit self, blocks_read: Size) {
+  @tries += 1
+  @effort += @try_efforts[blocks_read]
+}
+
+// For bringing a partial tree up to date, which joins two views for each end of each fork.
+pub fn Allowance.spend_on_step(edit self, forks: Size) { @effort += 300 + 3 * forks * @join_effort }
