@@ -7,7 +7,7 @@ import ../core/model { Branches }
 const the_six = "A 00000, B 00000, C 11011, D 11010, E 00110, F 00110"
 
 // Each digit of a row is a trait with the values 0 and 1.
-fn search_rows(rows: Str, set_aside: [Text] = [], tie_limit: parsimony.Positive = 100) -> Findings {
+pub fn search_rows(rows: Str, set_aside: [Text] = [], tie_limit: parsimony.Positive = 100) -> Findings {
   items = rows.split(',').map(row => {
     words = row.words().list()
     Item.of_letters(words[0], words[1])
@@ -17,9 +17,9 @@ fn search_rows(rows: Str, set_aside: [Text] = [], tie_limit: parsimony.Positive 
   search(traits, items, Options { set_aside, tie_limit })
 }
 
-fn joined(groupings: [List<Text>]) -> List<Text> { groupings.map(names => names.join("+")) }
+pub fn joined(groupings: [List<Text>]) -> List<Text> { groupings.map(names => names.join("+")) }
 
-fn places(found: Findings) -> List<Text> { found.places.map(place => place.text()) }
+pub fn places(found: Findings) -> List<Text> { found.places.map(place => place.text()) }
 
 fn has_the_usual_core(found: Findings) -> Bool {
   found.core_trees == [found.core_consensus]
@@ -184,7 +184,7 @@ test "the core trees are the best trees without the set-aside items, once each" 
   expect found.core_groupings().sorted() == model.shared_core_groupings(trial.trees(), names, core)
 }
 
-fn in_model_form(place: Place) -> model.Place {
+pub fn in_model_form(place: Place) -> model.Place {
   outside = place.outside.sorted()
   match place.home {
     :beside(home) => model.Place { home, is_beside: true, outside }
