@@ -93,6 +93,11 @@ pub type Findings {
   claim @study.names.size <= 3 or every each in @trees { each.is_forked() }
   claim @certainty is :best_found or is_lowest(@study, @score)
   claim if @certainty is :all_best_trees { has_every_tie(@study, @score, @trees) }
+  claim if @certainty is :all_best_trees | :lowest_score {
+    every other: Tree {
+      if is_tie(@study, @score, other) { @is_true_of(other) }
+    }
+  }
   claim every group: [Int] {
     @consensus.has_group(group) == every each in @trees { each.has_group(group) }
   }
@@ -113,13 +118,21 @@ spec fn is_lowest(study: Study, score: Int) -> Bool {
   }
 }
 
-// Whether `trees` has each tree with this score whose ancestors have three branches.
+// Whether it's a tree of the study's items with this score, whose ancestors have three branches.
+spec fn is_tie(study: Study, score: Int, other: Tree) -> Bool {
+  other.items() == study.names and other.is_forked() and score_of(study, other) == score
+}
+
 spec fn has_every_tie(study: Study, score: Int, trees: [Tree]) -> Bool {
   every other: Tree {
-    if other.items() == study.names and other.is_forked() and score_of(study, other) == score {
-      trees.has(other)
-    }
+    if is_tie(study, score, other) { trees.has(other) }
   }
+}
+
+// Whether a tree has each of the groupings, and has each set-aside item where its place says.
+spec fn Findings.is_true_of(self, other: Tree) -> Bool {
+  (every group: [Int] { if @consensus.has_group(group) { other.has_group(group) } })
+    and every place in @places { place.is_true_of(other, @core_consensus.items()) }
 }
 
 // Finds the trees that explain the items' values most cheaply. Trees have no root, but they're

@@ -1,6 +1,9 @@
 // What a search says when it's sure of its score, but more trees tie than it keeps.
 
-import ./setting_aside { joined, places, search_rows }
+import parsimony { Findings, Item, Options, Trait, search }
+import random
+import ../core/model
+import ./setting_aside { in_model_form, joined, places, search_rows }
 
 test "two blanks don't give twelve items a core grouping" {
   rows = [
@@ -40,4 +43,58 @@ test "a place isn't reported if only a distant tie changes it" {
   found = search_rows(rows.join(", "), ["X", "Y", "Z"], tie_limit: each(100, 1))
   expect found.score == 19 and found.certainty == :lowest_score and found.core_groupings() == []
   expect places(found) == ["X is anywhere", "Y is anywhere", "Z is anywhere"]
+}
+
+// Noise, whose best trees lie far apart, and a few items that know little, to multiply the ties.
+type Trial { traits: List<Trait>, items: List<Item>, options: Options }
+
+fn Trial.new(seed: Int, item_count: Size) -> Trial {
+  var rng = random.new(seed)
+  traits = if rng.chance(0.2) {
+    model.random_traits(12, 3, edit rng)
+  } else {
+    List.filled_by(rng.between(5, 12), n => Trait { name: "{n}", values: ["0", "1"] })
+  }
+
+  var items = model.random_items(item_count, traits, edit rng)
+  var set_aside = List<Text>()
+  for _ in 0..rng.below(3) {
+    edit item = items[rng.below(item_count)]
+    known = rng.choice([0.0, 0.3]) else 0.0
+    item.values = item.values.map(value => if rng.chance(known) { value } else { none })
+    if rng.chance(0.8) { set_aside.push_unique(item.name) }
+  }
+
+  Trial {
+    traits,
+    items,
+    options: Options { tie_limit: rng.between(1, 3), starts: 1, seed, set_aside },
+  }
+}
+
+fn Trial.search(self) -> Findings { search(@traits, @items, @options) }
+
+test "a sure search says just what all of the model's best trees agree on" (seed: Int) {
+  trial = Trial(seed, 7)
+  found = trial.search()
+  names = model.letter_names(7)
+  costs = trial.traits.map(source => model.cheapest_costs(source))
+  best = model.all_trees(7)
+    .filter(tree => model.score(tree, trial.traits, costs, trial.items) <= found.score)
+  core = names.filter(name => not trial.options.set_aside.has(name))
+  expect found.certainty is :all_best_trees | :lowest_score
+  expect model.agreement(best, names, core) == model.Agreement {
+    groupings: found.groupings().sorted(),
+    core: found.core_groupings().sorted(),
+    places: found.places.map(place => in_model_form(place)),
+  }
+}
+
+test "the tie limit changes no grouping, core grouping or place of a sure search" (seed: Int) {
+  trial = Trial(seed, 9)
+  found = trial.search()
+  all = search(trial.traits, trial.items, Options { ..trial.options, tie_limit: 135_135 })
+  expect all.certainty == :all_best_trees and found.certainty is :all_best_trees | :lowest_score
+  expect found.groupings() == all.groupings() and found.core_groupings() == all.core_groupings()
+  expect found.places == all.places
 }
