@@ -22,6 +22,8 @@
 10. Naming an original value changes no score, tree, grouping, place or suggestion.
 11. A trait that names no original has the same values and changes, whatever the other traits name.
 12. The same input and options always give the same answer, however fast the machine is.
+13. If a search says that its score is the lowest, and doesn't say that it gave up on the ties, no
+    tree with that score contradicts a grouping, core grouping or place.
 
 ## Other rules
 - The top ancestor has a trait's original value if any of the tree's cheapest histories gives it that

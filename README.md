@@ -65,14 +65,20 @@ demo/main.stet is a longer example, with ties, prices and an ancestor's values.
 | `score` | What the changes on each best tree cost in all |
 | `trees` | The best trees, each with `newick()`, `drawing()`, `groupings()`, `parents` and `children()` |
 | `groupings()`, `consensus` | The groupings that all of those share, as lists of names or as one tree |
-| `certainty` | `all_best_trees`; or `lowest_score`, if more trees tie than the limit; or `best_found`, if a cheaper tree may exist |
+| `certainty` | How sure it is of all that. See below |
 | `core_trees`, `core_groupings()`, `core_consensus`, `places`, `core_drawing()`, `suggest_set_aside(n)` | See "Setting fragments aside" |
 | `history(n)` | Tree n's `changes`, the originals that it `passed_over`, its `drawing()` with those marked, and `values_at(node)`, which gives a node's likely values and any that are just as cheap |
 
 A node is a number. The items come first, in your order, and `tree.common_ancestor(names)` finds an
 ancestor. With three or more items, each ancestor in a best tree has three branches, so where nothing
-decides between ways to branch, there are several trees. Unless `certainty` is `all_best_trees`, a
-tie that wasn't found may break one of the groupings.
+decides between ways to branch, there are several trees.
+
+| `certainty` | The score | The groupings, core groupings and places |
+|-|-|-|
+| `all_best_trees` | Is the lowest | Are true of every tree with that score, and `trees` has them all |
+| `lowest_score` | Is the lowest | Are true of every tree with that score, though more than `tie_limit` tie |
+| `unchecked_ties` | Is the lowest | May be false of a tie, since there were too many to check |
+| `best_found` | May be beaten | May be false of a tie that wasn't found |
 
 Drawings print names and values as they are. So one with a line break spoils the picture, and an item
 named "#5" looks like an ancestor.
@@ -193,8 +199,8 @@ with each place in brackets on the line of its home, or on the top line if it ha
 
 On any of `trees`, moving a set-aside item to a branch that its place rules out raises the score,
 however small `tie_limit` is. So `trees` can go far past that limit, to about 2,000 for 20 blank
-fragments among 200 items. Unless `certainty` is `all_best_trees`, a tie that wasn't found may still
-break a core grouping or change a place.
+fragments among 200 items. If `certainty` is `unchecked_ties` or `best_found`, a tie that wasn't
+found may still break a core grouping or change a place.
 
 **Suggestions.** `suggest_set_aside(n)` is only a rule of thumb. It ranks all of the items, whatever
 was set aside, by how many branches of the first best tree each could rejoin without raising its
@@ -218,6 +224,14 @@ since its limits count work and never read a clock.
 | `seed` | 0 | The random orders |
 | `set_aside` | None | The names of the items to leave out of the core |
 
+**Checking the ties.** If the score is sure and more than `tie_limit` trees tie, branch and bound goes
+through them all, and keeps each that breaks a grouping or a core grouping, or changes a place. With
+ten items or fewer, the default `try_limit` is always enough for that. With more, it gets half the
+time that `try_limit` allows, and then gives up with `unchecked_ties`. By default that's three or four
+seconds, which for 20 items is up to 1,300,000 ties, or 340,000 if any item is set aside. Ties
+multiply fast, by about 30 for each blank item. If there's no grouping, no core grouping and no
+place but "anywhere", there's nothing to check, however many there are.
+
 These times are from bench/main.stet, on one core, with the defaults. It needs under 100 MB.
 
 | Gene sequences | One cost for all changes | With prices |
@@ -237,8 +251,8 @@ needs, since its memory grows with the square of their number, and its time with
 
 ## What's proved
 These hold whenever a call returns, for every input, whatever is set aside and whatever originals
-are named. What they say of groupings and places is about the trees that are returned. Unless
-`certainty` is `all_best_trees`, there may be other best trees that disagree.
+are named. What they say of groupings and places is about the trees that are returned, except under
+"Certainty".
 
 The main claims are on `Findings`, in parsimony.stet, and in proved.stet.
 
@@ -284,9 +298,11 @@ The main claims are on `Findings`, in parsimony.stet, and in proved.stet.
   order and its values are only tested.
 
 **Certainty**
-- With `all_best_trees` or `lowest_score`, no tree of your items is cheaper than `score`.
+- With any certainty but `best_found`, no tree of your items is cheaper than `score`.
 - With `all_best_trees`, `trees` has every tree with that score whose ancestors each have three
   branches.
+- With `all_best_trees` or `lowest_score`, every such tree has each of the groupings, and has each
+  set-aside item where its place says. That it has each core grouping is only tested.
 - The search's fast way of scoring gives a tree its true score, even with the largest costs.
 
 ## What's checked on every call
@@ -303,8 +319,10 @@ inputs. test/large.stet also runs searches of up to 1,000 items, test/fragments.
 20 of 200, and test/originals.stet names originals for 200.
 - That a search ends, and that none of those checks ever fails.
 - That a trait without prices takes time and memory in step with its values.
-- That branch and bound gives up only at its limits, and that `lowest_score` means that more than
-  `tie_limit` trees tie. A search that always said `best_found` would meet the proofs.
+- That branch and bound gives up only at its limits, on the score or on the ties, and that
+  `lowest_score` means that more than `tie_limit` trees tie. A search that always said `best_found`
+  would meet the proofs.
+- That with `all_best_trees` or `lowest_score`, every best tree has each core grouping.
 - Regrafting, so how good a `best_found` tree is. No move improves any of `trees`, if there are at
   most `tie_limit`. If there are more, that's only sure of the nearest moves, which swap two pieces
   across one branch. It recovers a known tree of 150 items.

@@ -48,7 +48,8 @@ pub data Options {
   // How many times branch and bound may try an item on a branch, before it gives way to pruning and
   // regrafting. Noisy values need far more tries. With over ten items, a try counts as several if
   // the traits make it slow. So the default is enough for any ten items, and otherwise lasts about
-  // ten seconds at most.
+  // ten seconds at most. If more than `tie_limit` trees tie, it gets half as long again to check
+  // them.
   try_limit: Size = 20_000_000,
   // How many tied trees to keep and to search around. Past this, one is kept only if it breaks a
   // shared grouping or core grouping, or changes a place. Only its nearest moves are tried, and
@@ -65,8 +66,12 @@ pub data Options {
 pub type Certainty =
   // No tree is cheaper, and no other tree ties.
   | all_best_trees
-  // No tree is cheaper, but more than `tie_limit` tie. One that wasn't found may break a grouping.
+  // No tree is cheaper. More than `tie_limit` tie, but each grouping, core grouping and place is
+  // true of them all.
   | lowest_score
+  // No tree is cheaper, but too many tie to check within `try_limit`. One that wasn't checked may
+  // break a grouping or a core grouping, or change a place.
+  | unchecked_ties
   // The search went past `exact_up_to` or `try_limit`, so a cheaper tree may exist.
   | best_found
 
@@ -131,8 +136,9 @@ spec fn has_every_tie(study: Study, score: Int, trees: [Tree]) -> Bool {
 
 // Whether a tree has each of the groupings, and has each set-aside item where its place says.
 spec fn Findings.is_true_of(self, other: Tree) -> Bool {
-  (every group: [Int] { if @consensus.has_group(group) { other.has_group(group) } })
-    and every place in @places { place.is_true_of(other, @core_consensus.items()) }
+  (every group: [Int] {
+    if @consensus.has_group(group) { other.has_group(group) }
+  }) and every place in @places { place.is_true_of(other, @core_consensus.items()) }
 }
 
 // Finds the trees that explain the items' values most cheaply. Trees have no root, but they're
@@ -154,8 +160,8 @@ pub fn search(traits: [Trait], items: [Item], options: Options = Options {}) -> 
 
   study = Study(traits, items)
   set_aside = aside.find_items(study.names, options.set_aside)
-  (best, is_exact) = if items.size <= 3 {
-    (only_tree(study, set_aside), true)
+  (best, certainty) = if items.size <= 3 {
+    (only_tree(study, set_aside), Certainty.all_best_trees)
   } else {
     best_trees(study, options, set_aside)
   }
@@ -166,7 +172,7 @@ pub fn search(traits: [Trait], items: [Item], options: Options = Options {}) -> 
     score: best.score,
     trees: best.in_order(),
     consensus: best.consensus(),
-    certainty: certainty_of(is_exact, best.is_overflowing),
+    certainty,
     core_trees: core.trees,
     core_consensus: core.consensus,
     places: core.places,
@@ -178,7 +184,7 @@ fn only_tree(study: Study, set_aside: Group) -> Ties {
   proved require study.names.size <= 3
 
   claim result.names == study.names and has_true_score(result, study)
-  claim settles_every_tree(result, study) and result.bonds.aside == set_aside
+  claim is_as_sure_as(result, study, :all_best_trees) and result.bonds.aside == set_aside
 
   star = tree.star(study.names)
   prove every other: Tree {
@@ -188,11 +194,10 @@ fn only_tree(study: Study, set_aside: Group) -> Ties {
   Ties(1, star, history.reconstruct(study, star).score, set_aside)
 }
 
-// Also returns whether their score is known to be the lowest.
-fn best_trees(study: Study, options: Options, set_aside: Group) -> (Ties, Bool) {
+fn best_trees(study: Study, options: Options, set_aside: Group) -> (Ties, Certainty) {
   claim result.0.names == study.names and has_true_score(result.0, study)
   claim result.0.bonds.aside == set_aside
-  claim if result.1 { settles_every_tree(result.0, study) }
+  claim is_as_sure_as(result.0, study, result.1)
 
   Options { exact_up_to, try_limit, tie_limit, starts, seed, .. } = options
   names = study.names
@@ -201,26 +206,80 @@ fn best_trees(study: Study, options: Options, set_aside: Group) -> (Ties, Bool) 
   var best =
     regrafting.climb_from_random_starts(names, packed, starts, tie_limit, edit rng, set_aside)
   is_exact = names.size <= exact_up_to
-    and branch_and_bound.offer_best_trees(names, packed, try_limit, edit best)
+    and branch_and_bound.offer_best_trees(names, packed, :lowest_score, try_limit, edit best)
+  is_complete = is_exact and not best.is_overflowing
 
   // Unless every tie is known by now, those nearby may break some groupings.
-  if not is_exact or best.is_overflowing {
-    regrafting.explore_ties(names, packed, tie_limit, edit best)
+  if not is_complete { regrafting.explore_ties(names, packed, tie_limit, edit best) }
+
+  certainty: Certainty = if not is_exact {
+    :best_found
+  } else if is_complete {
+    :all_best_trees
+  } else if check_ties(names, packed, options, edit best) {
+    :lowest_score
+  } else {
+    :unchecked_ties
   }
 
   check_score(best, study, packed)
   prove every other: Tree {
-    if is_exact and other.items() == names { best.settles(other, score_of(study, other)) }
+    if other.items() == names { is_sure_of(best, other, score_of(study, other), certainty) }
   } by {
     folding.has_the_same_score(study, other)
   }
 
-  (best, is_exact)
+  (best, certainty)
 }
 
-spec fn settles_every_tree(best: Ties, study: Study) -> Bool {
+// Offers each tie that could break a grouping or change a place, however far it is from those that
+// are kept. Returns false if there are too many.
+fn check_ties(
+  names: Frozen<List<Text>>,
+  packed: Packed,
+  options: Options,
+  edit best: Ties,
+) -> Bool {
+  proved require best.names == names and packed.is_ready() and packed.items.size == names.size
+
+  claim best.improves_on(old best)
+  claim every other: Tree {
+    if result
+        and other.items() == names
+        and other.is_forked()
+        and packed.score(folding.whole(other)) == best.score {
+      best.agrees_with(other)
+    }
+  }
+
+  if best.agree_on_nothing(names) { return true }
+
+  kept_before = best.trees.size
+  if branch_and_bound.offer_best_trees(names, packed, :every_tie, options.try_limit, edit best) {
+    return true
+  }
+
+  if best.trees.size == kept_before { return false }
+
+  // The ties that it did keep haven't been searched around yet.
+  regrafting.explore_ties(names, packed, options.tie_limit, edit best)
+  best.agree_on_nothing(names)
+}
+
+spec fn is_as_sure_as(best: Ties, study: Study, certainty: Certainty) -> Bool {
   every other: Tree {
-    if other.items() == study.names { best.settles(other, score_of(study, other)) }
+    if other.items() == study.names { is_sure_of(best, other, score_of(study, other), certainty) }
+  }
+}
+
+// What a certainty says about any other tree, given its score.
+spec fn is_sure_of(best: Ties, other: Tree, score: Int, certainty: Certainty) -> Bool {
+  is_tied = score == best.score and other.is_forked()
+  match certainty {
+    :all_best_trees => score >= best.score and (best.trees.has(other) or not is_tied)
+    :lowest_score => score >= best.score and (best.agrees_with(other) or not is_tied)
+    :unchecked_ties => score >= best.score
+    :best_found => true
   }
 }
 
@@ -242,12 +301,6 @@ fn check_score(best: Ties, study: Study, packed: Packed) {
       panic("each best tree should have the score that the search gave it")
     }
   }
-}
-
-table certainty_of(is_exact: Bool, is_overflowing: Bool) -> Certainty {
-  true  | false => :all_best_trees
-  true  | true  => :lowest_score
-  false | _     => :best_found
 }
 
 // The groupings that all of the trees share, smallest first. Each is the side of a branch that

@@ -48,8 +48,9 @@ test "items that nothing tells apart tie in every tree, and share no grouping" {
 test "countless ties end quickly, and leave only the grouping that has support" {
   count = each(12, 26)
   rows = List.filled(count - 2, "A") + ["C", "C"]
-  found = search(sites(1), sequences(rows), Options { tie_limit: 2 })
-  expect found.certainty == if count == 12 { Certainty.lowest_score } else { Certainty.best_found }
+  found = search(sites(1), sequences(rows), Options { tie_limit: 2, try_limit: 20_000 })
+  expect found.certainty
+    == if count == 12 { Certainty.unchecked_ties } else { Certainty.best_found }
   expect found.score == 1 and found.groupings() == [model.letter_names(count)[count - 2..]]
 }
 
@@ -119,6 +120,7 @@ fn expect_agreement(traits: [Trait], items: [Item], options: Options) {
   match found.certainty {
     :all_best_trees => expect found.score == lowest and trees.size == tied.size
     :lowest_score => expect found.score == lowest and tied.size > options.tie_limit
+    :unchecked_ties => expect false
     :best_found => expect items.size > options.exact_up_to
   }
 }

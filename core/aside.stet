@@ -55,8 +55,13 @@ pub fn find_core(names: [Text], best: Ties) -> Core {
     result.consensus.has_group(items) == every each in result.trees { each.has_group(items) }
   }
 
+  // That covers each of the best trees, and any other that agrees with them.
   claim every place in result.places {
-    every each in best.trees { place.is_true_of(each, core_names) }
+    every other: Tree {
+      if other.items() == names and best.bonds.hold_in(other) {
+        place.is_true_of(other, core_names)
+      }
+    }
   }
 
   aside = best.bonds.aside
@@ -67,9 +72,13 @@ pub fn find_core(names: [Text], best: Ties) -> Core {
   cores = core_trees(best.trees.keys(), aside)
   found = places.find_all(names, best.bonds)
   prove every at, place in found {
-    every each in best.trees { place.is_true_of(each, cores.names) }
+    every other: Tree {
+      if other.items() == names and best.bonds.hold_in(other) {
+        place.is_true_of(other, cores.names)
+      }
+    }
   } by {
-    places.is_true(place, aside.items()[at], best.bonds, each, cores.names)
+    places.is_true(place, aside.items()[at], best.bonds, other, cores.names)
   }
 
   Core { trees: cores.in_order(), consensus: cores.consensus(), places: found }

@@ -65,6 +65,7 @@ pub fn Bonds.new(tree: Tree, take aside: Group) -> Bonds {
 // tree breaks a core grouping or changes a place.
 pub fn Bonds.narrow_to(edit self, tree: Tree) -> Bool {
   claim @aside == old @aside and @hold_in(tree)
+  claim result or (old self).hold_in(tree)
   claim every other: Tree {
     if (old self).hold_in(other) { @hold_in(other) }
   }
@@ -84,6 +85,34 @@ pub fn Bonds.narrow_to(edit self, tree: Tree) -> Bool {
   if agreed == @companies { return false }
   @companies = agreed
   true
+}
+
+// Whether they hold in any tree at all. A star has only the items' own branches, as every tree
+// does.
+pub fn Bonds.are_trivial(self, take names: Frozen<List<Text>>) -> Bool {
+  claim every other: Tree {
+    if result and other.items() == old names { @hold_in(other) }
+  }
+
+  star = tree.star(names)
+  prove every other: Tree {
+    if other.items() == star.items() and @hold_in(star) { @hold_in(other) }
+  } by {
+    has_the_bonds_of_a_star(self, star, other)
+  }
+
+  var narrowed = copy self
+  not narrowed.narrow_to(star)
+}
+
+proof fn has_the_bonds_of_a_star(bonds: Bonds, star: Tree, other: Tree) {
+  require other.items() == star.items(), star.parents.size == star.items().size, bonds.hold_in(star)
+
+  claim bonds.hold_in(other)
+
+  prove every side in 0..2 * star.parents.size {
+    every item: Size { other.is_on_side(side, item) == star.is_on_side(side, item) }
+  }
 }
 
 // Whether the item always joins on this part's branch, or on its side of that.

@@ -15,13 +15,14 @@ import ./matching
 import ./packing { Packed }
 import ./profiles
 import ./sameness
-import ./ties { Ties }
+import ./ties { Goal, Ties }
 import ./tree { Tree }
 
 type Placement { branch: End, cost: Int }
 
 type Search {
   packed: ProofOnly<Packed>,
+  goal: Goal,
   draft: Draft,
   // The items that are in the draft come first.
   order: List<Size>,
@@ -35,11 +36,12 @@ type Search {
   claim @order.size == @placements.size == @draft.names.size
   claim @order.all_distinct(item => item) and every item in @order { item < @order.size }
 
-// Offers `ties` every tree that it wants, and returns true, unless that would take more than
+// Offers `ties` every tree that the goal wants, and returns true, unless that would take more than
 // `try_limit` allows. The better its score is at first, the fewer are needed.
 pub fn offer_best_trees(
   names: Frozen<List<Text>>,
   packed: Packed,
+  goal: Goal,
   try_limit: Size,
   edit ties: Ties,
 ) -> Bool {
@@ -47,15 +49,18 @@ pub fn offer_best_trees(
 
   claim ties.improves_on(old ties)
   claim every target: Tree {
-    if result and target.items() == names { ties.settles(target, packed.score(whole(target))) }
+    if result and target.items() == names {
+      ties.settles(target, packed.score(whole(target)), goal)
+    }
   }
 
   var search = Search {
     packed: proof_only(packed),
+    goal,
     draft: Draft(names, packed),
     order: List.filled_by(names.size, item => Size(item)),
     placements: List.filled(names.size, List<Placement>()),
-    allowance: Allowance(try_limit, names.size, packed.layout),
+    allowance: Allowance(goal, try_limit, names.size, packed.layout),
   }
 
   search.draft.start_with(0, 1)
@@ -82,18 +87,22 @@ fn Search.grow(edit self, placed: Size, score: Int, edit ties: Ties) {
     if not @allowance.is_spent()
         and target.items() == ties.names
         and stage.grows_into(@packed, target) {
-      ties.settles(target, @packed.score(whole(target)))
+      ties.settles(target, @packed.score(whole(target)), @goal)
     }
   }
 
   if placed == @order.size {
-    @offer(score, edit ties)
+    is_kept = @offer(score, edit ties)
+    if not is_kept {
+      @allowance.spend_on_tie(has_bonds: not ties.bonds.aside.is_empty())
+    }
+
     return
   }
 
   @draft.refresh(0)
   @allowance.spend_on_step(forks: placed - 2)
-  budget = ties.wanted_score() - score
+  budget = ties.wanted_score(@goal) - score
   @choose_next(placed, budget)
 
   // Cheap places come first, since a better tree that's found early rules out more of the rest.
@@ -106,7 +115,7 @@ fn Search.grow(edit self, placed: Size, score: Int, edit ties: Ties) {
   prove are_placements(options, @draft, item, budget)
   prove every target: Tree {
     if stage.grows_into(@packed, target) {
-      @packed.score(whole(target)) > ties.wanted_score()
+      @packed.score(whole(target)) > ties.wanted_score(@goal)
         or is_ahead(stage, @packed, item, options, 0, target)
     }
   } by {
@@ -120,13 +129,13 @@ fn Search.grow(edit self, placed: Size, score: Int, edit ties: Ties) {
       if not @allowance.is_spent()
           and target.items() == ties.names
           and stage.grows_into(@packed, target) {
-        ties.settles(target, @packed.score(whole(target)))
+        ties.settles(target, @packed.score(whole(target)), @goal)
           or is_ahead(stage, @packed, item, options, position, target)
       }
     }
 
     Placement { branch, cost } = @placements[placed][position]
-    if score + cost > ties.wanted_score() or @allowance.is_spent() {
+    if score + cost > ties.wanted_score(@goal) or @allowance.is_spent() {
       // The options are sorted, so whatever is still ahead costs at least this much.
       prove every target: Tree {
         if is_ahead(stage, @packed, item, options, position, target) {
@@ -158,8 +167,8 @@ fn Search.grow(edit self, placed: Size, score: Int, edit ties: Ties) {
   }
 }
 
-// Offers the draft, which has all of the items.
-fn Search.offer(self, score: Int, edit ties: Ties) {
+// Offers the draft, which has all of the items. Returns whether it was kept.
+fn Search.offer(self, score: Int, edit ties: Ties) -> Bool {
   spec stage = @stage(@order.size, score)
 
   proved require ties.names == @draft.names
@@ -167,7 +176,7 @@ fn Search.offer(self, score: Int, edit ties: Ties) {
   claim ties.improves_on(old ties)
   claim every target: Tree {
     if target.items() == ties.names and stage.grows_into(@packed, target) {
-      ties.settles(target, @packed.score(whole(target)))
+      ties.settles(target, @packed.score(whole(target)), @goal)
     }
   }
 
@@ -202,7 +211,7 @@ fn Search.follow(edit self, placed: Size, score: Int, branch: End, edit ties: Ti
     if not @allowance.is_spent()
         and target.items() == ties.names
         and stage.after(item, branch, 0).grows_into(@packed, target) {
-      ties.settles(target, @packed.score(whole(target)))
+      ties.settles(target, @packed.score(whole(target)), @goal)
     }
   }
 

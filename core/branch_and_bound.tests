@@ -19,9 +19,14 @@ test "it finds just the best of all trees, however poor the first one is" (seed:
   (first_tree, first_score) = scored[rng.below(scored.size)]
   limit = rng.between(1, 20)
   var ties = Ties(limit, first_tree, first_score)
-  expect offer_best_trees(study.names, packing.pack(study), 1000, edit ties)
+  goal: Goal = each(:lowest_score, :every_tie)
+  expect offer_best_trees(study.names, packing.pack(study), goal, 1000, edit ties)
 
   expect ties.score == lowest and best.has_all(ties.trees)
   expect ties.is_overflowing == (best.size > limit)
   expect ties.is_overflowing or ties.trees == best
+  if goal is :every_tie {
+    all = best.map(tree => model.branches_of(tree.parents))
+    expect ties.consensus().groupings().sorted() == model.shared_groupings(all, study.names)
+  }
 }

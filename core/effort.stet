@@ -5,6 +5,7 @@
 // traits of every kind.
 
 import ./profiles { Layout }
+import ./ties { Goal }
 
 // The default limit then lasts about seven seconds.
 const effort_per_try = 375
@@ -18,7 +19,8 @@ const cached_views = 112_000
 
 pub type Allowance {
   try_limit: Size,
-  counts_effort: Bool,
+  goal: Goal,
+  item_count: Size,
   // What a try takes, by how many blocks it reads.
   try_efforts: List<Size>,
   join_effort: Size,
@@ -26,7 +28,7 @@ pub type Allowance {
   effort: Size = 0,
 }
 
-pub fn Allowance.new(try_limit: Size, item_count: Size, layout: Layout) -> Allowance {
+pub fn Allowance.new(goal: Goal, try_limit: Size, item_count: Size, layout: Layout) -> Allowance {
   var try_effort: Size = 10, join_effort: Size = 0
   var try_efforts: List<Size> = [try_effort]
   for block in layout.bit_blocks {
@@ -45,11 +47,16 @@ pub fn Allowance.new(try_limit: Size, item_count: Size, layout: Layout) -> Allow
     try_efforts.push(try_effort)
   }
 
-  Allowance { try_limit, counts_effort: item_count > few_items, try_efforts, join_effort }
+  Allowance { try_limit, goal, item_count, try_efforts, join_effort }
 }
 
 pub fn Allowance.is_spent(self) -> Bool {
-  @tries > @try_limit or (@counts_effort and @effort / effort_per_try > @try_limit)
+  if @item_count <= few_items { return @tries > @try_limit }
+  match @goal {
+    :lowest_score => @tries > @try_limit or @effort / effort_per_try > @try_limit
+    // Checking the ties gets half as long, however quick its tries are.
+    :every_tie => @effort / effort_per_try > @try_limit / 2
+  }
 }
 
 // For trying an item on a branch.
@@ -60,3 +67,9 @@ pub fn Allowance.spend_on_try(edit self, blocks_read: Size) {
 
 // For bringing a partial tree up to date, which joins two views for each end of each fork.
 pub fn Allowance.spend_on_step(edit self, forks: Size) { @effort += 300 + 3 * forks * @join_effort }
+
+// For building a tree, only to find that it's a tie that changes nothing. Most of the work is in
+// its bonds, if any item is set aside.
+pub fn Allowance.spend_on_tie(edit self, has_bonds: Bool) {
+  @effort += @item_count * if has_bonds { 550 } else { 140 }
+}

@@ -25,11 +25,22 @@ pub type Ties {
   }
   claim every tree in @trees { @bonds.hold_in(tree) }
 
+// What a search still wants once the ties have overflowed.
+pub type Goal =
+  | lowest_score
+  // It also wants each tie that breaks a shared grouping or a core grouping, or changes a place.
+  | every_tie
+
+// Whether a tree has all that the kept ones agree on.
+pub spec fn Ties.agrees_with(self, tree: Tree) -> Bool {
+  (every each in @shared { tree.has_group(each.items()) }) and @bonds.hold_in(tree)
+}
+
 // Whether there's no need to offer a tree that has this score: it's beaten, or it's a tie that's
 // kept already or isn't wanted.
-pub spec fn Ties.settles(self, tree: Tree, score: Int) -> Bool {
-  @score < score
-    or (@score == score and (@trees.has(tree) or @is_overflowing or not tree.is_forked()))
+pub spec fn Ties.settles(self, tree: Tree, score: Int, goal: Goal) -> Bool {
+  is_unwanted = @is_overflowing and (goal is :lowest_score or @agrees_with(tree))
+  @score < score or (@score == score and (@trees.has(tree) or is_unwanted or not tree.is_forked()))
 }
 
 // Whether it still settles every tree that it did.
@@ -39,7 +50,10 @@ pub spec fn Ties.improves_on(self, earlier: Ties) -> Bool {
     and (@score < earlier.score
       or (@score == earlier.score
         and (@is_overflowing or not earlier.is_overflowing)
-        and every tree in earlier.trees { @trees.has(tree) }))
+        and (every tree in earlier.trees { @trees.has(tree) })
+        and every tree: Tree {
+          if earlier.agrees_with(tree) { @agrees_with(tree) }
+        }))
 }
 
 pub fn Ties.new(limit: Size, take tree: Tree, score: Int, take aside: Group = Group()) -> Ties {
@@ -67,11 +81,8 @@ pub fn Ties.offer(edit self, take tree: Tree, score: Int) -> ignorable Bool {
 
   claim @score == min(old @score, score) and @improves_on(old self)
 
-  // Kept or not, a tie leaves no shared group that it lacks. It's dropped only on overflow.
-  claim if score == @score {
-    every each in @shared { (old tree).has_group(each.items()) }
-  }
-
+  // Kept or not, a tie leaves no shared group or bond that it lacks. It's dropped only on overflow.
+  claim if score == @score { @agrees_with(old tree) }
   claim if score == @score { @trees.has(old tree) or @is_overflowing }
 
   // No tree is lost unless it's beaten, and no other tree gets in.
@@ -107,9 +118,21 @@ pub fn Ties.offer(edit self, take tree: Tree, score: Int) -> ignorable Bool {
 }
 
 // The highest score that's still worth looking for. Ties may be countless, so once they overflow,
-// only a better tree is.
-pub fn Ties.wanted_score(self) -> Int {
-  if @is_overflowing { @score - 1 } else { @score }
+// only a better tree is, unless they all have to be checked.
+pub fn Ties.wanted_score(self, goal: Goal) -> Int {
+  if @is_overflowing and goal is :lowest_score { @score - 1 } else { @score }
+}
+
+// Whether the trees share no grouping or core grouping, and each place is just "anywhere", so that
+// no tie could change anything.
+pub fn Ties.agree_on_nothing(self, take names: Frozen<List<Text>>) -> Bool {
+  proved require names == @names
+
+  claim every other: Tree {
+    if result and other.items() == @names { @agrees_with(other) }
+  }
+
+  @shared.is_empty() and @bonds.are_trivial(names)
 }
 
 // The trees, in an order that doesn't depend on when each was met.

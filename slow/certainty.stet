@@ -52,7 +52,27 @@ fn time_noise(seed: Int) {
   _ = search_in_time(label, traits, bench.evolve(case, letters))
 }
 
+// Twelve set-aside blanks, or twelve more copies of one item, multiply the ties past counting.
+fn time_ties(is_priced: Bool, is_aside: Bool) {
+  case = Case { items: 20, sites: 100, mutation: 0.1, is_priced }
+  var items = bench.evolve(case)
+  for edit item in items[8..] {
+    item.values = if is_aside { item.values.map(_ => none) } else { bench.evolve(case)[1].values }
+  }
+
+  options = Options { set_aside: if is_aside { items[8..].map(item => item.name) } else { [] } }
+  (found, elapsed) = timed("countless ties", bench.sites(case), items, options)
+  check(
+    found.certainty == :unchecked_ties and elapsed <= 6s,
+    "it gives up on ties in a few seconds",
+  )
+}
+
 fn main() {
+  for is_priced in [false, true] {
+    for is_aside in [false, true] { time_ties(is_priced, is_aside) }
+  }
+
   for seed in 0..10 { time_noise(seed) }
 
   time_proteins()

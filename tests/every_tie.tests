@@ -1,6 +1,6 @@
 // What a search says when it's sure of its score, but more trees tie than it keeps.
 
-import parsimony { Findings, Item, Options, Trait, search }
+import parsimony { Certainty, Findings, Item, Options, Trait, search }
 import random
 import ../core/model
 import ./setting_aside { in_model_form, joined, places, search_rows }
@@ -97,4 +97,50 @@ test "the tie limit changes no grouping, core grouping or place of a sure search
   expect all.certainty == :all_best_trees and found.certainty is :all_best_trees | :lowest_score
   expect found.groupings() == all.groupings() and found.core_groupings() == all.core_groupings()
   expect found.places == all.places
+}
+
+test "a search that's short of tries is either right, or says how far it got" (
+  seed: Int,
+  tries: u8,
+) {
+  trial = Trial(seed, 9)
+  full = trial.search()
+  found = search(trial.traits, trial.items, Options { ..trial.options, try_limit: 8 * Int(tries) })
+  expect found.certainty == :best_found or found.score == full.score
+  if found.certainty is :all_best_trees | :lowest_score {
+    expect found.groupings() == full.groupings() and found.core_groupings() == full.core_groupings()
+    expect found.places == full.places
+  }
+}
+
+// Four items that have one grouping, and then some blanks, which are set aside.
+fn with_blanks(item_count: Size, try_limit: Size) -> Findings {
+  names = model.letter_names(item_count)
+  items = List.filled_by(
+    item_count,
+    n => Item.of_letters(names[n], "0011".pad_end(item_count, '?')[n..n + 1]),
+  )
+  search([Trait { name: "reading", values: ["0", "1"] }], items, Options {
+    try_limit,
+    set_aside: names[4..],
+  })
+}
+
+test "a search that gives up on the ties says so, and a higher limit checks them" {
+  (try_limit, certainty): (Size, Certainty) = each((1000, :unchecked_ties), (10_000, :lowest_score))
+  found = with_blanks(8, try_limit)
+  expect found.certainty == certainty
+    and found.score == 1
+    and found.core_groupings() == [["c", "d"]]
+}
+
+test "checking countless ties stops at the limit" {
+  expect with_blanks(20, 20_000).certainty == :unchecked_ties
+}
+
+test "countless ties need no checking if nothing is reported" {
+  rows = model.letter_names(20).map(name => "{name} ?").join(", ")
+  found = search_rows(rows, each([], ["a"], ["c", "t"]), tie_limit: 1)
+  expect found.certainty == :lowest_score and found.core_groupings() == []
+  expect found.places.all(place => place.home == :anywhere and place.outside == [])
 }

@@ -7,7 +7,11 @@ import ../core/model { Branches }
 const the_six = "A 00000, B 00000, C 11011, D 11010, E 00110, F 00110"
 
 // Each digit of a row is a trait with the values 0 and 1.
-pub fn search_rows(rows: Str, set_aside: [Text] = [], tie_limit: parsimony.Positive = 100) -> Findings {
+pub fn search_rows(
+  rows: Str,
+  set_aside: [Text] = [],
+  tie_limit: parsimony.Positive = 100,
+) -> Findings {
   items = rows.split(',').map(row => {
     words = row.words().list()
     Item.of_letters(words[0], words[1])

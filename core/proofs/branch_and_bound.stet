@@ -197,6 +197,7 @@ proof fn adds_alike(stage: Stage, links: Links, item: Size, branch: Int) {
 // Whether the search is as it was, as far as the first `placed` items go.
 spec fn Search.is_back_at(self, earlier: Search, placed: Int) -> Bool {
   identical(@packed, earlier.packed)
+    and @goal == earlier.goal
     and @draft.names == earlier.draft.names
     and (@allowance.is_spent() or not earlier.allowance.is_spent())
     and 0 <= placed <= min(@order.size, earlier.order.size)
