@@ -53,9 +53,9 @@ fn time(case: Case) {
   _ = Stdout.flush()
 }
 
-// Sets aside 20 of 200 items, in which each value is known with this chance.
-fn time_fragments(known: F64, is_priced: Bool) {
-  case = Case { items: 200, sites: 1000, mutation: 0.02, is_priced }
+// Makes every tenth item a fragment, in which each value is known with this chance. Also returns
+// their names.
+pub fn with_fragments(case: Case, known: F64) -> (List<Item>, List<Text>) {
   var items = evolve(case), rng = random.new(2), set_aside = List<Text>()
   for position in 0..items.size by 10 {
     edit item = items[position]
@@ -63,6 +63,13 @@ fn time_fragments(known: F64, is_priced: Bool) {
     set_aside.push(item.name)
   }
 
+  (items, set_aside)
+}
+
+// Sets aside 20 of 200 items.
+fn time_fragments(known: F64, is_priced: Bool) {
+  case = Case { items: 200, sites: 1000, mutation: 0.02, is_priced }
+  (items, set_aside) = with_fragments(case, known)
   start = Clock.monotonic()
   found = parsimony.search(sites(case), items, Options { set_aside })
   elapsed = Clock.monotonic() - start
