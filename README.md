@@ -198,8 +198,8 @@ joins inside, though it may join on their own branches. `core_drawing()` draws t
 with each place in brackets on the line of its home, or on the top line if it has none.
 
 On any of `trees`, moving a set-aside item to a branch that its place rules out raises the score,
-however small `tie_limit` is. So `trees` can go far past that limit, to about 2,000 for 20 blank
-fragments among 200 items. If `certainty` is `unchecked_ties` or `best_found`, a tie that wasn't
+however small `tie_limit` is. So `trees` can go past that limit, to about 400 for 100 blank
+fragments among 1,000 items, which take about twice as long as with nothing set aside. If `certainty` is `unchecked_ties` or `best_found`, a tie that wasn't
 found may still break a core grouping or change a place.
 
 **Suggestions.** `suggest_set_aside(n)` is only a rule of thumb. It ranks all of the items, whatever

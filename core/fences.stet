@@ -8,7 +8,8 @@ import ./draft { Draft, End }
 import ./group { Group }
 import ./tree { Tree }
 
-pub type Fences { ends: List<Outlook> = [] }
+// They still hold for a set-aside piece after others have moved, since that moves no core fork.
+pub type Fences { ends: List<Outlook> = [], across: List<End> = [] }
 
 // With nothing set aside, every fork is a core fork, and the ordinary groupings say all there is.
 pub const no_fences = Fences {}
@@ -40,7 +41,7 @@ pub fn Fences.new(draft: Draft, tree: Tree, bonds: Bonds) -> Fences {
     ends[end].held = held_together(ends[end], ends[left], ends[right], bonds)
   }
 
-  Fences { ends }
+  Fences { ends, across: draft.across }
 }
 
 // What a fork holds together on the side `behind`, given what lies in its other two directions.
@@ -54,19 +55,22 @@ fn held_together(behind: Outlook, left: Outlook, right: Outlook, bonds: Bonds) -
   if not ahead.core.is_empty() and company.has_any(joining.items) { behind.core } else { Group() }
 }
 
-// Whether the piece that a stem leads to has only set-aside items.
-pub fn Fences.is_set_aside(self, stem: End) -> Bool {
-  not @ends.is_empty() and @ends[stem].core.is_empty()
+// The items of a piece, which is given by its own end.
+pub fn Fences.items_of(self, piece: End) -> read Group { @ends[@across[piece]].items }
+
+// Whether a piece has only set-aside items.
+pub fn Fences.is_set_aside(self, piece: End) -> Bool {
+  not @ends.is_empty() and @ends[@across[piece]].core.is_empty()
 }
 
 pub fn Fences.is_at_core_fork(self, end: End) -> Bool {
   @ends.is_empty() or @ends[end].is_at_core_fork
 }
 
-// Whether the piece that a stem leads to crosses a fence, if it goes into a fork by this end.
-pub fn Fences.is_crossed(self, stem: End, arrival: End) -> Bool {
+// Whether a piece crosses a fence, if it goes into a fork by this end.
+pub fn Fences.is_crossed(self, piece: End, arrival: End) -> Bool {
   if @ends.is_empty() { return false }
-  piece = @ends[stem].items
+  items = @items_of(piece)
   held = @ends[arrival].held
-  piece.has_any(held) and not piece.has_all(held)
+  items.has_any(held) and not items.has_all(held)
 }

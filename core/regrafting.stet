@@ -12,11 +12,11 @@ import ./tree { Tree }
 // Regrafting the piece that `stem` leads to onto `branch` would take `saving` off the score. Of the
 // branch's two ends, it's the one nearer to the stem. A move that crosses a fence breaks a core
 // grouping or changes a place.
-type Move { stem: End, branch: End, saving: Int, crosses_a_fence: Bool }
+type Move { stem: End, branch: End, saving: Int, fences_crossed: Size }
 
 // A branch that's yet to be tried, the other one that leaves its fork, and how far off that fork
 // is.
-type Visit { branch: End, sibling: End, depth: Size, is_past_a_fence: Bool }
+type Visit { branch: End, sibling: End, depth: Size, fences_crossed: Size }
 
 // How far a piece may move. The nearest moves just swap it with a piece across one branch. That's a
 // branch of the core tree, so they go on past any set-aside items that join it.
@@ -134,28 +134,29 @@ fn Climber.moves(
   var moves = List<Move>()
   (left, right) = @draft.others(stem)
   (a, b) = (@draft.across[left], @draft.across[right])
-  piece = @draft.views[@draft.across[stem]]
+  piece_end = @draft.across[stem]
+  piece = @draft.views[piece_end]
   cost_now = @draft.layout.graft_cost(@draft.views[a], @draft.views[b], piece, Int.max_value())
   limit = cost_now - least_saving
   if limit < 0 { return moves }
 
   for (ahead, other) in [(a, b), (b, a)] {
     @behind[0].copy_from(@draft.views[other])
-    plan_visits(@draft, ahead, 0, fences.is_crossed(stem, ahead), edit @visits)
+    plan_visits(@draft, ahead, 0, Int(fences.is_crossed(piece_end, ahead)), edit @visits)
 
     // allow(may-not-terminate): the walk only goes outward, so each branch is visited once
-    while @visits.pop() is some(Visit { branch, sibling, depth, is_past_a_fence }) {
+    while @visits.pop() is some(Visit { branch, sibling, depth, fences_crossed }) {
       beside = @draft.views[@draft.across[sibling]]
       @draft.layout.join(@behind[depth], beside, edit @behind[depth + 1])
       far_end = @draft.across[branch]
       cost = @draft.layout.graft_cost(@behind[depth + 1], @draft.views[far_end], piece, limit)
       if cost <= limit {
-        moves.push(Move { stem, branch, saving: cost_now - cost, crosses_a_fence: is_past_a_fence })
+        moves.push(Move { stem, branch, saving: cost_now - cost, fences_crossed })
       }
 
       if reach is :nearest and fences.is_at_core_fork(branch) { continue }
-      has_crossed = is_past_a_fence or fences.is_crossed(stem, far_end)
-      plan_visits(@draft, far_end, depth + 1, has_crossed, edit @visits)
+      crossed = fences_crossed + Int(fences.is_crossed(piece_end, far_end))
+      plan_visits(@draft, far_end, depth + 1, crossed, edit @visits)
     }
   }
 
@@ -166,13 +167,13 @@ fn plan_visits(
   draft: Draft,
   arrival: End,
   depth: Size,
-  is_past_a_fence: Bool,
+  fences_crossed: Size,
   edit visits: List<Visit>,
 ) {
   if draft.is_item(arrival) { return }
   (left, right) = draft.others(arrival)
-  visits.push(Visit { branch: left, sibling: right, depth, is_past_a_fence })
-  visits.push(Visit { branch: right, sibling: left, depth, is_past_a_fence })
+  visits.push(Visit { branch: left, sibling: right, depth, fences_crossed })
+  visits.push(Visit { branch: right, sibling: left, depth, fences_crossed })
 }
 
 // Tries moves of the best trees, to find more that tie, and better ones beyond those. The newest
@@ -213,8 +214,14 @@ fn Climber.explore(edit self, tree: Tree, reach: Reach, edit ties: Ties) -> List
   var kept = List<Tree>(), regions = tree.regions(ties.shared)
   var fences = Fences(@draft, tree, ties.bonds)
   for stem in @draft.item_count()..@draft.across.size {
-    is_set_aside = fences.is_set_aside(stem)
+    is_set_aside = fences.is_set_aside(@draft.across[stem])
     var moves = @moves(stem, if is_set_aside { :anywhere } else { reach }, least_saving: 0, fences)
+    if is_set_aside and moves.any(move => move.fences_crossed > 0) {
+      kept.append(@scatter(tree, edit ties))
+      regions = tree.regions(ties.shared)
+      fences = Fences(@draft, tree, ties.bonds)
+      moves = @moves(stem, :anywhere, least_saving: 0, fences)
+    }
 
     // A far move shows all that those on the way to it would, so fewer trees have to be kept.
     if is_set_aside { moves.reverse() }
@@ -229,7 +236,7 @@ fn Climber.explore(edit self, tree: Tree, reach: Reach, edit ties: Ties) -> List
       // A move breaks just the groupings that it crosses. Ties can be very many, so this is much
       // quicker than building each one for `offer` to refuse.
       breaks_nothing_shared = regions[@draft.node(stem)] == regions[@draft.node(move.branch)]
-      if ties.is_overflowing and breaks_nothing_shared and not move.crosses_a_fence { continue }
+      if ties.is_overflowing and breaks_nothing_shared and move.fences_crossed == 0 { continue }
 
       neighbor = @tree_after(move)
       if ties.offer(neighbor, @score) {
@@ -241,6 +248,40 @@ fn Climber.explore(edit self, tree: Tree, reach: Reach, edit ties: Ties) -> List
   }
 
   kept
+}
+
+// Offers ties in which many set-aside pieces have left their places at once, until none can. With a
+// tree for each move, there would be as many as the pieces times the core's branches. Returns those
+// that `ties` took. The draft has to have been loaded from the tree, and is left that way.
+fn Climber.scatter(edit self, tree: Tree, edit ties: Ties) -> List<Tree> {
+  proved require ties.names == @draft.names
+
+  claim ties.improves_on(old ties) and @draft.names == old @draft.names
+
+  var kept = List<Tree>()
+
+  // allow(may-not-terminate): `ties` takes only so many trees of each score
+  loop {
+    @leave_places(Fences(@draft, tree, ties.bonds))
+    scattered = @draft.tree()
+    @draft.load(tree)
+    if not ties.offer(scattered, @score) { return kept }
+    kept.push(scattered)
+  }
+}
+
+// Moves each set-aside piece in turn across as many fences as it can, without changing the score.
+fn Climber.leave_places(edit self, fences: Fences) {
+  var moved = Group()
+  for piece in 0..@draft.across.size {
+    if not fences.is_set_aside(piece) or moved.has_any(fences.items_of(piece)) { continue }
+    ties = @moves(@draft.across[piece], :anywhere, least_saving: 0, fences)
+      .filter(move => move.saving == 0)
+    if ties.max_by(move => move.fences_crossed) is some(move) and move.fences_crossed > 0 {
+      @make(move)
+      moved.add_all(fences.items_of(piece))
+    }
+  }
 }
 
 // For each item, how many branches it could rejoin without raising the tree's score, if it were cut

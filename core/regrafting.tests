@@ -134,7 +134,7 @@ test "a move is said to cross a fence just if it breaks a core grouping or chang
   for move in climber.moves(stem, :anywhere, 0, fences) {
     after =
       model.agreement(kept + [model.branches_of(climber.tree_after(move).parents)], names, core)
-    expect move.crosses_a_fence == (after.core != before.core or after.places != before.places)
+    expect (move.fences_crossed > 0) == (after.core != before.core or after.places != before.places)
   }
 }
 
