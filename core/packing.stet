@@ -53,7 +53,6 @@ pub fn pack(study: Study) -> Packed {
   var packed = Packed { layout: Layout {}, items, blank: Profile(), fixed_cost: 0 }
   var evens = List<EvenTrait>(), uneven = List<Column>()
   for done, column in study.columns {
-    invariant every even in evens { even.cost > 0 }
     invariant every clade: Clade {
       if clade.has_all(study.names.size) {
         packed.fixed_cost + evens_score(evens, clade) + columns_score(uneven, clade)

@@ -285,8 +285,8 @@ inline fn extra_cost(found: Bits, extras: [Extra]) -> Int {
   claim result == extras_of(found, extras, bit_count)
 
   var total = 0
-  proof has_no_extras(found, bit_count)
   for done, extra in extras {
+    // The code adds up one extra at a time, where the claim adds up one trait at a time.
     invariant total == extras_of(found, extras[..done], bit_count)
 
     var count = 0

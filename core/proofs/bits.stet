@@ -124,7 +124,6 @@ proof fn counts_a_word(a: [Bits], b: [Bits], piece: [Bits], k: Int, bits: Int) {
     counts_a_word(a, b, piece, k, bits - 1)
     position = k * 64 + bits - 1
     finds_a_misfit(a, b, piece, position)
-    prove has_bit(misfit_word(a, b, piece, k), bits - 1) == is_misfit(a, b, piece, position)
   }
 }
 
@@ -162,14 +161,6 @@ proof fn overlaps_a_word(a: Bits, b: Bits, k: Int, bits: Int) {
     position = k * 64 + bits - 1
     prove has_bit(a[k] & b[k], bits - 1) == (is_set(a, position) and is_set(b, position))
   }
-}
-
-proof fn has_no_extras(found: Bits, end: Int) {
-  decreases end
-
-  claim extras_of(found, [], end) == 0
-
-  if end > 0 { has_no_extras(found, end - 1) }
 }
 
 proof fn adds_an_extra(found: Bits, extras: [Extra], end: Int) {
