@@ -224,27 +224,27 @@ since its limits count work and never read a clock.
 | `seed` | 0 | The random orders |
 | `set_aside` | None | The names of the items to leave out of the core |
 
-**Checking the ties.** If the score is sure and more than `tie_limit` trees tie, branch and bound goes
-through them all, and keeps each that breaks a grouping or a core grouping, or changes a place. With
-ten items or fewer, the default `try_limit` is always enough for that. With more, it gets half the
-time that `try_limit` allows, and then gives up with `unchecked_ties`. By default that's three or four
-seconds, which for 20 items is up to 1,300,000 ties, or 340,000 if any item is set aside. Ties
-multiply fast, by about 30 for each blank item. If there's no grouping, no core grouping and no
-place but "anywhere", there's nothing to check, however many there are.
+**Checking the ties.** If the score is sure and more than `tie_limit` trees tie, branch and bound
+goes through them all, and keeps each that breaks a grouping or a core grouping, or changes a place.
+With ten items or fewer, the default `try_limit` is always enough for that. With more, it gets half
+the time that `try_limit` allows, and then gives up with `unchecked_ties`. By default that's three
+or four seconds, which for 20 items is up to 1,300,000 ties, or 340,000 if any item is set aside.
+Ties multiply fast, by about 30 for each blank item. If there's no grouping, no core grouping and no
+place but "anywhere", there's nothing to check, however many trees tie.
 
 These times are from bench/main.stet, on one core, with the defaults. It needs under 100 MB.
 
 | Gene sequences | One cost for all changes | With prices |
 |-|-:|-:|
-| 20 items, 1,000 sites | 0.05 s | 3.5 s |
-| The same, but pure noise | 1 s | 33 s |
-| 100 items, 1,000 sites | 0.04 s | 0.7 s |
-| 500 items, 1,000 sites | 0.6 s | 19 s |
-| 1,000 items, 100 sites, with countless ties | 12 s | 65 s |
-| 200 items, 1,000 sites, setting aside 20 that have 3% of their values | 0.9 s | 19 s |
-| The same, but those 20 are blank | 3 s | 50 s |
+| 20 items, 1,000 sites | 0.1 s | 5 s |
+| The same, but pure noise | 1.3 s | 8 s |
+| 100 items, 1,000 sites | 0.05 s | 1.4 s |
+| 500 items, 1,000 sites | 0.8 s | 29 s |
+| 1,000 items, 100 sites, with countless ties | 18 s | 125 s |
+| 200 items, 1,000 sites, setting aside 20 that have 3% of their values | 1 s | 32 s |
+| The same, but those 20 are blank | 0.9 s | 31 s |
 
-Giving each trait its own `cost` takes about as long as one cost for all.
+Giving each trait its own `cost` takes little longer than one cost for all.
 
 A trait without prices may list thousands of values. One with prices should list only those that it
 needs, since its memory grows with the square of their number, and its time with up to the cube.
@@ -316,9 +316,12 @@ proofs above rely on that, and the checks themselves are proved right.
 ## What's only tested
 Most of these are compared with a slow model that tries every tree, move or assignment, on small
 inputs. test/large.stet also runs searches of up to 1,000 items, test/fragments.stet sets aside
-20 of 200, and test/originals.stet names originals for 200.
+20 of 200, test/originals.stet names originals for 200, and test/ties.stet checks 675,675 ties of
+ten items.
 - That a search ends, and that none of those checks ever fails.
 - That a trait without prices takes time and memory in step with its values.
+- How long weights, small fragments and trying for certainty take. The programs in slow/ time them,
+  and `stet test` doesn't run those. Build each with `stet build`, and run it on a quiet machine.
 - That branch and bound gives up only at its limits, on the score or on the ties, and that
   `lowest_score` means that more than `tie_limit` trees tie. A search that always said `best_found`
   would meet the proofs.
