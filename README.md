@@ -199,8 +199,9 @@ with each place in brackets on the line of its home, or on the top line if it ha
 
 On any of `trees`, moving a set-aside item to a branch that its place rules out raises the score,
 however small `tie_limit` is. So `trees` can go past that limit, to about 400 for 100 blank
-fragments among 1,000 items, which take about twice as long as with nothing set aside. If `certainty` is `unchecked_ties` or `best_found`, a tie that wasn't
-found may still break a core grouping or change a place.
+fragments among 1,000 items, which take about twice as long as with nothing set aside. If `certainty`
+is `unchecked_ties` or `best_found`, a tie that wasn't found may still break a core grouping or
+change a place.
 
 **Suggestions.** `suggest_set_aside(n)` is only a rule of thumb. It ranks all of the items, whatever
 was set aside, by how many branches of the first best tree each could rejoin without raising its
