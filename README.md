@@ -227,9 +227,9 @@ since its limits count work and never read a clock.
 
 **Checking the ties.** If the score is sure and more than `tie_limit` trees tie, branch and bound
 goes through them all, and keeps each that breaks a grouping or a core grouping, or changes a place.
-With ten items or fewer, the default `try_limit` is always enough for that. With more, it gets half
-the time that `try_limit` allows, and then gives up with `unchecked_ties`. By default that's three
-or four seconds, which for 20 items is up to 1,300,000 ties, or 340,000 if any item is set aside.
+With ten items or fewer, the default `try_limit` is always enough for that. With more, it gets about
+half the time that `try_limit` allows, and then gives up with `unchecked_ties`. By default that's
+about four seconds, which for 20 items is up to 1,300,000 ties, or 340,000 if any item is set aside.
 Ties multiply fast, by about 30 for each blank item. If there's no grouping, no core grouping and no
 place but "anywhere", there's nothing to check, however many trees tie.
 

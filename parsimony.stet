@@ -48,8 +48,8 @@ pub data Options {
   // How many times branch and bound may try an item on a branch, before it gives way to pruning and
   // regrafting. Noisy values need far more tries. With over ten items, a try counts as several if
   // the traits make it slow. So the default is enough for any ten items, and otherwise lasts about
-  // ten seconds at most. If more than `tie_limit` trees tie, it gets half as long again to check
-  // them.
+  // ten seconds at most. If more than `tie_limit` trees tie, it gets about half as long again to
+  // check them.
   try_limit: Size = 20_000_000,
   // How many tied trees to keep and to search around. Past this, one is kept only if it breaks a
   // shared grouping or core grouping, or changes a place. Only its nearest moves are tried, and
