@@ -103,8 +103,8 @@ test "a search of eight items agrees with trying all 10,395 trees" {
 
 fn expect_agreement(traits: [Trait], items: [Item], options: Options) {
   names = model.letter_names(items.size)
-  costs = traits.map(source => model.cheapest_costs(source))
-  scored = model.all_trees(items.size).map(each => (each, model.score(each, traits, costs, items)))
+  scorer = model.Scorer(traits, items)
+  scored = model.all_trees(items.size).map(each => (each, scorer.score(each)))
   lowest = model.least(scored.map(pair => pair.1))
 
   found = search(traits, items, options)

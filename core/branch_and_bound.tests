@@ -9,9 +9,9 @@ test "it finds just the best of all trees, however poor the first one is" (seed:
   traits = model.random_traits(rng.below(10), 4, edit rng)
   items = model.random_items(rng.between(3, 6), traits, edit rng)
   study = Study(traits, items)
-  costs = traits.map(source => model.cheapest_costs(source))
+  scorer = model.Scorer(traits, items)
   scored = model.all_trees(items.size).map(branches => {
-    (Tree.of_branches(study.names, branches), model.score(branches, traits, costs, items))
+    (Tree.of_branches(study.names, branches), scorer.score(branches))
   })
 
   lowest = model.least(scored.map(pair => pair.1))

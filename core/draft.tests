@@ -23,8 +23,7 @@ test "grafts' costs add up to the model's score, wherever the items go" (seed: I
     draft.add_item(order[placed], placed, branch)
   }
 
-  costs = traits.map(source => model.cheapest_costs(source))
-  expect score == model.score(model.branches_of(draft.tree().parents), traits, costs, items)
+  expect score == model.Scorer(traits, items).score(model.branches_of(draft.tree().parents))
 }
 
 test "a loaded tree comes back, even after each piece is pruned and put back" (seed: Int) {

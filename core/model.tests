@@ -169,12 +169,19 @@ pub fn all_assignments(node_count: Size, source: Trait, known: [Text?]) -> List<
   assignments
 }
 
-// The least that the changes on a tree can cost. `costs` has each trait's cheapest_costs.
-pub fn score(branches: Branches, traits: [Trait], costs: [List<List<Int>>], items: [Item]) -> Int {
+// Scores trees of some items. It works out each trait's cheapest_costs just once.
+pub type Scorer { traits: List<Trait>, items: List<Item>, costs: List<List<List<Int>>> }
+
+pub fn Scorer.new(traits: [Trait], items: [Item]) -> Scorer {
+  Scorer { traits, items, costs: traits.map(source => cheapest_costs(source)) }
+}
+
+// The least that the changes on a tree can cost.
+pub fn Scorer.score(self, branches: Branches) -> Int {
   var total = 0
-  for position, source in traits {
-    known = items.map(item => item.values[position])
-    total += least(subtree_costs(branches, 0, 0, source, costs[position], known))
+  for position, source in @traits {
+    known = @items.map(item => item.values[position])
+    total += least(subtree_costs(branches, 0, 0, source, @costs[position], known))
   }
 
   total
@@ -341,11 +348,11 @@ pub fn core_beyond(
 // Which items to set aside, by the rule of thumb. The first of the trees ranks them.
 pub fn suggestions(trees: [Branches], traits: [Trait], items: [Item], most: Size) -> List<Text> {
   names = items.map(item => item.name)
-  costs = traits.map(source => cheapest_costs(source))
-  first_score = score(trees[0], traits, costs, items)
+  scorer = Scorer(traits, items)
+  first_score = scorer.score(trees[0])
   counted = List.filled_by(items.size, item => {
     moved = rejoinings(trees[0], item)
-    (moved.count(tree => score(tree, traits, costs, items) <= first_score), item)
+    (moved.count(tree => scorer.score(tree) <= first_score), item)
   })
 
   ranked = counted.sorted().reversed().map(((_, item)) => names[item])

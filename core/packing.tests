@@ -18,8 +18,7 @@ fn expect_ladder_score(traits: [Trait], items: [Item]) {
     branches.push((fork, if item == count - 1 { item } else { fork + 1 }))
   }
 
-  costs = traits.map(source => model.cheapest_costs(source))
-  expect score == model.score(branches, traits, costs, items)
+  expect score == model.Scorer(traits, items).score(branches)
 }
 
 test "profiles give the model's score" (seed: Int) {

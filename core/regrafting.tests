@@ -6,12 +6,9 @@ import ./traits { Item, Trait }
 
 // The model's score for each tree that's one move from this one.
 fn neighbors(tree: Tree, traits: [Trait], items: [Item]) -> List<(Tree, Int)> {
-  costs = traits.map(source => model.cheapest_costs(source))
+  scorer = model.Scorer(traits, items)
   model.regrafts(model.branches_of(tree.parents), items.size).map(branches => {
-    (
-      Tree.of_branches(model.letter_names(items.size), branches),
-      model.score(branches, traits, costs, items),
-    )
+    (Tree.of_branches(model.letter_names(items.size), branches), scorer.score(branches))
   })
 }
 
@@ -53,19 +50,23 @@ test "exploring keeps every tie that's one move away, or else all that they say"
   expect ties.consensus().groupings().sorted() == shared
 }
 
+fn explore_from(start: model.Branches, traits: [Trait], items: [Item], tie_limit: Size) -> Ties {
+  study = Study(traits, items)
+  score = model.Scorer(traits, items).score(start)
+  var ties = Ties(tie_limit, Tree.of_branches(study.names, start), score)
+  explore_ties(study.names, packing.pack(study), tie_limit, edit ties)
+  ties
+}
+
 test "exploring from a poor tree moves on to better ones" (seed: Int) {
   var rng = random.new(seed)
   traits = model.random_traits(8, 4, edit rng)
   items = model.random_items(7, traits, edit rng)
-  study = Study(traits, items)
-  costs = traits.map(source => model.cheapest_costs(source))
-  start = model.random_tree(7, edit rng)
-  var ties = Ties(3, Tree.of_branches(study.names, start), model.score(start, traits, costs, items))
-  explore_ties(study.names, packing.pack(study), 3, edit ties)
+  ties = explore_from(model.random_tree(7, edit rng), traits, items, tie_limit: 3)
 
   expect neighbors(ties.trees.keys()[0], traits, items).all(((_, score)) => score >= ties.score)
   for tree in ties.trees {
-    expect model.score(model.branches_of(tree.parents), traits, costs, items) == ties.score
+    expect model.Scorer(traits, items).score(model.branches_of(tree.parents)) == ties.score
   }
 }
 
@@ -73,11 +74,7 @@ test "a better tree is explored too, even if the limit was used up on the way th
   var rng = random.new(seed)
   traits = model.random_traits(4, 3, edit rng)
   items = model.random_items(7, traits, edit rng)
-  study = Study(traits, items)
-  costs = traits.map(source => model.cheapest_costs(source))
-  start = model.random_tree(7, edit rng)
-  var ties = Ties(1, Tree.of_branches(study.names, start), model.score(start, traits, costs, items))
-  explore_ties(study.names, packing.pack(study), 1, edit ties)
+  ties = explore_from(model.random_tree(7, edit rng), traits, items, tie_limit: 1)
 
   shared = Set.of(ties.consensus().groupings())
   for (neighbor, score) in neighbors(ties.trees.keys()[0], traits, items) {

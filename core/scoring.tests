@@ -9,7 +9,6 @@ test "any tree gets the model's score" (seed: Int) {
   items = model.random_items(rng.between(3, 20), traits, edit rng)
   study = Study(traits, items)
   branches = model.random_tree(items.size, edit rng)
-  costs = traits.map(source => model.cheapest_costs(source))
   expect score_tree(packing.pack(study), Tree.of_branches(study.names, branches))
-    == model.score(branches, traits, costs, items)
+    == model.Scorer(traits, items).score(branches)
 }

@@ -78,9 +78,8 @@ test "a sure search says just what all of the model's best trees agree on" (seed
   trial = Trial(seed, 7)
   found = trial.search()
   names = model.letter_names(7)
-  costs = trial.traits.map(source => model.cheapest_costs(source))
-  best = model.all_trees(7)
-    .filter(tree => model.score(tree, trial.traits, costs, trial.items) <= found.score)
+  scorer = model.Scorer(trial.traits, trial.items)
+  best = model.all_trees(7).filter(tree => scorer.score(tree) <= found.score)
   core = names.filter(name => not trial.options.set_aside.has(name))
   expect found.certainty is :all_best_trees | :lowest_score
   expect model.agreement(best, names, core) == model.Agreement {

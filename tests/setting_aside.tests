@@ -172,11 +172,9 @@ fn Trial.trees(self) -> List<Branches> { @found.trees.map(tree => model.branches
 
 test "set-aside items are leaves of each best tree, and count in its score" (seed: Int) {
   trial = Trial(seed, 8)
-  costs = trial.traits.map(source => model.cheapest_costs(source))
+  scorer = model.Scorer(trial.traits, trial.items)
   expect trial.found.trees.all(tree => tree.items() == trial.names())
-  for tree in trial.trees() {
-    expect model.score(tree, trial.traits, costs, trial.items) == trial.found.score
-  }
+  for tree in trial.trees() { expect scorer.score(tree) == trial.found.score }
 }
 
 test "the core trees are the best trees without the set-aside items, once each" (seed: Int) {
@@ -210,7 +208,7 @@ test "each place is the one that the returned trees give" (seed: Int) {
 test "moving an item to a branch that its place rules out raises the score" (seed: Int) {
   trial = Trial(seed, 9)
   (found, names) = (trial.found, trial.names())
-  costs = trial.traits.map(source => model.cheapest_costs(source))
+  scorer = model.Scorer(trial.traits, trial.items)
   for place in found.places {
     item = names.find(place.item_name) else panic("it's one of the items")
     allowed = in_model_form(place)
@@ -221,7 +219,7 @@ test "moving an item to a branch that its place rules out raises the score" (see
           continue
         }
 
-        expect model.score(moved, trial.traits, costs, trial.items) > found.score
+        expect scorer.score(moved) > found.score
       }
     }
   }
