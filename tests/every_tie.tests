@@ -3,7 +3,7 @@
 import parsimony { Certainty, Findings, Item, Options, Trait, search }
 import random
 import ../core/model
-import ./setting_aside { in_model_form, joined, places, search_rows }
+import ./helpers { Trial, digit_traits, joined, model_place, places, search_digits }
 
 test "two blanks don't give twelve items a core grouping" {
   rows = [
@@ -12,14 +12,14 @@ test "two blanks don't give twelve items a core grouping" {
     "X ??????????, Y ??????????",
   ]
 
-  found = search_rows(rows.join(", "), ["X", "Y"], tie_limit: each(100, 1))
+  found = search_digits(rows.join(", "), ["X", "Y"], tie_limit: each(100, 1))
   expect found.score == 28 and found.certainty == :lowest_score
   expect found.core_groupings() == [] and places(found) == ["X is anywhere", "Y is anywhere"]
 }
 
 test "two blanks add nothing to the core groupings of seven items" {
   core = "A 1001000, B 1010101, C 0011011, D 1111110, E 0110000, F 1110101, G 1101000"
-  found = search_rows("{core}, X ???????, Y ???????", ["X", "Y"], tie_limit: each(100, 1))
+  found = search_digits("{core}, X ???????, Y ???????", ["X", "Y"], tie_limit: each(100, 1))
   expect found.score == 12 and found.certainty == :lowest_score
   expect joined(found.core_groupings()) == ["B+F", "B+C+D+E+F"]
 }
@@ -30,7 +30,7 @@ test "a grouping isn't reported if only a distant tie breaks it" {
     "F 01110000111, G 11000000110, H 111?0000111, I 11110110101, J 01010010111",
   ]
 
-  found = search_rows(rows.join(", "), tie_limit: each(100, 1))
+  found = search_digits(rows.join(", "), tie_limit: each(100, 1))
   expect found.score == 15 and found.certainty == :lowest_score and found.groupings() == []
 }
 
@@ -40,20 +40,18 @@ test "a place isn't reported if only a distant tie changes it" {
     "F 100100101000, X ??????????0?, Y ??00????0???, Z ??0?1???1?1?",
   ]
 
-  found = search_rows(rows.join(", "), ["X", "Y", "Z"], tie_limit: each(100, 1))
+  found = search_digits(rows.join(", "), ["X", "Y", "Z"], tie_limit: each(100, 1))
   expect found.score == 19 and found.certainty == :lowest_score and found.core_groupings() == []
   expect places(found) == ["X is anywhere", "Y is anywhere", "Z is anywhere"]
 }
 
 // Noise, whose best trees lie far apart, and a few items that know little, to multiply the ties.
-type Trial { traits: List<Trait>, items: List<Item>, options: Options }
-
-fn Trial.new(seed: Int, item_count: Size) -> Trial {
+fn noisy_trial(seed: Int, item_count: Size) -> Trial {
   var rng = random.new(seed)
   traits = if rng.chance(0.2) {
     model.random_traits(12, 3, edit rng)
   } else {
-    List.filled_by(rng.between(5, 12), n => Trait { name: "{n}", values: ["0", "1"] })
+    digit_traits(rng.between(5, 12))
   }
 
   var items = model.random_items(item_count, traits, edit rng)
@@ -72,25 +70,21 @@ fn Trial.new(seed: Int, item_count: Size) -> Trial {
   }
 }
 
-fn Trial.search(self) -> Findings { search(@traits, @items, @options) }
-
 test "a sure search says just what all of the model's best trees agree on" (seed: Int) {
-  trial = Trial(seed, 7)
+  trial = noisy_trial(seed, 7)
   found = trial.search()
-  names = model.letter_names(7)
-  scorer = model.Scorer(trial.traits, trial.items)
+  scorer = trial.scorer()
   best = model.all_trees(7).filter(tree => scorer.score(tree) <= found.score)
-  core = names.filter(name => not trial.options.set_aside.has(name))
   expect found.certainty is :all_best_trees | :lowest_score
-  expect model.agreement(best, names, core) == model.Agreement {
+  expect model.agreement(best, trial.names(), trial.core()) == model.Agreement {
     groupings: found.groupings().sorted(),
     core: found.core_groupings().sorted(),
-    places: found.places.map(place => in_model_form(place)),
+    places: found.places.map(place => model_place(place)),
   }
 }
 
 test "the tie limit changes no grouping, core grouping or place of a sure search" (seed: Int) {
-  trial = Trial(seed, 9)
+  trial = noisy_trial(seed, 9)
   found = trial.search()
   all = search(trial.traits, trial.items, Options { ..trial.options, tie_limit: 135_135 })
   expect all.certainty == :all_best_trees and found.certainty is :all_best_trees | :lowest_score
@@ -102,7 +96,7 @@ test "a search that's short of tries is either right, or says how far it got" (
   seed: Int,
   tries: u8,
 ) {
-  trial = Trial(seed, 9)
+  trial = noisy_trial(seed, 9)
   full = trial.search()
   found = search(trial.traits, trial.items, Options { ..trial.options, try_limit: 8 * Int(tries) })
   expect found.certainty == :best_found or found.score == full.score
@@ -139,7 +133,7 @@ test "checking countless ties stops at the limit" {
 
 test "countless ties need no checking if nothing is reported" {
   rows = model.letter_names(20).map(name => "{name} ?").join(", ")
-  found = search_rows(rows, each([], ["a"], ["c", "t"]), tie_limit: 1)
+  found = search_digits(rows, each([], ["a"], ["c", "t"]), tie_limit: 1)
   expect found.certainty == :lowest_score and found.core_groupings() == []
   expect found.places.all(place => place.home == :anywhere and place.outside == [])
 }

@@ -3,24 +3,10 @@
 import parsimony { Estimate, Findings, History, Item, Options, Price, Trait, TraitValue, search }
 import random
 import ../core/model
+import ./helpers { Trial, digit_traits, places, read_items }
 
 fn month(take original: Text?) -> Trait {
   Trait { name: "month", values: ["April", "May", "June"], original }
-}
-
-// Each row has an item's name and then its values, as in "A April kept, B ? lost".
-fn search_rows(traits: [Trait], rows: Str) -> Findings {
-  items = rows.split(',').map(row => {
-    words = row.words().list()
-    var values = List<Text?>()
-    for word in words[1..] {
-      values.push(if word == "?" { none } else { word })
-    }
-
-    Item { name: words[0], values }
-  })
-
-  search(traits, items)
 }
 
 // Each node's value for the first trait. The items come first, and the top ancestor is last.
@@ -36,7 +22,7 @@ fn changes(history: History) -> List<Text> {
 }
 
 test "the top ancestor has the original, and the other cheapest values are its alternatives" {
-  found = search_rows([month("May")], "A April, B May, C June")
+  found = search([month("May")], read_items("A April, B May, C June"))
   history = found.history()
   top = history.values_at(history.tree.top())[0]
   expect found.score == 2 and top.value == "May" and top.alternatives == ["April", "June"]
@@ -46,7 +32,7 @@ test "the top ancestor has the original, and the other cheapest values are its a
 test "an original turns its own trait's changes round, and no others" {
   verse = Trait { name: "verse", values: ["kept", "lost"], cost: 5 }
   rows = "A April kept, B May kept, C April lost, D May lost"
-  found = search_rows([month("May"), verse], rows)
+  found = search([month("May"), verse], read_items(rows))
   expect found.score == 7 and found.trees.size == 1 and found.groupings() == [["C", "D"]]
   expect values(found.history())[4..] == ["May", "May"]
   expect found.history().drawing() == """
@@ -58,20 +44,20 @@ test "an original turns its own trait's changes round, and no others" {
        └─ D
     """
 
-  expect changes(search_rows([month(none), verse], rows).history())
+  expect changes(search([month(none), verse], read_items(rows)).history())
     == ["B month: April → May (1)", "D month: April → May (1)", "#4 verse: kept → lost (5)"]
 }
 
 test "a hole in the first item is filled with the original" {
   (original, change) =
     each(("May", "B month: May → April (1)"), ("April", "C month: April → May (1)"))
-  found = search_rows([month(original)], "A ?, B April, C May")
+  found = search([month(original)], read_items("A ?, B April, C May"))
   expect found.score == 1 and values(found.history()) == [original, "April", "May", original]
   expect changes(found.history()) == [change]
 }
 
 test "if no value is known, every node has the original" {
-  found = search_rows([month("June")], "A ?, B ?, C ?")
+  found = search([month("June")], read_items("A ?, B ?, C ?"))
   expect found.score == 0 and changes(found.history()) == []
   expect values(found.history()) == ["June", "June", "June", "June"]
 }
@@ -81,7 +67,7 @@ fn size(take original: Text) -> Trait {
 }
 
 test "an ordered trait can name an original" {
-  found = search_rows([size("large")], "A small, B large")
+  found = search([size("large")], read_items("A small, B large"))
   expect found.score == 2 and values(found.history()) == ["small", "large", "large"]
   expect changes(found.history()) == ["A size: large → small (2)"]
 }
@@ -89,13 +75,13 @@ test "an ordered trait can name an original" {
 test "a trait with prices can name an original" {
   prices = [Price { between: ("lark", "lard"), cost: 1 }]
   bird = Trait { name: "bird", values: ["lark", "lard", "bard"], cost: 3, prices, original: "lard" }
-  found = search_rows([bird], "A lark, B lard, C ?")
+  found = search([bird], read_items("A lark, B lard, C ?"))
   expect found.score == 1 and values(found.history()) == ["lark", "lard", "lard", "lard"]
   expect changes(found.history()) == ["A bird: lard → lark (1)"]
 }
 
 test "a history starts from an original that takes more changes, if they cost no more" {
-  found = search_rows([size("medium")], "A small, B large")
+  found = search([size("medium")], read_items("A small, B large"))
   expect found.score == 2
   expect changes(found.history()) == ["A size: medium → small (1)", "B size: medium → large (1)"]
 }
@@ -103,15 +89,15 @@ test "a history starts from an original that takes more changes, if they cost no
 test "an original that would cost more than the score is passed over" {
   rows =
     each("A April", "A April, B April, C April", "A April, B April, C May", "A ?, B June, C April")
-  found = search_rows([month("May")], rows)
+  found = search([month("May")], read_items(rows))
   expect found.history().changes.sum(change => change.cost) == found.score
   expect values(found.history()).last() == "April"
-  expect changes(found.history()) == changes(search_rows([month(none)], rows).history())
+  expect changes(found.history()) == changes(search([month(none)], read_items(rows)).history())
 }
 
 fn month_and_verse(rows: Str) -> History {
   verse = Trait { name: "verse", values: ["kept", "lost"], cost: 5, original: "kept" }
-  search_rows([month("May"), verse], rows).history()
+  search([month("May"), verse], read_items(rows)).history()
 }
 
 test "a history says which original it passed over" {
@@ -144,7 +130,7 @@ test "a history that starts from each original has no note" {
 }
 
 test "each tied tree starts from the original if it can" {
-  found = search_rows([month("May")], "A ?, B April, C April, D May")
+  found = search([month("May")], read_items("A ?, B April, C April, D May"))
   tops = List.filled_by(3, n => "{found.trees[n].newick()} {values(found.history(n))[5]}")
   expect tops.sorted() == ["(A,B,(C,D)); April", "(A,C,(B,D)); April", "(A,D,(B,C)); May"]
 }
@@ -152,33 +138,30 @@ test "each tied tree starts from the original if it can" {
 test "an original that its trait doesn't list is refused, even if no value is known" {
   original: Text = each("may", "July", "May ", "")
   rows = each("A April, B May, C June", "A ?, B ?, C ?")
-  expect search_rows([month(original)], rows) fails :undeclared_value(TraitValue {
+  expect search([month(original)], read_items(rows)) fails :undeclared_value(TraitValue {
     trait_name: "month",
     value: original,
   })
 }
 
 test "an ordered trait's original is refused in the same way" {
-  expect search_rows([size("huge")], "A small") fails :undeclared_value(TraitValue {
+  expect search([size("huge")], read_items("A small")) fails :undeclared_value(TraitValue {
     trait_name: "size",
     value: "huge",
   })
 }
 
 test "a search with a fragment set aside finds what it did without originals" {
-  digits = List.filled_by(5, n => Trait { name: "{n}", values: ["0", "1"], original: "0" })
-  rows = "A 00000, B 00000, C 11011, D 11010, E 00110, F 00110, X 1????"
-  items = rows.split(',').map(row => Item.of_letters(row.trim()[..1], row.trim()[2..]))
+  digits = digit_traits(5).map(source => Trait { ..source, original: "0" })
+  items = read_items("A 00000, B 00000, C 11011, D 11010, E 00110, F 00110, X 1????")
   found = search(digits, items, Options { set_aside: ["X"] })
   expect found.score == 5 and found.trees.size == 3
   expect found.core_groupings() == [["C", "D"], ["E", "F"], ["C", "D", "E", "F"]]
-  expect found.places.map(place => place.text()) == ["X is among C + D"]
+  expect places(found) == ["X is among C + D"]
 }
 
-// One made-up search, before and after most of its traits name an original.
-type Trial { traits: List<Trait>, before: Findings, after: Findings }
-
-fn Trial.new(seed: Int) -> Trial {
+// A made-up search, in which most of the traits name an original.
+fn trial_with_originals(seed: Int) -> Trial {
   var rng = random.new(seed)
   plain = model.random_traits(rng.between(1, 12), 4, edit rng)
   traits = model.with_originals(plain, edit rng)
@@ -188,11 +171,16 @@ fn Trial.new(seed: Int) -> Trial {
     options.set_aside = model.random_aside(model.letter_names(items.size), edit rng)
   }
 
-  Trial { traits, before: search(plain, items, options), after: search(traits, items, options) }
+  Trial { traits, items, options }
+}
+
+fn search_without_originals(trial: Trial) -> Findings {
+  search(trial.traits.map(source => Trait { ..source, original: none }), trial.items, trial.options)
 }
 
 test "originals change no score, tree, grouping, place or suggestion" (seed: Int) {
-  Trial { before, after, .. } = Trial(seed)
+  trial = trial_with_originals(seed)
+  (before, after) = (search_without_originals(trial), trial.search())
   expect after.score == before.score and after.certainty == before.certainty
   expect after.trees == before.trees and after.groupings() == before.groupings()
   expect after.core_trees == before.core_trees and after.core_groupings() == before.core_groupings()
@@ -208,10 +196,11 @@ fn estimates(history: History, position: Size) -> List<Estimate> {
 fn choices(estimate: Estimate) -> List<Text> { ([estimate.value] + estimate.alternatives).sorted() }
 
 test "a trait's history only changes if its own original is possible at the top" (seed: Int) {
-  trial = Trial(seed)
-  for n in 0..trial.after.trees.size {
-    (before, after) = (trial.before.history(n), trial.after.history(n))
-    expect after.changes.sum(change => change.cost) == trial.before.score
+  trial = trial_with_originals(seed)
+  (plain, found) = (search_without_originals(trial), trial.search())
+  for n in 0..found.trees.size {
+    (before, after) = (plain.history(n), found.history(n))
+    expect after.changes.sum(change => change.cost) == plain.score
     for position, source in trial.traits {
       (was, now) = (estimates(before, position), estimates(after, position))
       expect now.map(each => choices(each)) == was.map(each => choices(each))
@@ -228,9 +217,10 @@ test "a trait's history only changes if its own original is possible at the top"
 }
 
 test "a history lists and draws just the originals that the top doesn't have" (seed: Int) {
-  trial = Trial(seed)
-  for n in 0..trial.after.trees.size {
-    history = trial.after.history(n)
+  trial = trial_with_originals(seed)
+  found = trial.search()
+  for n in 0..found.trees.size {
+    history = found.history(n)
     at_top = history.values_at(history.tree.top())
     var missing = List<TraitValue>(), notes = List<Text>()
     for position, source in trial.traits {

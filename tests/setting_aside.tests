@@ -2,28 +2,10 @@
 
 import parsimony { Findings, InputError, Item, Options, Place, Trait, search }
 import random
-import ../core/model { Branches }
+import ../core/model
+import ./helpers { Trial, joined, model_place, model_trees, places, search_digits }
 
 const the_six = "A 00000, B 00000, C 11011, D 11010, E 00110, F 00110"
-
-// Each digit of a row is a trait with the values 0 and 1.
-pub fn search_rows(
-  rows: Str,
-  set_aside: [Text] = [],
-  tie_limit: parsimony.Positive = 100,
-) -> Findings {
-  items = rows.split(',').map(row => {
-    words = row.words().list()
-    Item.of_letters(words[0], words[1])
-  })
-
-  traits = List.filled_by(items[0].values.size, n => Trait { name: "{n}", values: ["0", "1"] })
-  search(traits, items, Options { set_aside, tie_limit })
-}
-
-pub fn joined(groupings: [List<Text>]) -> List<Text> { groupings.map(names => names.join("+")) }
-
-pub fn places(found: Findings) -> List<Text> { found.places.map(place => place.text()) }
 
 fn has_the_usual_core(found: Findings) -> Bool {
   found.core_trees == [found.core_consensus]
@@ -32,7 +14,7 @@ fn has_the_usual_core(found: Findings) -> Bool {
 }
 
 test "an item with nothing known wipes out every grouping, but none of the core's" {
-  found = search_rows("{the_six}, X ?????", ["X"])
+  found = search_digits("{the_six}, X ?????", ["X"])
   expect found.score == 5 and found.trees.size == 9 and found.groupings() == []
   expect has_the_usual_core(found)
   expect found.places == [Place { item_name: "X", home: :anywhere, outside: [] }]
@@ -48,36 +30,36 @@ test "a fragment's place is as exact as its values allow" {
     ("???0?", 3, "X is anywhere, outside C + D + E + F"),
   )
 
-  found = search_rows("{the_six}, X {values}", ["X"])
+  found = search_digits("{the_six}, X {values}", ["X"])
   expect found.score == 5 and found.trees.size == tree_count
   expect has_the_usual_core(found) and places(found) == [place]
 
-  limited = search_rows("{the_six}, X {values}", ["X"], tie_limit: 1)
+  limited = search_digits("{the_six}, X {values}", ["X"], tie_limit: 1)
   expect has_the_usual_core(limited) and places(limited) == [place]
 }
 
 test "the first core item can be a home, but all the others together can't" {
-  expect places(search_rows("A 10, B 00, C 01, D 01, X 10", ["X"])) == ["X is beside A"]
-  expect places(search_rows("A 00, B 10, C 10, X 1?", ["X"])) == ["X is anywhere"]
+  expect places(search_digits("A 10, B 00, C 01, D 01, X 10", ["X"])) == ["X is beside A"]
+  expect places(search_digits("A 00, B 10, C 10, X 1?", ["X"])) == ["X is anywhere"]
 }
 
 test "the first item can be set aside" {
-  found = search_rows("X 1????, {the_six}", ["X"])
+  found = search_digits("X 1????, {the_six}", ["X"])
   expect found.score == 5 and found.trees.size == 3
   expect joined(found.groupings()) == ["A+B", "E+F", "A+B+E+F"]
   expect has_the_usual_core(found) and places(found) == ["X is among C + D"]
 }
 
 test "a set-aside item's evidence counts" {
-  found = search_rows("A 00, B 00, C 1?, D ?1, X 11", ["X"])
+  found = search_digits("A 00, B 00, C 1?, D ?1, X 11", ["X"])
   expect found.score == 2 and found.trees.size == 3 and found.core_trees.size == 1
   expect joined(found.core_groupings()) == ["C+D"] and places(found) == ["X is among C + D"]
-  expect search_rows("A 00, B 00, C 1?, D ?1").groupings() == []
+  expect search_digits("A 00, B 00, C 1?, D ?1").groupings() == []
 }
 
 test "two fragments can wander together" {
   six = "A 000000, B 000000, C 110110, D 110100, E 001100, F 001100"
-  found = search_rows("{six}, X ???1?1, Y ???1?1", ["Y", "X"])
+  found = search_digits("{six}, X ???1?1, Y ???1?1", ["Y", "X"])
   expect found.score == 6 and found.trees.size == 7
   expect joined(found.groupings()) == ["X+Y", "C+D+E+F+X+Y"]
   expect has_the_usual_core(found)
@@ -85,10 +67,10 @@ test "two fragments can wander together" {
 }
 
 test "names that are unknown, repeated or too many are refused" {
-  expect search_rows(the_six, ["Z"]) fails :unknown_set_aside("Z")
-  expect search_rows(the_six, ["C", "C"]) fails :repeated_set_aside("C")
-  expect search_rows(the_six, ["C", "D", "E", "F"]) fails :too_few_core_items(2)
-  expect search_rows("A 0, B 1", ["B"]) fails :too_few_core_items(1)
+  expect search_digits(the_six, ["Z"]) fails :unknown_set_aside("Z")
+  expect search_digits(the_six, ["C", "C"]) fails :repeated_set_aside("C")
+  expect search_digits(the_six, ["C", "D", "E", "F"]) fails :too_few_core_items(2)
+  expect search_digits("A 0, B 1", ["B"]) fails :too_few_core_items(1)
 }
 
 test "a refusal says why" {
@@ -99,14 +81,14 @@ test "a refusal says why" {
 }
 
 test "three core items are enough" {
-  found = search_rows(the_six, ["D", "E", "F"])
+  found = search_digits(the_six, ["D", "E", "F"])
   expect found.core_trees.map(tree => tree.newick()) == ["(A,B,C);"]
   expect found.core_groupings() == []
   expect places(found) == ["D is beside C", "E is beside C", "F is beside C"]
 }
 
 test "with nothing set aside, the core's results are the ordinary ones" {
-  found = search_rows(each("A 0", "A 0, B 1", "{the_six}, X 1????"))
+  found = search_digits(each("A 0", "A 0, B 1", "{the_six}, X 1????"))
   expect found.core_trees == found.trees and found.core_consensus == found.consensus
   expect found.core_groupings() == found.groupings() and found.places == []
   expect found.core_drawing() == found.consensus.drawing()
@@ -114,7 +96,7 @@ test "with nothing set aside, the core's results are the ordinary ones" {
 
 test "a drawing notes each place, and has only the core items as leaves" {
   fragments = "U ????1, V 11011, W 10010, X 0001?, Y ???0?, Z ?????"
-  found = search_rows("{the_six}, {fragments}", ["U", "V", "W", "X", "Y", "Z"])
+  found = search_digits("{the_six}, {fragments}", ["U", "V", "W", "X", "Y", "Z"])
   expect found.core_drawing() == """
     #9   [Y is anywhere, outside #8] [Z is anywhere]
     ├─ A
@@ -130,31 +112,29 @@ test "a drawing notes each place, and has only the core items as leaves" {
 }
 
 test "two fragments are suggested together, since one alone gains nothing" {
-  found = search_rows("{the_six}, X ?????, Y ?????")
+  found = search_digits("{the_six}, X ?????, Y ?????")
   expect found.trees.size == 99 and found.groupings() == []
   expect found.suggest_set_aside(each(0, 1)) == []
   expect found.suggest_set_aside(each(2, 5, 1_000_000)) == ["Y", "X"]
 }
 
 test "what was set aside makes no difference to the suggestions from the same trees" {
-  found = search_rows("{the_six}, X ?????, Y ?????", each(["X"], ["A"]))
+  found = search_digits("{the_six}, X ?????, Y ?????", each(["X"], ["A"]))
   expect found.suggest_set_aside(5) == ["Y", "X"]
 }
 
 test "nothing is suggested if nothing wanders, or too few items would be left" {
   rows = each(the_six, "A 0", "A 0, B ?", "A 0, B 1, C ?", "A 0, B 1, C ?, D ?")
-  expect search_rows(rows).suggest_set_aside(5) == []
+  expect search_digits(rows).suggest_set_aside(5) == []
 }
 
 // A made-up search, with some of its items set aside.
-type Trial { traits: List<Trait>, items: List<Item>, core: List<Text>, found: Findings }
-
-fn Trial.new(seed: Int, most_items: Size) -> Trial {
+fn trial_with_fragments(seed: Int, most_items: Size) -> Trial {
   var rng = random.new(seed)
   traits = model.random_traits(rng.below(2 * most_items), 3, edit rng)
   var items = model.random_items(rng.between(4, most_items), traits, edit rng)
-  names = model.letter_names(items.size)
-  set_aside = model.random_aside(names, edit rng).first_items(rng.between(1, 5))
+  set_aside =
+    model.random_aside(model.letter_names(items.size), edit rng).first_items(rng.between(1, 5))
   for edit item in items {
     if not set_aside.has(item.name) { continue }
     known = rng.float()
@@ -162,62 +142,47 @@ fn Trial.new(seed: Int, most_items: Size) -> Trial {
   }
 
   (exact_up_to, tie_limit) = (rng.below(9), rng.between(1, 4))
-  found = search(traits, items, Options { exact_up_to, tie_limit, starts: 1, seed, set_aside })
-  Trial { traits, items, core: names.filter(name => not set_aside.has(name)), found }
+  Trial { traits, items, options: Options { exact_up_to, tie_limit, starts: 1, seed, set_aside } }
 }
 
-fn Trial.names(self) -> List<Text> { @items.map(item => item.name) }
-
-fn Trial.trees(self) -> List<Branches> { @found.trees.map(tree => model.branches_of(tree.parents)) }
-
 test "set-aside items are leaves of each best tree, and count in its score" (seed: Int) {
-  trial = Trial(seed, 8)
-  scorer = model.Scorer(trial.traits, trial.items)
-  expect trial.found.trees.all(tree => tree.items() == trial.names())
-  for tree in trial.trees() { expect scorer.score(tree) == trial.found.score }
+  trial = trial_with_fragments(seed, 8)
+  (found, scorer) = (trial.search(), trial.scorer())
+  expect found.trees.all(tree => tree.items() == trial.names())
+  for tree in model_trees(found) { expect scorer.score(tree) == found.score }
 }
 
 test "the core trees are the best trees without the set-aside items, once each" (seed: Int) {
-  trial = Trial(seed, 10)
-  (found, names, core) = (trial.found, trial.names(), trial.core)
-  cut = Set.of(trial.trees().map(tree => model.core_groupings(tree, names, core)))
+  trial = trial_with_fragments(seed, 10)
+  (found, names, core) = (trial.search(), trial.names(), trial.core())
+  cut = Set.of(model_trees(found).map(tree => model.core_groupings(tree, names, core)))
   expect found.core_trees.map(tree => tree.groupings().sorted()).sorted() == cut.keys().sorted()
   expect found.core_trees.all(tree => tree.items() == core)
-  expect found.core_groupings().sorted() == model.shared_core_groupings(trial.trees(), names, core)
-}
-
-pub fn in_model_form(place: Place) -> model.Place {
-  outside = place.outside.sorted()
-  match place.home {
-    :beside(home) => model.Place { home, is_beside: true, outside }
-    :among(home) => model.Place { home, is_beside: false, outside }
-    :anywhere => model.Place { home: [], is_beside: false, outside }
-  }
+  expect found.core_groupings().sorted()
+    == model.shared_core_groupings(model_trees(found), names, core)
 }
 
 test "each place is the one that the returned trees give" (seed: Int) {
-  trial = Trial(seed, 10)
-  (found, names, core) = (trial.found, trial.names(), trial.core)
+  trial = trial_with_fragments(seed, 10)
+  (found, names, core) = (trial.search(), trial.names(), trial.core())
   expect found.places.map(place => place.item_name) == names.filter(name => not core.has(name))
   for place in found.places {
-    expect in_model_form(place) == model.place(trial.trees(), names, core, place.item_name)
+    expect model_place(place) == model.place(model_trees(found), names, core, place.item_name)
     expect place.outside == found.core_groupings().filter(each => place.outside.has(each))
   }
 }
 
 test "moving an item to a branch that its place rules out raises the score" (seed: Int) {
-  trial = Trial(seed, 9)
-  (found, names) = (trial.found, trial.names())
-  scorer = model.Scorer(trial.traits, trial.items)
+  trial = trial_with_fragments(seed, 9)
+  (found, names, core) = (trial.search(), trial.names(), trial.core())
+  scorer = trial.scorer()
   for place in found.places {
     item = names.find(place.item_name) else panic("it's one of the items")
-    allowed = in_model_form(place)
-    for tree in trial.trees() {
-      expect allowed.allows(model.joined_branch(tree, names, trial.core, place.item_name))
+    allowed = model_place(place)
+    for tree in model_trees(found) {
+      expect allowed.allows(model.joined_branch(tree, names, core, place.item_name))
       for moved in model.rejoinings(tree, item) {
-        if allowed.allows(model.joined_branch(moved, names, trial.core, place.item_name)) {
-          continue
-        }
+        if allowed.allows(model.joined_branch(moved, names, core, place.item_name)) { continue }
 
         expect scorer.score(moved) > found.score
       }
@@ -226,19 +191,20 @@ test "moving an item to a branch that its place rules out raises the score" (see
 }
 
 test "every best tree pays for a change along the branch of each core grouping" (seed: Int) {
-  trial = Trial(seed, 20)
-  for position, tree in trial.trees() {
-    paid = trial.found.history(position).changes.filter(change => change.cost > 0)
-    supported =
-      paid.map(change => model.core_beyond(tree, tree[change.node], trial.names(), trial.core))
-    expect trial.found.core_groupings().all(grouping => supported.has(grouping))
+  trial = trial_with_fragments(seed, 20)
+  (found, names, core) = (trial.search(), trial.names(), trial.core())
+  for position, tree in model_trees(found) {
+    paid = found.history(position).changes.filter(change => change.cost > 0)
+    supported = paid.map(change => model.core_beyond(tree, tree[change.node], names, core))
+    expect found.core_groupings().all(grouping => supported.has(grouping))
   }
 }
 
 test "suggestions follow the rule of thumb, and a search accepts them" (seed: Int, most: u8) {
-  trial = Trial(seed, 9)
-  set_aside = trial.found.suggest_set_aside(most % 8)
-  expect set_aside == model.suggestions(trial.trees(), trial.traits, trial.items, most % 8)
+  trial = trial_with_fragments(seed, 9)
+  found = trial.search()
+  set_aside = found.suggest_set_aside(most % 8)
+  expect set_aside == model.suggestions(model_trees(found), trial.traits, trial.items, most % 8)
   expect search(trial.traits, trial.items, Options {
     exact_up_to: 0,
     tie_limit: 1,
