@@ -172,15 +172,10 @@ test "the order of the items changes neither the score nor the number of trees" 
 
 test "regrafting recovers a tree of 150 items, from one trait for each of its groupings" {
   var rng = random.new(150)
-  names = List.filled_by(150, item => "item {item}")
-  planted = model.groupings(model.random_tree(150, edit rng), names)
-  items = names.map(name => {
-    Item.of_letters(name, planted.map(group => if group.has(name) { "C" } else { "A" }).join(""))
-  })
-
-  found = search(sites(planted.size), items, Options { starts: 1 })
+  planted = model.plant_tree(150, ["A", "C", "G", "T"], edit rng)
+  found = search(planted.traits, planted.items, Options { starts: 1 })
   expect found.score == 147 and found.trees.size == 1 and found.certainty == :best_found
-  expect found.groupings().sorted() == planted
+  expect found.groupings().sorted() == planted.groupings
   expect found.history().changes.size == 147
 }
 

@@ -126,6 +126,26 @@ pub fn random_items(count: Size, traits: [Trait], edit rng: random.Rng) -> List<
   })
 }
 
+// The item, with each of its values still known only by this chance.
+pub fn fragment_of(item: Item, known: F64, edit rng: random.Rng) -> Item {
+  Item { ..item, values: item.values.map(value => if rng.chance(known) { value } else { none }) }
+}
+
+// The groupings of a random tree, and an input whose only best tree is that one.
+pub data Planted { groupings: List<List<Text>>, traits: List<Trait>, items: List<Item> }
+
+// Each grouping gets a trait. Its items have the second of the values, and the rest have the first.
+pub fn plant_tree(item_count: Size, values: [Text], edit rng: random.Rng) -> Planted {
+  names = List.filled_by(item_count, item => "item {item}")
+  planted = groupings(random_tree(item_count, edit rng), names)
+  traits = List.filled_by(planted.size, n => Trait { name: "{n}", values })
+  items = names.map(name => {
+    Item { name, values: planted.map(grouping => values[Int(grouping.has(name))]) }
+  })
+
+  Planted { groupings: planted, traits, items }
+}
+
 // What the caller says that one step from one value to another costs.
 pub fn listed_cost(source: Trait, from: Str, to: Str) -> Int {
   if from == to { return 0 }

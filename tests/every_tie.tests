@@ -59,7 +59,7 @@ fn noisy_trial(seed: Int, item_count: Size) -> Trial {
   for _ in 0..rng.below(3) {
     edit item = items[rng.below(item_count)]
     known = rng.choice([0.0, 0.3]) else 0.0
-    item.values = item.values.map(value => if rng.chance(known) { value } else { none })
+    item = model.fragment_of(item, known, edit rng)
     if rng.chance(0.8) { set_aside.push_unique(item.name) }
   }
 

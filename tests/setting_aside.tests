@@ -138,7 +138,7 @@ fn trial_with_fragments(seed: Int, most_items: Size) -> Trial {
   for edit item in items {
     if not set_aside.has(item.name) { continue }
     known = rng.float()
-    item.values = item.values.map(value => if rng.chance(known) { value } else { none })
+    item = model.fragment_of(item, known, edit rng)
   }
 
   (exact_up_to, tie_limit) = (rng.below(9), rng.between(1, 4))
@@ -215,25 +215,18 @@ test "suggestions follow the rule of thumb, and a search accepts them" (seed: In
 // Each tree that's kept is searched around, so their number sets the time.
 test "the trees that are kept don't multiply with the fragments" (seed: Int) {
   var rng = random.new(seed)
-  names = List.filled_by(rng.between(20, 30), item => "item {item}")
-  planted = model.groupings(model.random_tree(names.size, edit rng), names)
-  traits = List.filled_by(planted.size, n => Trait { name: "{n}", values: ["0", "1"] })
-  var items = names.map(name => {
-    Item.of_letters(name, planted.map(group => if group.has(name) { "1" } else { "0" }).join(""))
-  })
+  planted = model.plant_tree(rng.between(20, 30), ["0", "1"], edit rng)
+  var items = copy planted.items
 
   // Some fragments know nothing, and the others know a value or two of a whole item's.
   set_aside = List.filled_by(rng.between(10, 20), n => "fragment {n}")
   known = rng.choice([0.0, 0.05]) else 0.0
   for name in set_aside {
-    whole = items[rng.below(names.size)]
-    items.push(Item {
-      name,
-      values: whole.values.map(value => if rng.chance(known) { value } else { none }),
-    })
+    whole = planted.items[rng.below(planted.items.size)]
+    items.push(Item { ..model.fragment_of(whole, known, edit rng), name })
   }
 
-  found = search(traits, items, Options { tie_limit: 1, starts: 1, set_aside })
-  expect found.core_groupings().sorted() == planted
+  found = search(planted.traits, items, Options { tie_limit: 1, starts: 1, set_aside })
+  expect found.core_groupings().sorted() == planted.groupings
   expect found.trees.size <= 2 * items.size
 }
