@@ -1,14 +1,14 @@
 // Times what it adds to a search to try for certainty. Build it to run it.
 
-import parsimony { Findings, Item, Options, Price, Trait }
+import parsimony { Findings, Item, Options, Price, Trait, search }
 import random
-import ../bench/main as bench { Case }
-import ../test/large { check }
-import ./weights { timed }
+import ../support/checks { check, timed }
+import ../support/sequences { Case }
 
 fn search_in_time(label: Str, traits: [Trait], items: [Item]) -> Findings {
-  (_, without) = timed("{label}, without trying", traits, items, Options { exact_up_to: 0 })
-  (found, elapsed) = timed(label, traits, items)
+  (_, without) =
+    timed("{label}, without trying", () => search(traits, items, Options { exact_up_to: 0 }))
+  (found, elapsed) = timed(label, () => search(traits, items))
   check(elapsed - without <= 11s, "trying for certainty adds about ten seconds at most")
   found
 }
@@ -18,19 +18,19 @@ fn time_proteins() {
   values = letters.char_list().map(letter => "{letter}")
   prices = [("I", "L"), ("D", "E"), ("K", "R")].map(pair => Price { between: pair, cost: 1 })
   traits = List.filled_by(300, n => Trait { name: "{n}", values, cost: 2, prices })
-  items = bench.evolve(Case { items: 20, sites: 300, mutation: 0.1, is_priced: true }, letters)
+  items = sequences.evolve(Case { items: 20, sites: 300, mutation: 0.1, is_priced: true }, letters)
   found = search_in_time("proteins", traits, items)
-  check(found.score == 2157 and found.trees.size == 1, "the proteins have the ticket's tree")
+  check(found.score == 2157 and found.trees.size == 1, "the proteins have one tree, at 2,157")
 }
 
 fn time_an_ordered_trait() {
   case = Case { items: 20, sites: 50, mutation: 0.1, is_priced: false }
-  traits = bench.sites(case) + [Trait.ordered("length", List.filled_by(100, n => "{n}"))]
-  var items = bench.evolve(case)
+  traits = sequences.sites(case) + [Trait.ordered("length", List.filled_by(100, n => "{n}"))]
+  var items = sequences.evolve(case)
   for n, edit item in items { item.values.push("{n * 37 % 100}") }
 
   found = search_in_time("an ordered trait", traits, items)
-  check(found.score == 540 and found.trees.size == 1, "the ordered trait gives the ticket's tree")
+  check(found.score == 540 and found.trees.size == 1, "the ordered trait gives one tree, at 540")
 }
 
 // Pure noise keeps branch and bound going until it gives up, whatever the traits are like.
@@ -49,19 +49,23 @@ fn time_noise(seed: Int) {
   case = Case { items: rng.between(11, 20), sites: site_count, mutation: 1.0, is_priced: false }
   label =
     "{case.items} items, {site_count} sites, {values.size} values, {priced} priced, {spread} costs"
-  _ = search_in_time(label, traits, bench.evolve(case, letters))
+  _ = search_in_time(label, traits, sequences.evolve(case, letters))
 }
 
 // Twelve set-aside blanks, or twelve more copies of one item, multiply the ties past counting.
 fn time_ties(is_priced: Bool, is_aside: Bool) {
   case = Case { items: 20, sites: 100, mutation: 0.1, is_priced }
-  var items = bench.evolve(case)
+  var items = sequences.evolve(case)
   for edit item in items[8..] {
-    item.values = if is_aside { item.values.map(_ => none) } else { bench.evolve(case)[1].values }
+    item.values = if is_aside {
+      item.values.map(_ => none)
+    } else {
+      sequences.evolve(case)[1].values
+    }
   }
 
   options = Options { set_aside: if is_aside { items[8..].map(item => item.name) } else { [] } }
-  (found, elapsed) = timed("countless ties", bench.sites(case), items, options)
+  (found, elapsed) = timed("countless ties", () => search(sequences.sites(case), items, options))
   check(
     found.certainty == :unchecked_ties and elapsed <= 6s,
     "it gives up on ties in a few seconds",

@@ -1,7 +1,8 @@
 // Runs the built package with fragments set aside, at the size that has to take only seconds.
 
 import parsimony { Options, Trait }
-import ./large { check, copies, sites }
+import ../support/checks { check }
+import ../support/sequences { copies, costly_sites }
 
 // Whether the tree has a grouping with just these core items, and with or without one other item.
 fn has_side(groupings: [Set<Text>], core: [Text], wanted: [Text], name: Str, is_in: Bool) -> Bool {
@@ -21,7 +22,7 @@ fn main() {
 
   names = items.map(item => item.name)
   core = names[..180]
-  traits = sites(1000).map(site => Trait { ..site, cost: 1, prices: [] })
+  traits = costly_sites(1000).map(site => Trait { ..site, cost: 1, prices: [] })
   found = parsimony.search(traits, items, Options { set_aside: names[180..] })
   check(found.trees.all(tree => tree.items() == names), "each tree has the items")
   check(found.groupings() == [], "the fragments wipe out every ordinary grouping")

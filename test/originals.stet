@@ -1,11 +1,12 @@
 // Runs the built package at a real size, with and without an original for every other trait.
 
 import parsimony { Options }
-import ./large { check, copies, sites }
+import ../support/checks { check }
+import ../support/sequences { copies, costly_sites }
 
 // The copies are noisy, so that many of the top's values are in doubt.
 fn main() {
-  (plain, items) = (sites(120), copies(200, 120, 0.4))
+  (plain, items) = (costly_sites(120), copies(200, 120, 0.4))
   var traits = copy plain
   for n in 0..traits.size by 2 { traits[n].original = traits[n].values[n / 2 % 4] }
 

@@ -1,7 +1,7 @@
 // Runs the built package on as many ties as ten items can have while they share a core grouping.
 
 import parsimony { Item, Options, Trait }
-import ./large { check }
+import ../support/checks { check }
 
 // The six blanks can join the others' one tree in 675,675 ways.
 fn main() {
