@@ -31,6 +31,20 @@ test "traits that conflict give a tie, which costs can settle" {
   expect newicks(search(weighted, items)) == ["(a,b,(c,(d,e)));"]
 }
 
+test "the largest costs can differ by 1, and a change that costs 0 is still marked" {
+  var traits = sites(5)
+  for n, cost in [max_cost, max_cost, 0, max_cost, max_cost - 1] { traits[n].cost = cost }
+
+  found = search(traits, sequences(["AAAAA", "AAACC", "CCCAA", "CCCCC"]))
+  expect found.score == 5_999_999_998 and found.certainty == :all_best_trees
+  expect newicks(found) == ["(a,b,(c,d));"]
+
+  changes = found.history().changes
+  expect changes.size == 7
+  expect changes.filter(change => change.cost == 0)
+    == [Change { node: 4, trait_name: "site 2", from: "A", to: "C", via: [], cost: 0 }]
+}
+
 test "one, two or three items have one tree" {
   (rows, score) = each((1, 0), (2, 1), (3, 2))
   found = search(sites(1), sequences(["A", "C", "G"][..rows]), Options { exact_up_to: 0 })

@@ -115,6 +115,21 @@ test "a history says which original it passed over" {
     """
 }
 
+test "the originals that are passed over are named in the traits' order" {
+  traits = [
+    Trait { name: "month", values: ["April", "May"], original: "May" },
+    Trait { name: "verse", values: ["kept", "lost"], cost: 5, original: "kept" },
+    Trait { name: "bird", values: ["lark", "wren"], cost: 2, original: "wren" },
+  ]
+
+  items = read_items("A April kept lark, B April kept lark, C May lost lark, D May lost lark")
+  found = search(traits, items)
+  history = found.history()
+  expect found.score == 6 and history.passed_over.map(each => each.trait_name) == ["month", "bird"]
+  expect history.drawing().lines()[0]
+    == "#5   [month doesn't start from its original, May] [bird doesn't start from its original, wren]"
+}
+
 test "a history that starts from each original has no note" {
   history = month_and_verse("A April kept, B May kept, C May lost, D May lost")
   expect history.values_at(history.tree.top()).map(each => each.value) == ["May", "kept"]

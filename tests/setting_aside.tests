@@ -73,6 +73,13 @@ test "names that are unknown, repeated or too many are refused" {
   expect search_digits("A 0, B 1", ["B"]) fails :too_few_core_items(1)
 }
 
+test "an unknown name is refused before a repeated one, and a fault in the items before either" {
+  four = "A 0, B 0, C 1, D 1"
+  expect search_digits(four, ["C", "C", "Z"]) fails :unknown_set_aside("Z")
+  expect search_digits(four, ["C", "C"]) fails :repeated_set_aside("C")
+  expect search_digits("A 0, A 0, C 1, D 2", ["Z"]) fails :repeated_item("A")
+}
+
 test "a refusal says why" {
   expect InputError.unknown_set_aside("Z").text() == `"Z" is set aside, but no item has that name`
   expect InputError.repeated_set_aside("C").text() == `"C" is set aside twice`
