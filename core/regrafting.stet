@@ -2,17 +2,12 @@
 
 import random
 import ./draft { Draft, End }
-import ./fences { Fences, no_fences }
+import ./fences { Fences, Move }
 import ./group { Group }
 import ./packing { Packed }
 import ./profiles { Profile }
 import ./ties { Ties }
 import ./tree { Tree }
-
-// Regrafting the piece that `stem` leads to onto `branch` would take `saving` off the score. Of the
-// branch's two ends, it's the one nearer to the stem. A move that crosses a fence breaks a core
-// grouping or changes a place.
-type Move { stem: End, branch: End, saving: Int, fences_crossed: Size }
 
 // A branch that's yet to be tried, the other one that leaves its fork, and how far off that fork
 // is.
@@ -98,11 +93,12 @@ fn cheapest_graft(draft: Draft, item: Size) -> (End, Int) {
 fn Climber.climb(edit self) {
   first_stem = @draft.item_count()
   stem_count = @draft.across.size - first_stem
+  fences = Fences.open(@draft)
   var turn = 0, tried_in_vain = 0
 
   // allow(may-not-terminate): the count starts again only when the score falls
   while tried_in_vain < stem_count {
-    moves = @moves(first_stem + turn, :anywhere, least_saving: 1)
+    moves = @moves(first_stem + turn, :anywhere, least_saving: 1, fences)
     if moves.max_by(move => move.saving) is some(move) {
       @make(move)
       tried_in_vain = 0
@@ -129,7 +125,7 @@ fn Climber.moves(
   stem: End,
   reach: Reach,
   least_saving: Int,
-  fences: Fences = no_fences,
+  fences: Fences,
 ) -> List<Move> {
   var moves = List<Move>()
   (left, right) = @draft.others(stem)
@@ -141,6 +137,7 @@ fn Climber.moves(
   if limit < 0 { return moves }
 
   for (ahead, other) in [(a, b), (b, a)] {
+    if @draft.is_item(ahead) { continue }
     @behind[0].copy_from(@draft.views[other])
     plan_visits(@draft, ahead, 0, Int(fences.is_crossed(piece_end, ahead)), edit @visits)
 
@@ -154,7 +151,10 @@ fn Climber.moves(
         moves.push(Move { stem, branch, saving: cost_now - cost, fences_crossed })
       }
 
-      if reach is :nearest and fences.is_at_core_fork(branch) { continue }
+      if @draft.is_item(far_end) or (reach is :nearest and fences.is_at_core_fork(branch)) {
+        continue
+      }
+
       crossed = fences_crossed + Int(fences.is_crossed(piece_end, far_end))
       plan_visits(@draft, far_end, depth + 1, crossed, edit @visits)
     }
@@ -163,6 +163,7 @@ fn Climber.moves(
   moves
 }
 
+// Plans to try the two other branches of the fork that the walk has arrived at.
 fn plan_visits(
   draft: Draft,
   arrival: End,
@@ -170,7 +171,6 @@ fn plan_visits(
   fences_crossed: Size,
   edit visits: List<Visit>,
 ) {
-  if draft.is_item(arrival) { return }
   (left, right) = draft.others(arrival)
   visits.push(Visit { branch: left, sibling: right, depth, fences_crossed })
   visits.push(Visit { branch: right, sibling: left, depth, fences_crossed })
@@ -211,15 +211,13 @@ fn Climber.explore(edit self, tree: Tree, reach: Reach, edit ties: Ties) -> List
 
   @draft.load(tree)
   @score = ties.score
-  var kept = List<Tree>(), regions = tree.regions(ties.shared)
-  var fences = Fences(@draft, tree, ties.bonds)
+  var kept = List<Tree>(), fences = Fences(@draft, tree, ties)
   for stem in @draft.item_count()..@draft.across.size {
     is_set_aside = fences.is_set_aside(@draft.across[stem])
     var moves = @moves(stem, if is_set_aside { :anywhere } else { reach }, least_saving: 0, fences)
     if is_set_aside and moves.any(move => move.fences_crossed > 0) {
       kept.append(@scatter(tree, edit ties))
-      regions = tree.regions(ties.shared)
-      fences = Fences(@draft, tree, ties.bonds)
+      fences = Fences(@draft, tree, ties)
       moves = @moves(stem, :anywhere, least_saving: 0, fences)
     }
 
@@ -233,16 +231,13 @@ fn Climber.explore(edit self, tree: Tree, reach: Reach, edit ties: Ties) -> List
         return ties.trees.keys()
       }
 
-      // A move breaks just the groupings that it crosses. Ties can be very many, so this is much
-      // quicker than building each one for `offer` to refuse.
-      breaks_nothing_shared = regions[@draft.node(stem)] == regions[@draft.node(move.branch)]
-      if ties.is_overflowing and breaks_nothing_shared and move.fences_crossed == 0 { continue }
+      // Ties can be very many, so this is much quicker than building each for `offer` to refuse.
+      if ties.is_overflowing and not fences.are_broken_by(move) { continue }
 
       neighbor = @tree_after(move)
       if ties.offer(neighbor, @score) {
         kept.push(neighbor)
-        regions = tree.regions(ties.shared)
-        fences = Fences(@draft, tree, ties.bonds)
+        fences = Fences(@draft, tree, ties)
       }
     }
   }
@@ -262,7 +257,7 @@ fn Climber.scatter(edit self, tree: Tree, edit ties: Ties) -> List<Tree> {
 
   // allow(may-not-terminate): `ties` takes only so many trees of each score
   loop {
-    @leave_places(Fences(@draft, tree, ties.bonds))
+    @leave_places(Fences(@draft, tree, ties))
     scattered = @draft.tree()
     @draft.load(tree)
     if not ties.offer(scattered, @score) { return kept }
@@ -291,8 +286,10 @@ pub fn rejoin_counts(names: Frozen<List<Text>>, packed: Packed, tree: Tree) -> L
 
   var climber = Climber(names, packed), counts = List<Int>()
   climber.draft.load(tree)
+  fences = Fences.open(climber.draft)
   for item in 0..names.size {
-    counts.push(1 + climber.moves(climber.draft.across[item], :anywhere, least_saving: 0).size)
+    stem = climber.draft.across[item]
+    counts.push(1 + climber.moves(stem, :anywhere, least_saving: 0, fences).size)
   }
 
   counts

@@ -104,7 +104,7 @@ test "no swap improves a tree that's kept, and nor does any move if the ties fit
   }
 }
 
-test "a move is said to cross a fence just if it breaks a core grouping or changes a place" (
+test "the fences tell just which moves break a grouping or a core grouping, or change a place" (
   seed: Int,
 ) {
   var rng = random.new(seed)
@@ -126,12 +126,13 @@ test "a move is said to cross a fence just if it breaks a core grouping or chang
   var climber =
     Climber(names, packing.pack(Study([], model.random_items(names.size, [], edit rng))))
   climber.draft.load(tree)
-  fences = Fences(climber.draft, tree, ties.bonds)
+  fences = Fences(climber.draft, tree, ties)
   stem = rng.between(names.size, climber.draft.across.size - 1)
   for move in climber.moves(stem, :anywhere, 0, fences) {
     after =
       model.agreement(kept + [model.branches_of(climber.tree_after(move).parents)], names, core)
     expect (move.fences_crossed > 0) == (after.core != before.core or after.places != before.places)
+    expect fences.are_broken_by(move) == (after != before)
   }
 }
 
@@ -155,8 +156,7 @@ test "past the limit, a piece still reaches across a core branch that set-aside 
   var climber = Climber(names, packing.pack(Study([], model.random_items(7, [], edit rng))))
   var ties = Ties(1, tree, 0, aside.find_items(names, ["e", "f", "g"]))
   climber.draft.load(tree)
-  moves =
-    climber.moves(climber.draft.across[2], :nearest, 0, Fences(climber.draft, tree, ties.bonds))
+  moves = climber.moves(climber.draft.across[2], :nearest, 0, Fences(climber.draft, tree, ties))
   cores = moves.map(move => climber.tree_after(move).without(ties.bonds.aside).newick())
   expect Set.of(cores) == Set.of(["(a,b,(c,d));", "(a,c,(b,d));", "(a,d,(b,c));"])
 }
