@@ -5,6 +5,7 @@ pub module
 import random
 import ./core/aside { may_set_aside }
 import ./core/branch_and_bound
+import ./core/exploring
 import ./core/folding
 import ./core/group { Group }
 import ./core/history { score_of }
@@ -210,7 +211,7 @@ fn best_trees(study: Study, options: Options, set_aside: Group) -> (Ties, Certai
   is_complete = is_exact and not best.is_overflowing
 
   // Unless every tie is known by now, those nearby may break some groupings.
-  if not is_complete { regrafting.explore_ties(names, packed, tie_limit, edit best) }
+  if not is_complete { exploring.explore_ties(names, packed, tie_limit, edit best) }
 
   certainty: Certainty = if not is_exact {
     :best_found
@@ -262,7 +263,7 @@ fn check_ties(
   if best.trees.size == kept_before { return false }
 
   // The ties that it did keep haven't been searched around yet.
-  regrafting.explore_ties(names, packed, options.tie_limit, edit best)
+  exploring.explore_ties(names, packed, options.tie_limit, edit best)
   best.agree_on_nothing(names)
 }
 

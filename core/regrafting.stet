@@ -15,17 +15,18 @@ type Visit { branch: End, sibling: End, depth: Size, fences_crossed: Size }
 
 // How far a piece may move. The nearest moves just swap it with a piece across one branch. That's a
 // branch of the core tree, so they go on past any set-aside items that join it.
-type Reach = nearest | anywhere
+pub type Reach = nearest | anywhere
 
-type Climber {
-  draft: Draft,
-  score: Int,
+// A tree and its score, which moves keep up to date.
+pub type Climber {
+  pub readonly draft: Draft,
+  pub readonly score: Int,
   // At each depth of a walk away from a pruned piece, the profile of the tree that's behind it.
   behind: List<Profile>,
   visits: List<Visit> = [],
 }
 
-fn Climber.new(names: Frozen<List<Text>>, packed: Packed) -> Climber {
+pub fn Climber.new(names: Frozen<List<Text>>, packed: Packed) -> Climber {
   proved require packed.is_ready() and packed.items.size == names.size
 
   Climber {
@@ -60,6 +61,11 @@ pub fn climb_from_random_starts(
   ties
 }
 
+pub fn Climber.load(edit self, tree: Tree, score: Int) {
+  @draft.load(tree)
+  @score = score
+}
+
 // Adds the items in a random order, each where it costs least, and then climbs.
 fn Climber.start_afresh(edit self, packed: Packed, edit rng: random.Rng) {
   proved require packed.is_ready()
@@ -90,7 +96,7 @@ fn cheapest_graft(draft: Draft, item: Size) -> (End, Int) {
 }
 
 // Moves each piece in turn to its best place, until no move lowers the score.
-fn Climber.climb(edit self) {
+pub fn Climber.climb(edit self) {
   first_stem = @draft.item_count()
   stem_count = @draft.across.size - first_stem
   fences = Fences.open(@draft)
@@ -109,18 +115,28 @@ fn Climber.climb(edit self) {
   }
 }
 
-fn Climber.make(edit self, move: Move) {
+pub fn Climber.make(edit self, move: Move) {
   @draft.prune(move.stem)
   @draft.graft(move.stem, move.branch)
   @draft.refresh(0)
   @score -= move.saving
 }
 
+// This leaves the draft as it was, so its views stay right.
+pub fn Climber.tree_after(edit self, move: Move) -> Tree {
+  gap = @draft.prune(move.stem)
+  @draft.graft(move.stem, move.branch)
+  tree = @draft.tree()
+  @draft.prune(move.stem)
+  @draft.graft(move.stem, gap)
+  tree
+}
+
 // The other places for the piece that a stem leads to, where it would save at least this much.
 //
 // The piece isn't really pruned. Views that face away from it don't include it, and a walk outward
 // from its fork works out the others.
-fn Climber.moves(
+pub fn Climber.moves(
   edit self,
   stem: End,
   reach: Reach,
@@ -176,109 +192,6 @@ fn plan_visits(
   visits.push(Visit { branch: right, sibling: left, depth, fences_crossed })
 }
 
-// Tries moves of the best trees, to find more that tie, and better ones beyond those. The newest
-// comes first, since that leads furthest away. After `tie_limit` trees of a score, it only tries
-// the nearest moves. Those are quick, and they break any grouping whose branch has no change to pay
-// for. Set-aside items are always tried everywhere, so that their places rule out no tie.
-pub fn explore_ties(names: Frozen<List<Text>>, packed: Packed, tie_limit: Size, edit ties: Ties) {
-  proved require ties.names == names and packed.is_ready() and packed.items.size == names.size
-
-  claim ties.improves_on(old ties)
-
-  var climber = Climber(names, packed), waiting = ties.trees.keys(), explored = 0
-
-  // allow(may-not-terminate): a tree only waits once, and `ties` takes only so many of each score
-  while waiting.pop() is some(tree) {
-    score = ties.score
-    reach: Reach = if explored < tie_limit { :anywhere } else { :nearest }
-    kept = climber.explore(tree, reach, edit ties)
-    explored += 1
-    if ties.score < score {
-      waiting.clear()
-      explored = 0
-    }
-
-    waiting.append(kept)
-  }
-}
-
-// Offers the trees that are one move from a best tree. Returns those that `ties` took and still
-// has.
-fn Climber.explore(edit self, tree: Tree, reach: Reach, edit ties: Ties) -> List<Tree> {
-  proved require ties.names == @draft.names
-
-  claim ties.improves_on(old ties) and @draft.names == old @draft.names
-
-  @draft.load(tree)
-  @score = ties.score
-  var kept = List<Tree>(), fences = Fences(@draft, tree, ties)
-  for stem in @draft.item_count()..@draft.across.size {
-    is_set_aside = fences.is_set_aside(@draft.across[stem])
-    var moves = @moves(stem, if is_set_aside { :anywhere } else { reach }, least_saving: 0, fences)
-    if is_set_aside and moves.any(move => move.fences_crossed > 0) {
-      kept.append(@scatter(tree, edit ties))
-      fences = Fences(@draft, tree, ties)
-      moves = @moves(stem, :anywhere, least_saving: 0, fences)
-    }
-
-    // A far move shows all that those on the way to it would, so fewer trees have to be kept.
-    if is_set_aside { moves.reverse() }
-    for move in moves {
-      if move.saving > 0 {
-        @make(move)
-        @climb()
-        ties.offer(@draft.tree(), @score)
-        return ties.trees.keys()
-      }
-
-      // Ties can be very many, so this is much quicker than building each for `offer` to refuse.
-      if ties.is_overflowing and not fences.are_broken_by(move) { continue }
-
-      neighbor = @tree_after(move)
-      if ties.offer(neighbor, @score) {
-        kept.push(neighbor)
-        fences = Fences(@draft, tree, ties)
-      }
-    }
-  }
-
-  kept
-}
-
-// Offers ties in which many set-aside pieces have left their places at once, until none can. With a
-// tree for each move, there would be as many as the pieces times the core's branches. Returns those
-// that `ties` took. The draft has to have been loaded from the tree, and is left that way.
-fn Climber.scatter(edit self, tree: Tree, edit ties: Ties) -> List<Tree> {
-  proved require ties.names == @draft.names
-
-  claim ties.improves_on(old ties) and @draft.names == old @draft.names
-
-  var kept = List<Tree>()
-
-  // allow(may-not-terminate): `ties` takes only so many trees of each score
-  loop {
-    @leave_places(Fences(@draft, tree, ties))
-    scattered = @draft.tree()
-    @draft.load(tree)
-    if not ties.offer(scattered, @score) { return kept }
-    kept.push(scattered)
-  }
-}
-
-// Moves each set-aside piece in turn across as many fences as it can, without changing the score.
-fn Climber.leave_places(edit self, fences: Fences) {
-  var moved = Group()
-  for piece in 0..@draft.across.size {
-    if not fences.is_set_aside(piece) or moved.has_any(fences.items_of(piece)) { continue }
-    ties = @moves(@draft.across[piece], :anywhere, least_saving: 0, fences)
-      .filter(move => move.saving == 0)
-    if ties.max_by(move => move.fences_crossed) is some(move) and move.fences_crossed > 0 {
-      @make(move)
-      moved.add_all(fences.items_of(piece))
-    }
-  }
-}
-
 // For each item, how many branches it could rejoin without raising the tree's score, if it were cut
 // off. That includes the one that it was on.
 pub fn rejoin_counts(names: Frozen<List<Text>>, packed: Packed, tree: Tree) -> List<Int> {
@@ -293,14 +206,4 @@ pub fn rejoin_counts(names: Frozen<List<Text>>, packed: Packed, tree: Tree) -> L
   }
 
   counts
-}
-
-// This leaves the draft as it was, so its views stay right.
-fn Climber.tree_after(edit self, move: Move) -> Tree {
-  gap = @draft.prune(move.stem)
-  @draft.graft(move.stem, move.branch)
-  tree = @draft.tree()
-  @draft.prune(move.stem)
-  @draft.graft(move.stem, gap)
-  tree
 }
