@@ -2,20 +2,13 @@
 
 pub module
 
-import random
 import ./core/aside { may_set_aside }
-import ./core/branch_and_bound
-import ./core/exploring
-import ./core/folding
-import ./core/group { Group }
 import ./core/history { score_of }
-import ./core/packing { Packed }
+import ./core/options
 import ./core/places
-import ./core/regrafting
-import ./core/scoring
+import ./core/strategy
 import ./core/study { Study, is_acceptable }
 import ./core/suggestions
-import ./core/ties { Ties }
 import ./core/traits
 import ./core/tree
 
@@ -26,6 +19,11 @@ pub type Cost = traits.Cost
 pub type Trait = traits.Trait
 pub type Price = traits.Price
 pub type Item = traits.Item
+
+// How hard to search, and how sure the findings are. core/options.stet describes these.
+pub type Options = options.Options
+pub type Positive = options.Positive
+pub type Certainty = options.Certainty
 
 // Why an input was refused.
 pub type InputError = traits.InputError
@@ -40,41 +38,6 @@ pub type Change = history.Change
 pub type Estimate = history.Estimate
 pub type Place = places.Place
 pub type Home = places.Home
-
-pub type Positive = Size where it >= 1
-
-pub data Options {
-  // Up to this many items are searched by branch and bound, which is sure to find the lowest score.
-  exact_up_to: Size = 20,
-  // How many times branch and bound may try an item on a branch, before it gives way to pruning and
-  // regrafting. Noisy values need far more tries. With over ten items, a try counts as several if
-  // the traits make it slow. So the default is enough for any ten items, and otherwise lasts about
-  // ten seconds at most. If more than `tie_limit` trees tie, it gets about half as long again to
-  // check them.
-  try_limit: Size = 20_000_000,
-  // How many tied trees to keep and to search around. Past this, one is kept only if it breaks a
-  // shared grouping or core grouping, or changes a place. Only its nearest moves are tried, and
-  // every move of a set-aside item.
-  tie_limit: Positive = 100,
-  // How many trees to build in a random order, and improve by pruning and regrafting.
-  starts: Positive = 10,
-  // The same input and options always give the same findings.
-  seed: Int = 0,
-  // The names of items, such as fragments, to leave out of the core. They're still searched.
-  set_aside: List<Text> = [],
-}
-
-pub type Certainty =
-  // No tree is cheaper, and no other tree ties.
-  | all_best_trees
-  // No tree is cheaper. More than `tie_limit` tie, but each grouping, core grouping and place is
-  // true of them all.
-  | lowest_score
-  // No tree is cheaper, but too many tie to check within `try_limit`. One that wasn't checked may
-  // break a grouping or a core grouping, or change a place.
-  | unchecked_ties
-  // The search went past `exact_up_to` or `try_limit`, so a cheaper tree may exist.
-  | best_found
 
 pub type Findings {
   study: Study,
@@ -161,12 +124,7 @@ pub fn search(traits: [Trait], items: [Item], options: Options = Options {}) -> 
 
   study = Study(traits, items)
   set_aside = aside.find_items(study.names, options.set_aside)
-  (best, certainty) = if items.size <= 3 {
-    (only_tree(study, set_aside), Certainty.all_best_trees)
-  } else {
-    best_trees(study, options, set_aside)
-  }
-
+  (best, certainty) = strategy.best_trees(study, options, set_aside)
   core = aside.find_core(study.names, best)
   Findings {
     study,
@@ -177,130 +135,6 @@ pub fn search(traits: [Trait], items: [Item], options: Options = Options {}) -> 
     core_trees: core.trees,
     core_consensus: core.consensus,
     places: core.places,
-  }
-}
-
-// Up to three items have only one tree.
-fn only_tree(study: Study, set_aside: Group) -> Ties {
-  proved require study.names.size <= 3
-
-  claim result.names == study.names and has_true_score(result, study)
-  claim is_as_sure_as(result, study, :all_best_trees) and result.bonds.aside == set_aside
-
-  star = tree.star(study.names)
-  prove every other: Tree {
-    if other.items() == study.names { other == star }
-  }
-
-  Ties(1, star, history.reconstruct(study, star).score, set_aside)
-}
-
-fn best_trees(study: Study, options: Options, set_aside: Group) -> (Ties, Certainty) {
-  claim result.0.names == study.names and has_true_score(result.0, study)
-  claim result.0.bonds.aside == set_aside
-  claim is_as_sure_as(result.0, study, result.1)
-
-  Options { exact_up_to, try_limit, tie_limit, starts, seed, .. } = options
-  names = study.names
-  packed = packing.pack(study)
-  var rng = random.new(seed)
-  var best =
-    regrafting.climb_from_random_starts(names, packed, starts, tie_limit, edit rng, set_aside)
-  is_exact = names.size <= exact_up_to
-    and branch_and_bound.offer_best_trees(names, packed, :lowest_score, try_limit, edit best)
-  is_complete = is_exact and not best.is_overflowing
-
-  // Unless every tie is known by now, those nearby may break some groupings.
-  if not is_complete { exploring.explore_ties(names, packed, tie_limit, edit best) }
-
-  certainty: Certainty = if not is_exact {
-    :best_found
-  } else if is_complete {
-    :all_best_trees
-  } else if check_ties(names, packed, options, edit best) {
-    :lowest_score
-  } else {
-    :unchecked_ties
-  }
-
-  check_score(best, study, packed)
-  prove every other: Tree {
-    if other.items() == names { is_sure_of(best, other, score_of(study, other), certainty) }
-  } by {
-    folding.has_the_same_score(study, other)
-  }
-
-  (best, certainty)
-}
-
-// Offers each tie that could break a grouping or change a place, however far it is from those that
-// are kept. Returns false if there are too many.
-fn check_ties(
-  names: Frozen<List<Text>>,
-  packed: Packed,
-  options: Options,
-  edit best: Ties,
-) -> Bool {
-  proved require best.names == names and packed.is_ready() and packed.items.size == names.size
-
-  claim best.improves_on(old best)
-  claim every other: Tree {
-    if result
-        and other.items() == names
-        and other.is_forked()
-        and packed.score(folding.whole(other)) == best.score {
-      best.agrees_with(other)
-    }
-  }
-
-  if best.agree_on_nothing(names) { return true }
-
-  kept_before = best.trees.size
-  if branch_and_bound.offer_best_trees(names, packed, :every_tie, options.try_limit, edit best) {
-    return true
-  }
-
-  if best.trees.size == kept_before { return false }
-
-  // The ties that it did keep haven't been searched around yet.
-  exploring.explore_ties(names, packed, options.tie_limit, edit best)
-  best.agree_on_nothing(names)
-}
-
-spec fn is_as_sure_as(best: Ties, study: Study, certainty: Certainty) -> Bool {
-  every other: Tree {
-    if other.items() == study.names { is_sure_of(best, other, score_of(study, other), certainty) }
-  }
-}
-
-// What a certainty says about any other tree, given its score.
-spec fn is_sure_of(best: Ties, other: Tree, score: Int, certainty: Certainty) -> Bool {
-  is_tied = score == best.score and other.is_forked()
-  match certainty {
-    :all_best_trees => score >= best.score and (best.trees.has(other) or not is_tied)
-    :lowest_score => score >= best.score and (best.agrees_with(other) or not is_tied)
-    :unchecked_ties => score >= best.score
-    :best_found => true
-  }
-}
-
-spec fn has_true_score(best: Ties, study: Study) -> Bool {
-  every each in best.trees {
-    score_of(study, each) == best.score and (study.names.size <= 3 or each.is_forked())
-  }
-}
-
-// A search keeps its score up to date by adding what each move costs, and that isn't proved.
-fn check_score(best: Ties, study: Study, packed: Packed) {
-  proved require best.names == study.names and packed.is_of(study)
-
-  claim has_true_score(best, study)
-
-  for each in best.trees {
-    proof folding.has_the_same_score(study, each)
-    if not tree.check_forked(each) or scoring.score_tree(packed, each) != best.score {
-      panic("each best tree should have the score that the search gave it")
-    }
   }
 }
 

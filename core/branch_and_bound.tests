@@ -19,7 +19,7 @@ test "it finds just the best of all trees, however poor the first one is" (seed:
   (first_tree, first_score) = scored[rng.below(scored.size)]
   limit = rng.between(1, 20)
   var ties = Ties(limit, first_tree, first_score)
-  goal: Goal = each(:lowest_score, :every_tie)
+  goal: Goal = each(:cheaper_trees, :every_tie)
   expect offer_best_trees(study.names, packing.pack(study), goal, 1000, edit ties)
 
   expect ties.score == lowest and best.has_all(ties.trees)

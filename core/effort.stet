@@ -58,7 +58,7 @@ fn price_effort(rows: Size, all_rows: Size) -> Size {
 pub fn Allowance.is_spent(self) -> Bool {
   if @item_count <= few_items { return @tries > @try_limit }
   match @goal {
-    :lowest_score => @tries > @try_limit or @effort / effort_per_try > @try_limit
+    :cheaper_trees => @tries > @try_limit or @effort / effort_per_try > @try_limit
     // Checking the ties gets all of its time, however quick its tries are.
     :every_tie => @effort / tie_effort_per_try > @try_limit
   }

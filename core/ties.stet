@@ -27,7 +27,8 @@ pub type Ties {
 
 // What a search still wants once the ties have overflowed.
 pub type Goal =
-  | lowest_score
+  // It only wants a tree that beats them.
+  | cheaper_trees
   // It also wants each tie that breaks a shared grouping or a core grouping, or changes a place.
   | every_tie
 
@@ -39,7 +40,7 @@ pub spec fn Ties.agrees_with(self, tree: Tree) -> Bool {
 // Whether there's no need to offer a tree that has this score: it's beaten, or it's a tie that's
 // kept already or isn't wanted.
 pub spec fn Ties.settles(self, tree: Tree, score: Int, goal: Goal) -> Bool {
-  is_unwanted = @is_overflowing and (goal is :lowest_score or @agrees_with(tree))
+  is_unwanted = @is_overflowing and (goal is :cheaper_trees or @agrees_with(tree))
   @score < score or (@score == score and (@trees.has(tree) or is_unwanted or not tree.is_forked()))
 }
 
@@ -120,7 +121,7 @@ pub fn Ties.offer(edit self, take tree: Tree, score: Int) -> ignorable Bool {
 // The highest score that's still worth looking for. Ties may be countless, so once they overflow,
 // only a better tree is, unless they all have to be checked.
 pub fn Ties.wanted_score(self, goal: Goal) -> Int {
-  if @is_overflowing and goal is :lowest_score { @score - 1 } else { @score }
+  if @is_overflowing and goal is :cheaper_trees { @score - 1 } else { @score }
 }
 
 // Whether the trees share no grouping or core grouping, and each place is just "anywhere", so that

@@ -20,9 +20,9 @@ test "it overflows only when a different tie arrives past the limit" {
   var ties = Ties(2, trees[0], 5)
   for position in [1, 0, 1] { ties.offer(trees[position], 5) }
 
-  expect not ties.is_overflowing and ties.wanted_score(:lowest_score) == 5
+  expect not ties.is_overflowing and ties.wanted_score(:cheaper_trees) == 5
   ties.offer(trees[2], 5)
-  expect ties.is_overflowing and ties.wanted_score(:lowest_score) == 4
+  expect ties.is_overflowing and ties.wanted_score(:cheaper_trees) == 4
   expect ties.wanted_score(:every_tie) == 5
   ties.offer(trees[2], 4)
   expect not ties.is_overflowing
