@@ -138,35 +138,27 @@ pub fn search(traits: [Trait], items: [Item], options: Options = Options {}) -> 
   }
 }
 
+spec fn are_shared_groupings(groupings: [List<Text>], trees: [Tree]) -> Bool {
+  every names: [Text] {
+    groupings.has(names) == every each in trees { each.has_grouping(names) }
+  }
+}
+
 // The groupings that all of the trees share, smallest first. Each is the side of a branch that
 // doesn't have the first item.
 pub fn Findings.groupings(self) -> List<List<Text>> {
-  claim every names: [Text] {
-    result.has(names) == every each in @trees { each.has_grouping(names) }
-  }
+  claim are_shared_groupings(result, @trees)
 
-  prove every names: [Text] {
-    @consensus.has_grouping(names) == every each in @trees { each.has_grouping(names) }
-  } by {
-    tree.shares_groupings(@consensus, @trees, names)
-  }
-
+  proof tree.shares_groupings(@consensus, @trees)
   @consensus.groupings()
 }
 
 // The groupings that all of the core trees share, smallest first. Each is the side of a branch that
 // doesn't have the first core item.
 pub fn Findings.core_groupings(self) -> List<List<Text>> {
-  claim every names: [Text] {
-    result.has(names) == every each in @core_trees { each.has_grouping(names) }
-  }
+  claim are_shared_groupings(result, @core_trees)
 
-  prove every names: [Text] {
-    @core_consensus.has_grouping(names) == every each in @core_trees { each.has_grouping(names) }
-  } by {
-    tree.shares_groupings(@core_consensus, @core_trees, names)
-  }
-
+  proof tree.shares_groupings(@core_consensus, @core_trees)
   @core_consensus.groupings()
 }
 

@@ -84,14 +84,18 @@ pub fn find_core(names: [Text], best: Ties) -> Core {
   Core { trees: cores.in_order(), consensus: cores.consensus(), places: found }
 }
 
+// Core trees aren't compared by score, since their own leave out what the set-aside items cost.
+// They all get this one, so that `Ties` drops only the repeats, and works out what the rest share.
+const unscored = 0
+
 // The different trees that are left when some items are cut from each of these.
 pub fn core_trees(trees: [Tree], aside: Group) -> Ties {
   proved require not trees.is_empty() and every each in trees { each.items() == trees[0].items() }
 
   claim result.names == names_without(trees[0].items(), aside)
 
-  var cores = Ties(trees.size, trees[0].without(aside), 0)
-  for each in trees[1..] { cores.offer(each.without(aside), 0) }
+  var cores = Ties(limit: trees.size, tree: trees[0].without(aside), score: unscored)
+  for each in trees[1..] { cores.offer(each.without(aside), unscored) }
 
   cores
 }
