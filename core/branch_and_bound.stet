@@ -265,8 +265,8 @@ fn list_placements(
 
   placements.clear()
   for branch in draft.branches {
-    (cost, blocks_read) = draft.try_graft(item, branch, limit: budget)
-    allowance.spend_on_try(blocks_read)
-    if cost <= budget { placements.push(Placement { branch, cost }) }
+    cost = draft.graft_cost(item, branch, limit: budget)
+    allowance.spend_on_try(cost.blocks_read)
+    if cost.amount <= budget { placements.push(Placement { branch, cost: cost.amount }) }
   }
 }

@@ -9,7 +9,7 @@ import ./clades { Clade }
 import ./linking { Links, is_listed }
 import ./matching { are_siblings, is_drawing_of, is_drawn, node_of }
 import ./packing { Packed }
-import ./profiles { Layout, Profile }
+import ./profiles { GraftCost, Layout, Profile }
 import ./tree { Tree, check_forked }
 
 pub type End = Size
@@ -192,15 +192,10 @@ fn Draft.update_view(edit self, end: End) {
   }
 }
 
-// What it adds to the score to graft a piece, given by its end, onto a branch. If that's above
-// `limit`, this returns some number above `limit`.
-pub fn Draft.graft_cost(self, piece: End, branch: End, limit: Int = Int.max_value()) -> Int {
+// What it costs to graft a piece, given by its end, onto a branch. If that's above `limit`, the
+// amount is just some number above `limit`.
+pub fn Draft.graft_cost(self, piece: End, branch: End, limit: Int = Int.max_value()) -> GraftCost {
   @layout.graft_cost(@views[branch], @views[@across[branch]], @views[piece], limit)
-}
-
-// Returns `graft_cost`, and how many blocks it had to read.
-pub fn Draft.try_graft(self, piece: End, branch: End, limit: Int) -> (Int, Size) {
-  @layout.try_graft(@views[branch], @views[@across[branch]], @views[piece], limit)
 }
 
 // The draft has to have all of its items.

@@ -19,7 +19,7 @@ test "grafts' costs add up to the model's score, wherever the items go" (seed: I
     draft.refresh(order[0])
     expect draft.branches.size == 2 * placed - 3
     branch = draft.branches[rng.below(draft.branches.size)]
-    score += draft.graft_cost(order[placed], branch)
+    score += draft.graft_cost(order[placed], branch).amount
     draft.add_item(order[placed], placed, branch)
   }
 

@@ -415,7 +415,7 @@ pub fn Packed.join_cost(self, a: Profile, b: Profile) -> Int {
     clades.nothing_changes_no_score(sites, left, right)
   }
 
-  @layout.graft_cost(@blank, a, b, Int.max_value())
+  @layout.graft_cost(@blank, a, b, Int.max_value()).amount
 }
 
 // The score of the tree that has just these two items.

@@ -11,7 +11,7 @@ fn expect_ladder_score(traits: [Trait], items: [Item]) {
   var score = packed.pair_score(0, 1), behind = copy packed.items[0]
   for item in 2..count {
     previous = packed.items[item - 1]
-    score += packed.layout.graft_cost(behind, previous, packed.items[item], Int.max_value())
+    score += packed.layout.graft_cost(behind, previous, packed.items[item], Int.max_value()).amount
     packed.layout.join(copy behind, previous, edit behind)
     fork: Size = count + item - 2
     branches.push((item - 1, fork))

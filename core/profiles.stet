@@ -167,23 +167,19 @@ pub simd fn Layout.join(self, a: Profile, b: Profile, edit out: Profile) {
   }
 }
 
-// What it adds to the score to graft `piece` onto the branch between `a` and `b`. Once that's known
-// to be above `limit`, it may return any number above `limit`.
-pub fn Layout.graft_cost(self, a: Profile, b: Profile, piece: Profile, limit: Int) -> Int {
-  claim result == @increase(a, b, piece) or limit < result <= @increase(a, b, piece)
+// What a graft adds to the score, and how many blocks had to be read to tell.
+pub data GraftCost { amount: Int, blocks_read: Size }
 
-  @try_graft(a, b, piece, limit).0
-}
-
-// Returns `graft_cost`, and how many blocks it had to read.
-pub simd fn Layout.try_graft(
+// What it costs to graft `piece` onto the branch between `a` and `b`. Once the amount is known to
+// be above `limit`, it stops reading, so the amount may be any number above `limit`.
+pub simd fn Layout.graft_cost(
   self,
   a: Profile,
   b: Profile,
   piece: Profile,
   limit: Int,
-) -> (Int, Size) {
-  claim result.0 == @increase(a, b, piece) or limit < result.0 <= @increase(a, b, piece)
+) -> GraftCost {
+  claim result.amount == @increase(a, b, piece) or limit < result.amount <= @increase(a, b, piece)
 
   var total = 0, start = 0
   for at, block in @bit_blocks {
@@ -195,10 +191,10 @@ pub simd fn Layout.try_graft(
     prove total
       <= @bit_increase(a, b, piece, at + 1)
       <= @bit_increase(a, b, piece, @bit_blocks.size)
-    if total > limit { return (total, at + 1) }
+    if total > limit { return GraftCost { amount: total, blocks_read: at + 1 } }
     total += extra_cost(found, block.extras)
     prove total == @bit_increase(a, b, piece, at + 1)
-    if total > limit { return (total, at + 1) }
+    if total > limit { return GraftCost { amount: total, blocks_read: at + 1 } }
     start = end
   }
 
@@ -212,11 +208,14 @@ pub simd fn Layout.try_graft(
     prove total - for_bits
       == @lane_increase(a, b, piece, at + 1)
       <= @lane_increase(a, b, piece, @lane_blocks.size)
-    if total > limit { return (total, @bit_blocks.size + at + 1) }
+    if total > limit {
+      return GraftCost { amount: total, blocks_read: @bit_blocks.size + at + 1 }
+    }
+
     start = end
   }
 
-  (total, @bit_blocks.size + @lane_blocks.size)
+  GraftCost { amount: total, blocks_read: @bit_blocks.size + @lane_blocks.size }
 }
 
 // Where the halves agree on some states, those are the cheapest. Elsewhere, either half's will do.

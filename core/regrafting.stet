@@ -88,7 +88,7 @@ fn Climber.start_afresh(edit self, packed: Packed, edit rng: random.Rng) {
 fn cheapest_graft(draft: Draft, item: Size) -> (End, Int) {
   var best = draft.branches[0], lowest = Int.max_value()
   for branch in draft.branches {
-    cost = draft.graft_cost(item, branch, limit: lowest - 1)
+    cost = draft.graft_cost(item, branch, limit: lowest - 1).amount
     if cost < lowest { (best, lowest) = (branch, cost) }
   }
 
@@ -148,7 +148,8 @@ pub fn Climber.moves(
   (a, b) = (@draft.across[left], @draft.across[right])
   piece_end = @draft.across[stem]
   piece = @draft.views[piece_end]
-  cost_now = @draft.layout.graft_cost(@draft.views[a], @draft.views[b], piece, Int.max_value())
+  cost_now =
+    @draft.layout.graft_cost(@draft.views[a], @draft.views[b], piece, Int.max_value()).amount
   limit = cost_now - least_saving
   if limit < 0 { return moves }
 
@@ -162,7 +163,8 @@ pub fn Climber.moves(
       beside = @draft.views[@draft.across[sibling]]
       @draft.layout.join(@behind[depth], beside, edit @behind[depth + 1])
       far_end = @draft.across[branch]
-      cost = @draft.layout.graft_cost(@behind[depth + 1], @draft.views[far_end], piece, limit)
+      cost =
+        @draft.layout.graft_cost(@behind[depth + 1], @draft.views[far_end], piece, limit).amount
       if cost <= limit {
         moves.push(Move { stem, branch, saving: cost_now - cost, fences_crossed })
       }
