@@ -2,10 +2,10 @@
 
 import ./ancestors { known_at, least_cost, least_way, subtotals_of }
 import ./clades { Clade, Site }
+import ./columns { columns_score, is_a_valid_site, site_of }
 import ./descent { descends_by }
 import ./history { score_of }
 import ./least { position_of_least }
-import ./packing { columns_score, site_of }
 import ./study { Column, Study }
 import ./tree { Tree }
 
@@ -135,7 +135,7 @@ proof fn has_the_same_subtotals(tree: Tree, column: Column, node: Int, count: In
 
   site = site_of(column)
   child = count - 1
-  packing.is_a_valid_site(column, site.count)
+  is_a_valid_site(column, site.count)
   if child < tree.items().size { reaches_an_item(tree, column, child, state) }
   if child > 0 {
     has_the_same_subtotals(tree, column, node, child, state)

@@ -3,12 +3,13 @@
 part proofs/packing
 
 import ./clades { Clade, Site, score }
-import ./lone_states { holders, is_kept, is_lone, keeps }
+import ./columns { columns_score, is_a_valid_site, site_of }
 import ./profiles {
   BitBlock, Bits, Extra, LaneBlock, Lanes, Layout, Profile, bit_count, cell, extra_at, fits,
   is_bounded, is_set, lane_count,
 }
-import ./shortcuts { evened }
+import ./shortcuts
+import ./simplifying { EvenTrait, Simplified, evens_score, simplify }
 import ./study { Column, Study }
 import ./traits { Cost, max_cost }
 
@@ -42,41 +43,12 @@ pub spec fn Packed.is_of(self, study: Study) -> Bool {
   }
 }
 
-// A trait whose changes all cost the same, with its states renumbered.
-type EvenTrait { state_count: Size, cost: Cost, observed: List<Size?> }
-  where state_count > 0 and every known in observed { (known else 0) < state_count }
-
 pub fn pack(study: Study) -> Packed {
   claim result.is_of(study)
 
+  Simplified { evens, uneven, fixed_cost } = simplify(study)
   items = List.filled(study.item_count(), Profile())
-  var packed = Packed { layout: Layout {}, items, blank: Profile(), fixed_cost: 0 }
-  var evens = List<EvenTrait>(), uneven = List<Column>()
-  for done, column in study.columns {
-    invariant every clade: Clade {
-      if clade.has_all(study.names.size) {
-        packed.fixed_cost + evens_score(evens, clade) + columns_score(uneven, clade)
-          == columns_score(study.columns[..done], clade)
-      }
-    }
-
-    counts = state_counts(column)
-    cost = even_cost(column, counts) else {
-      uneven.push(column)
-      continue
-    }
-
-    (even, lone_count) = without_lone_states(column, counts, cost)
-    packed.fixed_cost += cost * lone_count
-    prove every clade: Clade {
-      (even.state_count > 1 and cost > 0) or even.site().least(clade) == 0
-    } by {
-      if even.state_count == 1 or cost == 0 { shortcuts.is_free(even.site(), clade) }
-    }
-
-    if even.state_count > 1 and cost > 0 { evens.push(even) }
-  }
-
+  var packed = Packed { layout: Layout {}, items, blank: Profile(), fixed_cost }
   packed.add_bit_blocks(evens)
   packed.add_lane_blocks(uneven)
   packed.blank = packed.layout.blank()
@@ -126,101 +98,6 @@ fn Packed.add_lane_blocks(edit self, columns: [Column]) {
     start = end
   }
 }
-
-// How many items have each state.
-fn state_counts(column: Column) -> List<Int> {
-  claim are_counts(result, column.observed, column.values.size)
-
-  var counts = List.filled(column.table.state_count, 0)
-  for known in column.observed {
-    if known is some(state) { counts[state] += 1 }
-  }
-
-  counts
-}
-
-// The cost of each change that a cheapest history needs, if they're all the same. If the items have
-// just two states, no third one helps. If they have more, one that no item has might lie between
-// them.
-fn even_cost(column: Column, counts: [Int]) -> Cost? {
-  proved require are_counts(counts, column.observed, column.values.size)
-
-  claim if result is some(cost) { is_as_if_even(column, cost) }
-
-  table = column.table
-  if table.even_cost is some(cost) {
-    proof one_cost_is_even(column, cost)
-    return cost
-  }
-
-  seen = List.filled_by(counts.size, state => state).filter(state => counts[state] > 0)
-  prove every known in column.observed {
-    if known is some(state) { counts[state] > 0 and seen.has(state) }
-  }
-
-  (a, b) = (seen.first() else 0, seen.last() else 0)
-  cost = table.cost(a, b)
-  if seen.size <= 2 {
-    proof two_states_are_even(column, a, b)
-    return cost
-  }
-
-  for from in 0..table.state_count {
-    invariant every done in 0..from {
-      every to in 0..done { table.costs[done][to] == cost }
-    }
-
-    for to in 0..from {
-      if table.cost(from, to) != cost { return none }
-    }
-  }
-
-  // Its prices have turned out to be all the same.
-  proof one_cost_is_even(column, cost)
-  cost
-}
-
-// A state that only one item has takes one change wherever that item goes, unless it's the state
-// that the whole tree starts from. Treats those as unknown, and also returns how many there are.
-fn without_lone_states(column: Column, counts: [Int], cost: Cost) -> (EvenTrait, Int) {
-  proved require are_counts(counts, column.observed, column.values.size)
-
-  claim result.0.cost == cost
-  claim every clade: Clade {
-    if clade.has_all(column.observed.size) {
-      evened(site_of(column), cost).least(clade) == result.0.site().least(clade) + cost * result.1
-    }
-  }
-
-  commonest = counts.find_max_by(count => count) else panic("a trait has a state")
-  var kept = List<Size>()
-  for state, count in counts {
-    invariant kept.all_distinct(each => each) and every each in kept { each < state }
-    invariant every done in 0..state {
-      keeps(kept, done) == (counts[done] > 1 or done == commonest)
-    }
-
-    if count > 1 or state == commonest { kept.push(state) }
-  }
-
-  observed = column.observed.map(known => number_of(known, kept))
-  lone_count = column.observed.count(known => known is some(state) and not kept.has(state))
-  even = EvenTrait { state_count: kept.size, cost, observed }
-  prove lone_count == column.observed.count(known => is_lone(known, kept))
-  prove lone_states.keeps_only(evened(site_of(column), cost), even.site(), kept, cost)
-  proof has_a_kept_item(column.observed, kept, commonest)
-  prove every clade: Clade {
-    if clade.has_all(column.observed.size) {
-      evened(site_of(column), cost).least(clade) == even.site().least(clade) + cost * lone_count
-    }
-  } by {
-    lone_states.may_drop(evened(site_of(column), cost), even.site(), kept, cost, clade)
-  }
-
-  (even, lone_count)
-}
-
-fn number_of(known: Size?, kept: [Size]) -> Size? { Size(try kept.find(try known)) }
 
 // The first trait has to be the cheapest.
 fn Packed.add_bit_block(edit self, traits: [EvenTrait]) {

@@ -2,10 +2,6 @@
 
 part of packing
 
-pub spec fn site_of(column: Column) -> Site {
-  Site { count: column.values.size, prices: :listed(column.table.costs), observed: column.observed }
-}
-
 // A bit that no trait uses has the block's own cost.
 spec fn bit_sites(traits: [EvenTrait], count: Int, cost: Int) -> [Site] {
   range_list(0, bit_count).map(position => if position < traits.size {
@@ -65,14 +61,6 @@ spec fn are_item_lanes(row: Lanes, columns: [Column], from: Int, item: Int) -> B
   }
 }
 
-pub proof fn is_a_valid_site(column: Column, count: Int) {
-  require count >= column.values.size
-
-  spec site = Site { ..site_of(column), count }
-
-  claim site.is_valid()
-}
-
 proof fn costs_are_of_sites(columns: [Column], count: Int, costs: [Lanes]) {
   require count > 0, every column in columns { column.values.size <= count }
   require costs.size == count * count
@@ -98,18 +86,6 @@ proof fn lanes_describe_item(block: LaneBlock, columns: [Column], rows: [Lanes],
   } by {
     clades.a_leaf_is_free(site, :item(item))
   }
-}
-
-spec fn EvenTrait.site(self) -> Site {
-  Site { count: @state_count, prices: :even(@cost), observed: @observed }
-}
-
-spec fn evens_score(traits: [EvenTrait], clade: Clade) -> Int {
-  traits.sum(even => even.site().least(clade))
-}
-
-pub spec fn columns_score(columns: [Column], clade: Clade) -> Int {
-  columns.sum(column => site_of(column).least(clade))
 }
 
 proof fn bit_sites_add_up(traits: [EvenTrait], count: Int, cost: Int, clade: Clade, end: Int) {
@@ -149,49 +125,5 @@ proof fn lane_sites_add_up(columns: [Column], count: Int, clade: Clade, end: Int
     } else {
       shortcuts.is_free(sites[at], clade)
     }
-  }
-}
-
-spec fn are_counts(counts: [Int], observed: [Size?], state_count: Int) -> Bool {
-  counts.size == state_count and every state, count in counts { count == holders(observed, state) }
-}
-
-proof fn has_a_kept_item(observed: [Size?], kept: [Size], state: Int) {
-  require keeps(kept, state)
-
-  claim holders(observed, state) <= observed.count(known => is_kept(known, kept))
-}
-
-spec fn is_as_if_even(column: Column, cost: Int) -> Bool {
-  every clade: Clade {
-    evened(site_of(column), cost).least(clade) == site_of(column).least(clade)
-  }
-}
-
-proof fn two_states_are_even(column: Column, a: Int, b: Int) {
-  require shortcuts.has_only(site_of(column), a, b)
-
-  spec cost = column.table.costs[a][b]
-
-  claim is_as_if_even(column, cost)
-
-  prove every clade: Clade {
-    evened(site_of(column), cost).least(clade) == site_of(column).least(clade)
-  } by {
-    shortcuts.needs_no_third(site_of(column), a, b, clade)
-  }
-}
-
-proof fn one_cost_is_even(column: Column, cost: Int) {
-  require every from, row in column.table.costs {
-    every to in 0..from { row[to] == cost }
-  }
-
-  claim is_as_if_even(column, cost)
-
-  prove every clade: Clade {
-    evened(site_of(column), cost).least(clade) == site_of(column).least(clade)
-  } by {
-    shortcuts.is_even_already(site_of(column), cost, clade)
   }
 }
