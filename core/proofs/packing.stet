@@ -1,129 +1,50 @@
-// Why each item's profile describes that item, and why packing keeps every tree's score.
+// Why adding a block adds just its traits to every tree's score.
 
 part of packing
 
-// A bit that no trait uses has the block's own cost.
-spec fn bit_sites(traits: [EvenTrait], count: Int, cost: Int) -> [Site] {
-  range_list(0, bit_count).map(position => if position < traits.size {
-    Site { ..traits[position].site(), count }
-  } else {
-    Site { count, prices: :even(cost), observed: [] }
-  })
-}
-
-spec fn lane_site(columns: [Column], count: Int, lane: Int) -> Site {
-  if 0 <= lane < columns.size {
-    Site { ..site_of(columns[lane]), count }
-  } else {
-    Site { count, prices: :even(0), observed: [] }
+// Whether it describes the study's items, and scores just these parts of the study.
+spec fn Packed.has_packed(
+  self,
+  study: Study,
+  fixed_cost: Int,
+  evens: [EvenTrait],
+  uneven: [Column],
+) -> Bool {
+  @items.size == study.names.size and @describes_items() and every clade: Clade {
+    @score(clade) == fixed_cost + evens_score(evens, clade) + columns_score(uneven, clade)
   }
 }
 
-spec fn lane_sites(columns: [Column], count: Int) -> [Site] {
-  range_list(0, lane_count).map(lane => lane_site(columns, count, lane))
-}
-
-spec fn are_item_bits(rows: [Bits], traits: [EvenTrait], state_count: Int, item: Int) -> Bool {
-  rows.size == state_count and every state in 0..state_count {
-    every position in 0..bit_count {
-      fits(rows, state, position)
-        == not (position < traits.size
-          and traits[position].observed.get(item) is some(some(known))
-          and known != state)
-    }
+spec fn Packed.describes_first(self, count: Int) -> Bool {
+  every item, profile in @items {
+    item >= count or (@layout.fits(profile) and @layout.describes(profile, :item(item)))
   }
 }
 
-proof fn bits_describe_item(block: BitBlock, traits: [EvenTrait], rows: [Bits], item: Int) {
-  require block.sites == bit_sites(traits, block.state_count, block.cost), block.cost > 0
-  require are_item_bits(rows, traits, block.state_count, item)
+proof fn adds_bit_sites(before: Layout, after: Layout, clade: Clade) {
+  spec count = before.bit_blocks.size
 
-  claim block.describes(rows, :item(item))
+  require after.bit_blocks.size == count + 1,
+    identical(after.bit_blocks[..count], before.bit_blocks)
+  require identical(after.lane_blocks, before.lane_blocks)
 
-  prove every position, site in block.sites {
-    every state in 0..block.state_count {
-      fits(rows, state, position) == site.fits(:item(item), state)
-    }
-  } by {
-    clades.a_leaf_is_free(site, :item(item))
-  }
+  spec added = after.bit_blocks[count].sites
+
+  claim score(after.sites(), clade) == score(before.sites(), clade) + score(added, clade)
+
+  prove profiles.bit_sites(after.bit_blocks) == profiles.bit_sites(before.bit_blocks) + added
 }
 
-spec fn are_costs(row: Lanes, columns: [Column], from: Int, to: Int) -> Bool {
-  every lane in 0..lane_count {
-    max_cost >= row[lane] == lane_site(columns, 0, lane).cost(from, to)
-  }
-}
+proof fn adds_lane_sites(before: Layout, after: Layout, clade: Clade) {
+  spec count = before.lane_blocks.size
 
-spec fn are_item_lanes(row: Lanes, columns: [Column], from: Int, item: Int) -> Bool {
-  every lane in 0..lane_count {
-    max_cost >= row[lane] == lane_site(columns, 0, lane).reach(:item(item), from)
-  }
-}
+  require after.lane_blocks.size == count + 1,
+    identical(after.lane_blocks[..count], before.lane_blocks)
+  require identical(after.bit_blocks, before.bit_blocks)
 
-proof fn costs_are_of_sites(columns: [Column], count: Int, costs: [Lanes]) {
-  require count > 0, every column in columns { column.values.size <= count }
-  require costs.size == count * count
-  require every at, row in costs { are_costs(row, columns, at / count, at % count) }
+  spec added = after.lane_blocks[count].sites
 
-  claim profiles.are_lane_sites(lane_sites(columns, count), count, costs)
+  claim score(after.sites(), clade) == score(before.sites(), clade) + score(added, clade)
 
-  prove every lane in 0..lane_count { lane_site(columns, count, lane).is_valid() } by {
-    if lane < columns.size { is_a_valid_site(columns[lane], count) }
-  }
-}
-
-proof fn lanes_describe_item(block: LaneBlock, columns: [Column], rows: [Lanes], item: Int) {
-  require block.sites == lane_sites(columns, block.state_count), rows.size == block.state_count
-  require every from, row in rows { are_item_lanes(row, columns, from, item) }
-
-  claim block.describes(rows, :item(item))
-
-  prove every lane, site in block.sites {
-    every state in 0..block.state_count {
-      cell(rows, state, lane) == site.excess(:item(item), state)
-    }
-  } by {
-    clades.a_leaf_is_free(site, :item(item))
-  }
-}
-
-proof fn bit_sites_add_up(traits: [EvenTrait], count: Int, cost: Int, clade: Clade, end: Int) {
-  require 0 <= end <= bit_count, count > 0, cost >= 0
-  require every even in traits { even.state_count <= count }
-  decreases end
-
-  spec sites = bit_sites(traits, count, cost)
-
-  claim score(sites[..end], clade) == evens_score(traits[..min(end, traits.size)], clade)
-
-  if end > 0 {
-    at = end - 1
-    bit_sites_add_up(traits, count, cost, clade, at)
-    if at < traits.size {
-      shortcuts.may_pad(traits[at].site(), count, clade)
-    } else {
-      shortcuts.is_free(sites[at], clade)
-    }
-  }
-}
-
-proof fn lane_sites_add_up(columns: [Column], count: Int, clade: Clade, end: Int) {
-  require 0 <= end <= lane_count, count > 0, every column in columns { column.values.size <= count }
-  decreases end
-
-  spec sites = lane_sites(columns, count)
-
-  claim score(sites[..end], clade) == columns_score(columns[..min(end, columns.size)], clade)
-
-  if end > 0 {
-    at = end - 1
-    lane_sites_add_up(columns, count, clade, at)
-    if at < columns.size {
-      is_a_valid_site(columns[at], columns[at].values.size)
-      shortcuts.may_pad(site_of(columns[at]), count, clade)
-    } else {
-      shortcuts.is_free(sites[at], clade)
-    }
-  }
+  prove profiles.lane_sites(after.lane_blocks) == profiles.lane_sites(before.lane_blocks) + added
 }
