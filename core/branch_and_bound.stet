@@ -15,6 +15,7 @@ import ./matching
 import ./packing { Packed }
 import ./profiles
 import ./sameness
+import ./scoring { pair_score }
 import ./ties { Goal, Ties }
 import ./tree { Tree }
 
@@ -64,7 +65,7 @@ pub fn offer_best_trees(
   }
 
   search.draft.start_with(0, 1)
-  score = packed.pair_score(0, 1)
+  score = pair_score(packed, 0, 1)
   spec first = search.stage(2, score)
   prove first.placed == [0, 1] and first.is_sound()
   prove every target: Tree {

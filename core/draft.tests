@@ -1,6 +1,7 @@
 import random
 import ./model
 import ./packing
+import ./scoring { pair_score }
 import ./study { Study }
 import ./traits { Item }
 
@@ -13,7 +14,7 @@ test "grafts' costs add up to the model's score, wherever the items go" (seed: I
   var order = List.filled_by(items.size, item => Size(item))
   rng.shuffle(edit order)
 
-  var draft = Draft(study.names, packed), score = packed.pair_score(order[0], order[1])
+  var draft = Draft(study.names, packed), score = pair_score(packed, order[0], order[1])
   draft.start_with(order[0], order[1])
   for placed in 2..order.size {
     draft.refresh(order[0])

@@ -119,34 +119,3 @@ fn Packed.add_lane_block(edit self, columns: [Column]) {
     )
   }
 }
-
-// What it adds to the scores of two subtrees to join them by a branch.
-pub fn Packed.join_cost(self, a: Profile, b: Profile) -> Int {
-  proved require @is_ready()
-
-  spec sites = @layout.sites()
-
-  claim every left: Clade {
-    every right: Clade {
-      if @layout.describes(a, left) and @layout.describes(b, right) {
-        result == score(sites, :fork(left, right)) - score(sites, left) - score(sites, right)
-      }
-    }
-  } by {
-    profiles.grafts_clade(@layout, @blank, a, b, :nothing, left, right)
-    clades.nothing_changes_no_score(sites, left, right)
-  }
-
-  @layout.graft_cost(@blank, a, b, Int.max_value()).amount
-}
-
-// The score of the tree that has just these two items.
-pub fn Packed.pair_score(self, a: Size, b: Size) -> Int {
-  proved require @is_ready()
-
-  claim result == @score(:fork(:item(a), :item(b)))
-
-  proof clades.a_leaf_scores_nothing(@layout.sites(), :item(a))
-  proof clades.a_leaf_scores_nothing(@layout.sites(), :item(b))
-  @fixed_cost + @join_cost(@items[a], @items[b])
-}

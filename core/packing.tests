@@ -1,5 +1,6 @@
 import random
 import ./model { Branches }
+import ./scoring { pair_score }
 import ./traits { Item, Price, Trait, max_cost }
 
 // Scores the tree in which each item branches off in turn, as in (((a,b),c),d), and compares that
@@ -8,7 +9,7 @@ fn expect_ladder_score(traits: [Trait], items: [Item]) {
   packed = pack(Study(traits, items))
   count = items.size
   var branches: Branches = [(0, count)]
-  var score = packed.pair_score(0, 1), behind = copy packed.items[0]
+  var score = pair_score(packed, 0, 1), behind = copy packed.items[0]
   for item in 2..count {
     previous = packed.items[item - 1]
     score += packed.layout.graft_cost(behind, previous, packed.items[item], Int.max_value()).amount

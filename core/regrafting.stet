@@ -6,6 +6,7 @@ import ./fences { Fences, Move }
 import ./group { Group }
 import ./packing { Packed }
 import ./profiles { Profile }
+import ./scoring { pair_score }
 import ./ties { Ties }
 import ./tree { Tree }
 
@@ -73,7 +74,7 @@ fn Climber.start_afresh(edit self, packed: Packed, edit rng: random.Rng) {
   var order = List.filled_by(@draft.item_count(), item => Size(item))
   rng.shuffle(edit order)
   @draft.start_with(order[0], order[1])
-  @score = packed.pair_score(order[0], order[1])
+  @score = pair_score(packed, order[0], order[1])
   for placed in 2..order.size {
     @draft.refresh(order[0])
     (branch, cost) = cheapest_graft(@draft, order[placed])
