@@ -78,19 +78,14 @@ pub fn offer_best_trees(
   not search.allowance.is_spent()
 }
 
+// Offers every wanted tree that the draft can grow into. It has `placed` items, and this score.
 fn Search.grow(edit self, placed: Size, score: Int, edit ties: Ties) {
   spec stage = (old self).stage(placed, score)
 
   proved require ties.names == @draft.names and placed <= @order.size and stage.is_sound()
 
   claim @is_back_at(old self, placed) and ties.improves_on(old ties)
-  claim every target: Tree {
-    if not @allowance.is_spent()
-        and target.items() == ties.names
-        and stage.grows_into(@packed, target) {
-      ties.settles(target, @packed.score(whole(target)), @goal)
-    }
-  }
+  claim @has_settled(stage, ties)
 
   if placed == @order.size {
     is_kept = @offer(score, edit ties)
@@ -101,71 +96,36 @@ fn Search.grow(edit self, placed: Size, score: Int, edit ties: Ties) {
     return
   }
 
-  @draft.refresh(0)
-  @allowance.spend_on_step(forks: placed - 2)
-  budget = ties.wanted_score(@goal) - score
-  @choose_next(placed, budget)
-
-  // Cheap places come first, since a better tree that's found early rules out more of the rest.
-  @placements[placed].sort_by(placement => placement.cost)
-
-  // Each target that the draft grows into is either not wanted, or reached by one of the options.
-  spec item = @order[placed]
-  spec options = @placements[placed]
-  prove @order[..placed] == stage.placed and is_ready_for(@draft, stage, @packed, item)
-  prove are_placements(options, @draft, item, budget)
-  prove every target: Tree {
-    if stage.grows_into(@packed, target) {
-      @packed.score(whole(target)) > ties.wanted_score(@goal)
-        or is_ahead(stage, @packed, item, options, 0, target)
-    }
-  } by {
-    is_an_option(@draft, stage, @packed, item, options, budget, target)
-  }
-
+  @plan_next(placed, score, ties.wanted_score(@goal))
+  spec plan = @plan(stage)
   for position in 0..@placements[placed].size {
     invariant @is_back_at(old self, placed) and ties.improves_on(old ties)
-    invariant @order[placed] == item and @placements[placed] == options
-    invariant every target: Tree {
-      if not @allowance.is_spent()
-          and target.items() == ties.names
-          and stage.grows_into(@packed, target) {
-        ties.settles(target, @packed.score(whole(target)), @goal)
-          or is_ahead(stage, @packed, item, options, position, target)
-      }
-    }
+    invariant @plan(stage) == plan and @has_followed(plan, position, ties)
 
     Placement { branch, cost } = @placements[placed][position]
-    if score + cost > ties.wanted_score(@goal) or @allowance.is_spent() {
-      // The options are sorted, so whatever is still ahead costs at least this much.
-      prove every target: Tree {
-        if is_ahead(stage, @packed, item, options, position, target) {
-          score + cost <= @packed.score(whole(target))
-        }
-      }
-
-      break
-    }
-
-    spec before = self
-    proof adds_alike(stage, @draft.links(), item, branch)
+    proof may_stop_at(plan, position, @packed)
+    if score + cost > ties.wanted_score(@goal) or @allowance.is_spent() { break }
+    proof may_follow(plan, position, @draft.links(), @packed)
     @follow(placed, score + cost, branch, edit ties)
-
-    // Earlier options left their marks on ends that aren't in use, but those make no difference.
-    prove every target: Tree {
-      if stage.after(item, branch, cost).grows_into(@packed, target) {
-        before.stage(placed, score).after(item, branch, cost).grows_into(@packed, target)
-      }
-    } by {
-      linking.stays_paired(stage.links, stage.placed, item, branch)
-      ignores_unused_ends(
-        stage.after(item, branch, cost),
-        before.draft.links().with_item(stage.placed, item, branch),
-        @packed,
-        target,
-      )
-    }
   }
+}
+
+// Chooses the next item, and lists where it can go without passing the wanted score. Cheap places
+// come first, since a better tree that's found early rules out more of the rest.
+fn Search.plan_next(edit self, placed: Size, score: Int, wanted: Int) {
+  spec stage = (old self).stage(placed, score)
+
+  proved require placed < @order.size and stage.is_sound()
+
+  claim @is_back_at(old self, placed) and @plan(stage).is_sound()
+  claim @plan(stage).reaches_all(@packed, wanted) by {
+    misses_nothing(@plan(stage), @draft, @packed, wanted)
+  }
+
+  @draft.refresh(0)
+  @allowance.spend_on_step(forks: placed - 2)
+  @choose_next(placed, budget: wanted - score)
+  @placements[placed].sort_by(placement => placement.cost)
 }
 
 // Offers the draft, which has all of the items. Returns whether it was kept.
@@ -208,13 +168,7 @@ fn Search.follow(edit self, placed: Size, score: Int, branch: End, edit ties: Ti
 
   claim @is_back_at(old self, placed) and ties.improves_on(old ties)
   claim @order[placed] == item and @placements[placed] == (old @placements)[placed]
-  claim every target: Tree {
-    if not @allowance.is_spent()
-        and target.items() == ties.names
-        and stage.after(item, branch, 0).grows_into(@packed, target) {
-      ties.settles(target, @packed.score(whole(target)), @goal)
-    }
-  }
+  claim @has_settled(stage.after(item, branch, 0), ties)
 
   stem = @draft.add_item(@order[placed], placed, branch)
   proof linking.stays_paired(stage.links, stage.placed, item, branch)

@@ -206,34 +206,85 @@ spec fn Search.is_back_at(self, earlier: Search, placed: Int) -> Bool {
     and @draft.links().agrees_with(earlier.draft.links(), earlier.order[..placed])
 }
 
-// Whether one of the options from `position` on leads to the target.
-spec fn is_ahead(
-  stage: Stage,
-  packed: Packed,
-  item: Size,
-  options: [Placement],
-  position: Int,
-  target: Tree,
-) -> Bool {
-  any at in max(position, 0)..options.size {
-    stage.after(item, options[at].branch, options[at].cost).grows_into(packed, target)
+// Whether no tree that grows from the stage still has to be offered, unless the search has given
+// up.
+spec fn Search.has_settled(self, stage: Stage, ties: Ties) -> Bool {
+  every target: Tree {
+    if not @allowance.is_spent()
+        and target.items() == ties.names
+        and stage.grows_into(@packed, target) {
+      ties.settles(target, @packed.score(whole(target)), @goal)
+    }
   }
 }
 
-proof fn is_an_option(
-  draft: Draft,
-  stage: Stage,
-  packed: Packed,
-  item: Size,
-  options: [Placement],
-  budget: Int,
-  target: Tree,
-) {
-  require is_ready_for(draft, stage, packed, item), stage.grows_into(packed, target)
-  require are_placements(options, draft, item, budget)
+// The item to add to a stage, and the places to try it in.
+spec data Plan { stage: Stage, item: Size, options: List<Placement> }
 
-  claim packed.score(whole(target)) > stage.score + budget
-    or is_ahead(stage, packed, item, options, 0, target)
+spec fn Search.plan(self, stage: Stage) -> Plan {
+  placed = stage.placed.size
+  Plan { stage, item: @order.get(placed) else 0, options: @placements.get(placed) else [] }
+}
+
+// Whether the item can go in each of the places, and they're in order of cost.
+spec fn Plan.is_sound(self) -> Bool {
+  (every option in @options { @stage.links.may_add(@stage.placed, @item, option.branch) })
+    and every later in 0..@options.size {
+      every earlier in 0..later { @options[earlier].cost <= @options[later].cost }
+    }
+}
+
+// Whether one of the options from `position` on leads to the target.
+spec fn Plan.is_ahead(self, packed: Packed, position: Int, target: Tree) -> Bool {
+  any at in max(position, 0)..@options.size {
+    @stage.after(@item, @options[at].branch, @options[at].cost).grows_into(packed, target)
+  }
+}
+
+// Whether each target that the stage grows into is either not wanted, or reached by an option.
+spec fn Plan.reaches_all(self, packed: Packed, wanted: Int) -> Bool {
+  every target: Tree {
+    if @stage.grows_into(packed, target) {
+      packed.score(whole(target)) > wanted or @is_ahead(packed, 0, target)
+    }
+  }
+}
+
+// Like `has_settled`, but for the trees that the options from `position` on lead to.
+spec fn Search.has_followed(self, plan: Plan, position: Int, ties: Ties) -> Bool {
+  every target: Tree {
+    if not @allowance.is_spent()
+        and target.items() == ties.names
+        and plan.stage.grows_into(@packed, target) {
+      ties.settles(target, @packed.score(whole(target)), @goal)
+        or plan.is_ahead(@packed, position, target)
+    }
+  }
+}
+
+proof fn misses_nothing(plan: Plan, draft: Draft, packed: Packed, wanted: Int) {
+  require is_ready_for(draft, plan.stage, packed, plan.item)
+  require are_placements(plan.options, draft, plan.item, wanted - plan.stage.score)
+
+  claim plan.reaches_all(packed, wanted)
+
+  prove every target: Tree {
+    if plan.stage.grows_into(packed, target) {
+      packed.score(whole(target)) > wanted or plan.is_ahead(packed, 0, target)
+    }
+  } by {
+    is_an_option(plan, draft, packed, wanted, target)
+  }
+}
+
+proof fn is_an_option(plan: Plan, draft: Draft, packed: Packed, wanted: Int, target: Tree) {
+  spec stage = plan.stage
+  spec item = plan.item
+
+  require is_ready_for(draft, stage, packed, item), stage.grows_into(packed, target)
+  require are_placements(plan.options, draft, item, wanted - stage.score)
+
+  claim packed.score(whole(target)) > wanted or plan.is_ahead(packed, 0, target)
 
   finds_a_way_on(draft, stage, packed, item, target)
   prove every branch in draft.branches {
@@ -243,6 +294,55 @@ proof fn is_an_option(
     next = stage.after(item, branch, cost_on(draft, item, branch))
     if next.grows_into(packed, target) { costs_no_more_than_target(next, packed, target) }
   }
+}
+
+// The options are sorted, so whatever is still ahead costs at least as much as the next one.
+proof fn may_stop_at(plan: Plan, position: Int, packed: Packed) {
+  require plan.is_sound(), 0 <= position < plan.options.size
+
+  spec least = plan.stage.score + plan.options[position].cost
+
+  claim every target: Tree {
+    if plan.is_ahead(packed, position, target) { least <= packed.score(whole(target)) }
+  } by {
+    prove every at in position..plan.options.size {
+      next = plan.stage.after(plan.item, plan.options[at].branch, plan.options[at].cost)
+      if next.grows_into(packed, target) { least <= packed.score(whole(target)) }
+    } by {
+      next = plan.stage.after(plan.item, plan.options[at].branch, plan.options[at].cost)
+      if next.grows_into(packed, target) { costs_no_more_than_target(next, packed, target) }
+    }
+  }
+}
+
+// Earlier options left their marks on ends of `links` that aren't in use, but those make no
+// difference.
+proof fn may_follow(plan: Plan, position: Int, links: Links, packed: Packed) {
+  spec stage = plan.stage
+  spec item = plan.item
+
+  require plan.is_sound(), stage.is_sound(), 0 <= position < plan.options.size
+  require links.agrees_with(stage.links, stage.placed)
+
+  spec branch = plan.options[position].branch
+  spec cost = plan.options[position].cost
+
+  claim links.may_add(stage.placed, item, branch)
+  claim every target: Tree {
+    if stage.after(item, branch, cost).grows_into(packed, target) {
+      Stage { ..stage, links }.after(item, branch, cost).grows_into(packed, target)
+    }
+  } by {
+    linking.stays_paired(stage.links, stage.placed, item, branch)
+    ignores_unused_ends(
+      stage.after(item, branch, cost),
+      links.with_item(stage.placed, item, branch),
+      packed,
+      target,
+    )
+  }
+
+  adds_alike(stage, links, item, branch)
 }
 
 proof fn ends_at_the_target(stage: Stage, packed: Packed, tree: Tree, target: Tree) {
