@@ -103,7 +103,7 @@ pub fn Group.list(self) -> List<Size> {
 
   var items = List<Size>()
   for item in 0..@words.size * 64 {
-    if (@words[item / 64] >> (item % 64)) & 1 == 1 { items.push(item) }
+    if @contains(item) { items.push(item) }
   }
 
   items

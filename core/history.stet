@@ -4,7 +4,7 @@
 import ./ancestors { cost_up_to, is_assignment, is_cheapest, least_cost, total_cost }
 import ./study { Column, Study }
 import ./traits { Cost, Trait, TraitValue }
-import ./tree { Tree }
+import ./tree { Tree, add_remark }
 import ./ways { change_cost, change_stops }
 
 // One of the cheapest ways in which a tree could have produced its items.
@@ -248,15 +248,12 @@ fn TraitHistory.estimate(self, node: Size) -> Estimate {
 pub fn History.drawing(self) -> Text {
   var notes = List.filled<Text>(@tree.top() + 1, "")
   for change in @changes {
-    edit note = notes[change.node]
-    note.add(if note.is_empty() { "   " } else { ", " })
-    note.add(change.text())
+    add_remark(edit notes[change.node], change.text(), separator: ", ")
   }
 
   for original in @passed_over {
-    edit note = notes[@tree.top()]
-    note.add(if note.is_empty() { "   " } else { " " })
-    note.add("[{original.trait_name} doesn't start from its original, {original.value}]")
+    remark = "[{original.trait_name} doesn't start from its original, {original.value}]"
+    add_remark(edit notes[@tree.top()], remark)
   }
 
   @tree.drawing_with(notes)

@@ -4,7 +4,7 @@ part proofs/places
 
 import ./bonds { Bonds, is_part }
 import ./group { Group }
-import ./tree { Tree }
+import ./tree { Tree, add_remark }
 
 // What's true of a set-aside item in all of the best trees, ignoring the other set-aside items.
 pub data Place {
@@ -162,9 +162,7 @@ pub fn drawing(consensus: Tree, places: [Place]) -> Text {
     }
 
     outside = place.outside.map(names => ", outside #{node_of(consensus, names)}").join("")
-    edit note = notes[node]
-    note.add(if note.is_empty() { "   " } else { " " })
-    note.add("[{place.item_name} is {words}{outside}]")
+    add_remark(edit notes[node], "[{place.item_name} is {words}{outside}]")
   }
 
   consensus.drawing_with(notes)

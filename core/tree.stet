@@ -411,6 +411,12 @@ internal spec fn Tree.are_names_of(self, names: [Text], items: [Int]) -> Bool {
 // The tree as lines of text, with each ancestor shown by its node, as in "#7".
 pub fn Tree.drawing(self) -> Text { @drawing_with(List.filled<Text>(@top() + 1, "")) }
 
+// Adds to the note that ends a line. The separator only goes between two remarks.
+internal fn add_remark(edit note: Text, remark: Str, separator: Str = " ") {
+  note.add(if note.is_empty() { "   " } else { separator })
+  note.add(remark)
+}
+
 // Each node's line ends with its note.
 internal fn Tree.drawing_with(self, notes: [Text]) -> Text {
   children = @children()
