@@ -184,6 +184,8 @@ fn allow_stop(
   for from in 0..count {
     invariant is_square(costs, count) and is_square(first_steps, count)
 
+    // Reading this while its row changes would keep the compiler from optimizing `Study.new`.
+    toward_stop = first_steps[from][stop]
     for to in 0..count {
       invariant every a in 0..count {
         every b in 0..count {
@@ -197,7 +199,7 @@ fn allow_stop(
       detour = costs[from][stop] + costs[stop][to]
       if detour < costs[from][to] {
         costs[from][to] = detour
-        first_steps[from][to] = first_steps[from][stop]
+        first_steps[from][to] = toward_stop
       }
     }
   }
