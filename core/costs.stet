@@ -184,8 +184,8 @@ fn allow_stop(
   for from in 0..count {
     invariant is_square(costs, count) and is_square(first_steps, count)
 
-    // Reading this while its row changes would keep the compiler from optimizing `Study.new`.
-    toward_stop = first_steps[from][stop]
+    // Reading these while their rows change would keep the compiler from optimizing `Study.new`.
+    (cost_to_stop, toward_stop) = (costs[from][stop], first_steps[from][stop])
     for to in 0..count {
       invariant every a in 0..count {
         every b in 0..count {
@@ -196,7 +196,7 @@ fn allow_stop(
       }
 
       proof ways.one_more_stop(source, stop, from, to)
-      detour = costs[from][stop] + costs[stop][to]
+      detour = cost_to_stop + costs[stop][to]
       if detour < costs[from][to] {
         costs[from][to] = detour
         first_steps[from][to] = toward_stop
