@@ -13,7 +13,7 @@ import ./grafts { embeds, is_proper }
 import ./linking { Graft, Links, is_listed }
 import ./matching
 import ./packing { Packed }
-import ./profiles
+import ./profiles { GraftCost }
 import ./sameness
 import ./scoring { pair_score }
 import ./ties { Goal, Ties }
@@ -112,7 +112,7 @@ fn Search.grow(edit self, placed: Size, score: Int, edit ties: Ties) {
 
 // Chooses the next item, and lists where it can go without passing the wanted score. Cheap places
 // come first, since a better tree that's found early rules out more of the rest.
-fn Search.plan_next(edit self, placed: Size, score: Int, wanted: Int) {
+inline fn Search.plan_next(edit self, placed: Size, score: Int, wanted: Int) {
   spec stage = (old self).stage(placed, score)
 
   proved require placed < @order.size and stage.is_sound()
@@ -220,8 +220,8 @@ fn list_placements(
 
   placements.clear()
   for branch in draft.branches {
-    cost = draft.graft_cost(item, branch, limit: budget)
-    allowance.spend_on_try(cost.blocks_read)
-    if cost.amount <= budget { placements.push(Placement { branch, cost: cost.amount }) }
+    GraftCost { amount, blocks_read } = draft.graft_cost(item, branch, limit: budget)
+    allowance.spend_on_try(blocks_read)
+    if amount <= budget { placements.push(Placement { branch, cost: amount }) }
   }
 }
