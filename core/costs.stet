@@ -182,8 +182,6 @@ fn allow_stop(
 
   count = costs.size
   for from in 0..count {
-    invariant is_square(costs, count) and is_square(first_steps, count)
-
     // Reading these while their rows change would keep the compiler from optimizing `Study.new`.
     (cost_to_stop, toward_stop) = (costs[from][stop], first_steps[from][stop])
     for to in 0..count {
@@ -195,6 +193,7 @@ fn allow_stop(
         }
       }
 
+      // The cheapest way either avoids the new stop, or goes through it once.
       proof ways.one_more_stop(source, stop, from, to)
       detour = cost_to_stop + costs[stop][to]
       if detour < costs[from][to] {

@@ -74,8 +74,6 @@ fn Packed.add_bit_block(edit self, traits: [EvenTrait]) {
   claim @describes_items() and @items.size == old @items.size
   claim every clade: Clade {
     @score(clade) == (old self).score(clade) + evens_score(traits, clade)
-  } by {
-    adds_bit_sites(old @layout, @layout, clade)
   }
 
   @layout.bit_blocks.push(bit_blocks.block_for(traits))
@@ -100,15 +98,11 @@ fn Packed.add_lane_block(edit self, columns: [Column]) {
   claim @describes_items() and @items.size == old @items.size
   claim every clade: Clade {
     @score(clade) == (old self).score(clade) + columns_score(columns, clade)
-  } by {
-    adds_lane_sites(old @layout, @layout, clade)
   }
 
   @layout.lane_blocks.push(lane_blocks.block_for(columns))
   block = @layout.lane_blocks[@layout.lane_blocks.size - 1]
   for item in 0..@items.size {
-    invariant @describes_first(item)
-
     @items[item].add_lanes(lane_blocks.item_rows(block, columns, item))
     proof profiles.takes_lane_block(
       old @layout,

@@ -108,6 +108,8 @@ fn even_cost(column: Column, counts: [Int]) -> Cost? {
   }
 
   if not has_one_cost(column.table, cost) { return none }
+
+  // Its prices make it just like a trait that has none.
   proof one_cost_is_even(column, cost)
   cost
 }
@@ -128,8 +130,6 @@ fn has_one_cost(table: CostTable, cost: Cost) -> Bool {
   claim if result { costs_just(table, cost, table.state_count) }
 
   for from in 0..table.state_count {
-    invariant costs_just(table, cost, from)
-
     for to in 0..from {
       if table.cost(from, to) != cost { return false }
     }
@@ -159,8 +159,6 @@ fn kept_states(counts: [Int], commonest: Size) -> List<Size> {
 
   var kept = List<Size>()
   for state, count in counts {
-    invariant are_kept_states(kept, counts, commonest, state)
-
     if count > 1 or state == commonest { kept.push(state) }
   }
 

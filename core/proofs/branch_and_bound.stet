@@ -182,18 +182,6 @@ proof fn goes_on_from(
   unfold next.grows_into(packed, target)
 }
 
-// Adding the same item to links that agree gives links that agree.
-proof fn adds_alike(stage: Stage, links: Links, item: Size, branch: Int) {
-  require stage.links.may_add(stage.placed, item, branch),
-    links.agrees_with(stage.links, stage.placed)
-
-  spec placed = stage.placed
-
-  claim links.may_add(placed, item, branch)
-  claim links.with_item(placed, item, branch)
-    .agrees_with(stage.links.with_item(placed, item, branch), placed + [item])
-}
-
 // Whether the search is as it was, as far as the first `placed` items go.
 spec fn Search.is_back_at(self, earlier: Search, placed: Int) -> Bool {
   identical(@packed, earlier.packed)
@@ -341,8 +329,6 @@ proof fn may_follow(plan: Plan, position: Int, links: Links, packed: Packed) {
       target,
     )
   }
-
-  adds_alike(stage, links, item, branch)
 }
 
 proof fn ends_at_the_target(stage: Stage, packed: Packed, tree: Tree, target: Tree) {

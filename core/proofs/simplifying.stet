@@ -6,12 +6,6 @@ spec fn are_counts(counts: [Int], observed: [Size?], state_count: Int) -> Bool {
   counts.size == state_count and every state, count in counts { count == holders(observed, state) }
 }
 
-proof fn has_a_kept_item(observed: [Size?], kept: [Size], state: Int) {
-  require keeps(kept, state)
-
-  claim holders(observed, state) <= observed.count(known => is_kept(known, kept))
-}
-
 spec fn is_as_if_even(column: Column, cost: Int) -> Bool {
   every clade: Clade {
     evened(site_of(column), cost).least(clade) == site_of(column).least(clade)
@@ -89,7 +83,6 @@ proof fn drops_lone_states(
 
   claim drops_to(column, even, lone_count)
 
-  has_a_kept_item(column.observed, kept, commonest)
   prove every clade: Clade {
     if clade.has_all(column.observed.size) {
       site.least(clade) == even.site().least(clade) + even.cost * lone_count
