@@ -7,13 +7,13 @@
    ancestral values explains that tree more cheaply.
 3. An unknown value never forces a change.
 4. Trees that differ only in drawing order or rooting count as one.
-5. A grouping is reported exactly when every tree that's returned has it, and a core grouping exactly
-   when every core tree does. Each place is true of every tree that's returned.
+5. A grouping is reported exactly when every tree that's returned has it, and a core grouping
+   exactly when every core tree does. Each place is true of every tree that's returned.
 6. A search is never surer than it should be. If it says that its score is the lowest, no tree is
    cheaper. Unless it also says that it gave up on the ties, no tree with that score contradicts a
    grouping, core grouping or place. If it says that it has all the best trees, none is missing.
-7. On any tree that's returned, moving one set-aside item to a branch that its place rules out raises
-   the score, however small the tie limit.
+7. On any tree that's returned, moving one set-aside item to a branch that its place rules out
+   raises the score, however small the tie limit.
 8. Naming a trait's original value changes no score, tree, grouping, place or suggestion, and no
    other trait's values or changes.
 9. The same input and options always give the same answer, however fast the machine is.

@@ -1,9 +1,12 @@
 # parsimony
-Finds the family trees that explain a set of variants, such as copies of a manuscript or related
-organisms, with the fewest changes. It gives the best trees that it found, the groupings that they
-all share, and the likely values of their ancestors.
+This package finds the family trees that explain a set of variants with the fewest changes. The
+variants might be copies of a manuscript, forks of a document or related organisms. It returns the
+best trees that it found, the groupings that they all share, and the likely values of their
+ancestors.
 
-Add it to a Stet program with `stet add PATH_TO_THIS_FOLDER trees/parsimony`, and then:
+## Running a search
+Add the package to a Stet program with `stet add PATH_TO_THIS_FOLDER trees/parsimony`. Then describe
+the traits that vary and the items that have them, and call `search`.
 
 ```stet
 import trees/parsimony { Item, Trait }
@@ -45,89 +48,78 @@ Cairo + Dublin + Exeter
 
 demo/main.stet is a longer example, with ties, prices and an ancestor's values.
 
-## What you give it
+### What you give it
 - **A `Trait`** lists its values. A change between two of them costs `cost`, unless `prices` has
   that pair, as in `Price { between: ("lark", "lard"), cost: 1 }`. `Trait.ordered` prices values
   that lie along a line. A cost is a whole number from 0 to a billion, and holds in both directions.
-  If a detour through other values is cheaper, a change takes it, and lists them in `via`. A trait
-  may also name its `original` value.
+  If a detour through other values is cheaper, a change takes it, and lists them in `via`.
 - **An `Item`** has a value for each trait, or `none` where that's unknown.
   `Item.of_letters("wren", "GAT?ACA")` is short for values of one character.
 - **The first item should be the oldest or the most distant.** Trees have no root, so no score
-  depends on this. But they're shown as growing from beside that item, which sets which side of a
-  branch is called the grouping, and the direction of each change unless an original does.
+  depends on this. But they're shown as growing from beside that item, which sets the direction of
+  the changes, and which side of a branch is called the grouping.
 
-`search` fails with an `InputError` if, say, a name is repeated or a value isn't one of its trait's.
+`search` fails with an `InputError` in these cases:
+- There are no items, or two items or two traits have the same name.
+- A trait has no values, or lists one twice.
+- An item has the wrong number of values.
+- An item, a price or an original has a value that its trait doesn't list.
+- A pair has two different prices, or keeping a value has a price above 0.
+- `set_aside` has an unknown or repeated name, or isn't empty and leaves fewer than three items.
 
-## What you get
-| From `found` | What it is |
-|-|-|
-| `score` | What the changes on each best tree cost in all |
-| `trees` | The best trees, each with `newick()`, `drawing()`, `groupings()`, `parents` and `children()` |
-| `groupings()`, `consensus` | The groupings that all of those share, as lists of names or as one tree |
-| `certainty` | How sure it is of all that. See below |
-| `core_trees`, `core_groupings()`, `core_consensus`, `places`, `core_drawing()`, `suggest_set_aside(n)` | See "Setting fragments aside" |
-| `history(n)` | Tree n's `changes`, the originals that it `passed_over`, its `drawing()` with those marked, and `values_at(node)`, which gives a node's likely values and any that are just as cheap |
+### What you get
+- `score` is what the changes on each best tree cost in all.
+- `trees` has the best trees. Each has `newick()`, `drawing()`, `groupings()`, `parents` and
+  `children()`. With three or more items, each ancestor has three branches, so there are several
+  trees wherever nothing decides between ways to branch.
+- `groupings()` names the groupings that all of those trees share, and `consensus` has them as one
+  tree.
+- `history(n)` has tree n's `changes`, and a `drawing()` that marks them. Its `values_at(node)`
+  gives a node's likely values, and any `alternatives` that are just as cheap.
 
 A node is a number. The items come first, in your order, and `tree.common_ancestor(names)` finds an
-ancestor. With three or more items, each ancestor in a best tree has three branches, so where nothing
-decides between ways to branch, there are several trees.
+ancestor. Drawings print names and values as they are, so a line break spoils the picture, and an
+item named "#5" looks like an ancestor.
+
+## How sure it is
+The search builds some trees in a random order, and improves each by pruning and regrafting. With
+few items, branch and bound then finds the lowest score for certain. If more than `tie_limit` trees
+tie, it goes through them all, to check the groupings, and any core groupings and places.
+`found.certainty` says how far it got.
 
 | `certainty` | The score | The groupings, core groupings and places |
 |-|-|-|
-| `all_best_trees` | Is the lowest | Are true of every tree with that score, and `trees` has them all |
-| `lowest_score` | Is the lowest | Are true of every tree with that score, though more than `tie_limit` tie |
-| `unchecked_ties` | Is the lowest | May be false of a tie, since there were too many to check |
-| `best_found` | May be beaten | May be false of a tie that wasn't found |
+| `all_best_trees` | It's the lowest. | They're true of every tie, and `trees` has every tie. |
+| `lowest_score` | It's the lowest. | They're true of every tie, though more than `tie_limit` trees tie. |
+| `unchecked_ties` | It's the lowest. | They may be false of a tie, since there were too many to check. |
+| `best_found` | It may be beaten. | They may be false of a tie that wasn't found. |
 
-Drawings print names and values as they are. So one with a line break spoils the picture, and an item
-named "#5" looks like an ancestor.
+A third argument, as in `Options { starts: 50 }`, changes how hard it tries. The same arguments
+always give the same answer, since the limits count work and never read a clock.
 
-## Naming the original value
-If you know which value came first, name it as the trait's `original`. A history's top ancestor then
-has that value, instead of following the first item. Here the oldest copy has a slip:
+| Option | Default | What it does |
+|-|-|-|
+| `starts` | 10 | This many trees are built and improved. |
+| `seed` | 0 | It chooses the random orders. |
+| `exact_up_to` | 20 | Branch and bound is tried for up to this many items. |
+| `try_limit` | 20,000,000 | Branch and bound gives up after trying this many placements. Raise it to wait longer, in proportion. |
+| `tie_limit` | 100 | This many tied trees are kept and searched around. Past that, a tie is kept only if it breaks a grouping or core grouping, or changes a place. Only its nearest moves are tried, and every move of a set-aside item. |
 
-```stet
-import trees/parsimony { Item, Trait }
-
-fn main() {
-  traits = [Trait { name: "month", values: ["April", "May", "June"], original: "May" }]
-  items = [
-    Item { name: "Abbey", values: ["April"] },
-    Item { name: "Bristol", values: ["May"] },
-    Item { name: "Cairo", values: ["June"] },
-  ]
-
-  history = parsimony.search(traits, items).history()
-  Console.print(history.drawing())
-
-  top = history.values_at(history.tree.top())[0]
-  Console.print("The top has {top.value}, but {top.alternatives.join(" or ")} is just as cheap")
-}
-```
-```text
-#3
-├─ Abbey   month: May → April (1)
-├─ Bristol
-└─ Cairo   month: May → June (1)
-The top has May, but April or June is just as cheap
-```
-
-For an ordered trait, write `Trait.ordered("size", ["small", "large"], original: "large")`. `search`
-fails with `undeclared_value` if the trait doesn't list its original. Otherwise it takes no notice,
-so the score, trees, groupings, places and suggestions stay the same, as do the other traits' values
-and changes.
-
-**An original is passed over on a tree where starting from it would cost more than the score,** since
-the changes have to add up to that. If Cairo had April too, the top would have April, and the one
-change would be April → May on Bristol, just as with no original. The history's `passed_over` lists
-each such `trait_name`, in the traits' order, with its original as the `value`. Its drawing names
-them on the top line, as in `#3   [month doesn't start from its original, May]`.
+- **Ten items or fewer** are searched to the end with the default `try_limit`, ties and all, however
+  long that takes. Ten proteins of pure noise take about 25 seconds.
+- **With more items,** a slow try counts as several, so trying for the lowest score adds about ten
+  seconds at most. Checking the ties gets about half as long as `try_limit` allows. By default
+  that's about four seconds, which for 20 items covers up to 1,300,000 ties, or 340,000 if any item
+  is set aside. If there's no grouping, no core grouping and no place but "anywhere", there's
+  nothing to check, however many trees tie.
+- **A blank item,** whose values are all unknown, multiplies the ties by about 30. Blank items can
+  also make a `best_found` score a little worse, and more `starts` may find a better one.
 
 ## Setting fragments aside
-A fragment fits many places equally well, and wipes out every grouping that it crosses. If you set it
-aside, it's still a leaf of every best tree, and its values still count. But you also get the
-groupings of the other items, which are called the *core*, and where the fragment belongs among them.
+A fragment fits many places equally well, and wipes out every grouping that it crosses. If you name
+it in the option `set_aside`, it's still a leaf of every best tree, and its values still count. But
+you also get the groupings of the other items, which are called the *core*, and the fragment's place
+among them. You may name any items, even the first, in any order.
 
 ```stet
 import trees/parsimony { Item, Options, Trait }
@@ -145,22 +137,14 @@ fn main() {
     Item.of_letters("Scrap", "??0??"),
   ]
 
-  first = parsimony.search(traits, items)
-  set_aside = first.suggest_set_aside(3)
-  Console.print("{first.groupings().size} groupings, so set aside {set_aside.join(" and ")}")
-
+  set_aside = parsimony.search(traits, items).suggest_set_aside(3)
   found = parsimony.search(traits, items, Options { set_aside })
-  for grouping in found.core_groupings() { Console.print(grouping.join(" + ")) }
   for place in found.places { Console.print(place.text()) }
 
   Console.print(found.core_drawing())
 }
 ```
 ```text
-0 groupings, so set aside Scrap and Flyleaf
-Cairo + Dublin
-Exeter + Fulda
-Cairo + Dublin + Exeter + Fulda
 Flyleaf is among Cairo + Dublin + Exeter + Fulda
 Scrap is anywhere, outside Exeter + Fulda
 #9   [Scrap is anywhere, outside #7]
@@ -175,64 +159,39 @@ Scrap is anywhere, outside Exeter + Fulda
       └─ Fulda
 ```
 
-`set_aside` may name any items, even the first, in any order. It's refused if a name is unknown or
-repeated, or if fewer than three core items would be left.
-
 **The core.** `core_trees` are the different trees that are left when the set-aside items are cut
 from `trees`. They grow from beside the first core item, and number their nodes by the core items
 alone. `core_groupings()` and `core_consensus` are what they all share. With nothing set aside,
-these are the ordinary results.
+these are the ordinary results. `core_drawing()` notes each place on the line of its home, or on the
+top line if it has none.
 
 **Places.** `places` has one for each set-aside item, in the items' order. It's judged on all of
 `trees`, ignoring the other set-aside items. An item's `home` is the smallest shared core grouping,
 or single core item, that it always joins on the branch of, or inside.
-
-| `home` | The item joins |
-|-|-|
-| `beside(names)` | Always on that very branch |
-| `among(names)` | On that branch or inside, but not always on the branch |
-| `anywhere` | With no such home |
+- `beside(names)` means that it always joins on that very branch.
+- `among(names)` means that it joins on that branch or inside, but not always on the branch.
+- `anywhere` means that it has no home.
 
 With the last two, `outside` lists the largest shared core groupings, within any home, that it never
-joins inside, though it may join on their own branches. `core_drawing()` draws the core consensus,
-with each place in brackets on the line of its home, or on the top line if it has none.
-
-On any of `trees`, moving a set-aside item to a branch that its place rules out raises the score,
-however small `tie_limit` is. So `trees` can go past that limit, to about 400 for 100 blank
-fragments among 1,000 items, which take about twice as long as with nothing set aside. If `certainty`
-is `unchecked_ties` or `best_found`, a tie that wasn't found may still break a core grouping or
-change a place.
+joins inside, though it may join on their own branches.
 
 **Suggestions.** `suggest_set_aside(n)` is only a rule of thumb. It ranks all of the items, whatever
 was set aside, by how many branches of the first best tree each could rejoin without raising its
-score, with the later item first on a tie. It suggests as many from the top, up to n, as leave
-`trees` the most shared core groupings and at least three core items, and the fewest if that's a
-tie. It goes through all of `trees` for each number that it tries, so keep n small with very many
-items.
+score, with the later item first on a tie. From the top, it suggests the fewest, up to n, that leave
+`trees` the most shared core groupings and at least three core items.
 
-## How it searches
-It builds some trees by adding the items in a random order, and improves each by pruning and
-regrafting. With few items, branch and bound then finds the best for certain. A third argument, as
-in `Options { starts: 50 }`, changes the defaults. The same arguments always give the same answer,
-since its limits count work and never read a clock.
+## Naming the original value
+If you know which value came first, name it, as in
+`Trait { name: "month", values: ["April", "May"], original: "May" }` or
+`Trait.ordered("size", ["small", "large"], original: "large")`. A history's top ancestor then has
+that value, instead of following the first item.
 
-| Option | Default | What it sets |
-|-|-|-|
-| `exact_up_to` | 20 | The most items for which branch and bound is tried |
-| `try_limit` | 20,000,000 | How many placements it may try before it gives up. That's enough for any ten items, however long they take. With more, a slow try counts as several, so it adds about ten seconds at most. Raise it to wait longer, in proportion |
-| `tie_limit` | 100 | How many tied trees to keep and to search around. Past this, a tie is kept only if it breaks a shared grouping or core grouping, or changes a place. Only its nearest moves are tried, and every move of a set-aside item |
-| `starts` | 10 | How many trees to build and improve |
-| `seed` | 0 | The random orders |
-| `set_aside` | None | The names of the items to leave out of the core |
+An original is passed over on a tree where starting from it would cost more than the score, and the
+trait's history is then as if it had none. The history's `passed_over` lists each such `trait_name`,
+in the traits' order, with its original as the `value`. Its drawing names them on the top line, as
+in `#3   [month doesn't start from its original, May]`.
 
-**Checking the ties.** If the score is sure and more than `tie_limit` trees tie, branch and bound
-goes through them all, and keeps each that breaks a grouping or a core grouping, or changes a place.
-With ten items or fewer, the default `try_limit` is always enough for that. With more, it gets about
-half the time that `try_limit` allows, and then gives up with `unchecked_ties`. By default that's
-about four seconds, which for 20 items is up to 1,300,000 ties, or 340,000 if any item is set aside.
-Ties multiply fast, by about 30 for each blank item. If there's no grouping, no core grouping and no
-place but "anywhere", there's nothing to check, however many trees tie.
-
+## Time and memory
 These times are from bench/main.stet, on one core, with the defaults. It needs under 100 MB.
 
 | Gene sequences | One cost for all changes | With prices |
@@ -245,70 +204,47 @@ These times are from bench/main.stet, on one core, with the defaults. It needs u
 | 200 items, 1,000 sites, setting aside 20 that have 3% of their values | 1 s | 32 s |
 | The same, but those 20 are blank | 0.9 s | 31 s |
 
-Giving each trait its own `cost` takes little longer than one cost for all.
-
-A trait without prices may list thousands of values. One with prices should list only those that it
-needs, since its memory grows with the square of their number, and its time with up to the cube.
+- Giving each trait its own `cost` takes little longer than one cost for all.
+- A trait without prices may list thousands of values. One with prices should list only those that
+  it needs, since its memory grows with the square of their number, and its time with up to the
+  cube.
+- Setting 100 blank fragments aside among 1,000 items takes about twice as long as setting nothing
+  aside, and `trees` goes past `tie_limit`, to about 400.
+- `suggest_set_aside(n)` goes through all of `trees` for each number that it tries, so keep n small
+  with very many items.
 
 ## What's proved
-These hold whenever a call returns, for every input, whatever is set aside and whatever originals
-are named. What they say of groupings and places is about the trees that are returned, except under
-"Certainty".
+These hold for every input, whenever a call returns. The main claims are in parsimony.stet and
+proved.stet.
 
-The main claims are on `Findings`, in parsimony.stet, and in proved.stet.
+- **Input.** `search` refuses just the inputs that are listed above, and searches any other exactly
+  as you gave it. A change takes the cheapest route by your prices, which `via` lists, and costs the
+  same in both directions.
+- **Trees.** Each tree, and the consensus, has your items, in your order. Trees that differ only in
+  drawing order or rooting are equal, and no two of `trees` are. Trees from searches that list the
+  items in different orders are never equal. The search's fast way of scoring gives a tree its true
+  score, even with the largest costs.
+- **Groupings.** `groupings()` and `consensus` have a grouping exactly when every one of `trees`
+  does. The same goes for `core_groupings()`, `core_consensus` and `core_trees`, no two of which are
+  equal.
+- **Certainty.** With any certainty but `best_found`, no tree of your items is cheaper than `score`.
+  Of the trees with that score whose ancestors each have three branches, `all_best_trees` returns
+  every one. With that or `lowest_score`, every one has each grouping, and has each set-aside item
+  where its place says.
+- **Setting aside.** A set-aside item has a place and isn't in the core trees, and any other item is
+  in them and has no place. In every one of `trees`, a set-aside item joins on a branch that its
+  place allows. `suggest_set_aside(n)` gives at most n names, which a search of the same items will
+  accept.
+- **Histories.** A history's score is the sum of its changes, and no other values for the ancestors,
+  or for what's unknown, explain that tree more cheaply. A branch has one change for each trait in
+  which `values_at` differs at its ends, from the parent's value to the node's, and no others. An
+  item keeps the values that you gave it, and its own branch has no change where its value is
+  unknown.
+- **Originals.** The top ancestor has a trait's original exactly when starting from it costs no more
+  on that tree. `passed_over` names just the traits whose original the top ancestor doesn't have.
 
-**Input and costs**
-- `search` refuses an input exactly when it has one of these faults. Which error it gives is only
-  tested.
-  - There are no items, or two items or two traits have the same name.
-  - A trait has no values, or lists one twice.
-  - An item has the wrong number of values.
-  - An item, a price or an original has a value that its trait doesn't list.
-  - A pair has two different prices, or keeping a value has a price above 0.
-  - `set_aside` has an unknown or repeated name, or isn't empty and leaves fewer than three items.
-- Any other input is searched with your names, values, costs and originals, just as you gave them.
-- A change takes the cheapest route between its two values, by your prices, and `via` lists the
-  values on the way. It costs the same in both directions.
-
-**Trees**
-- Each tree that's returned, and the consensus, has your items, in your order.
-- Two trees that differ only in drawing order or rooting are equal, and no two of `trees` are. That's
-  for items in the same order. Trees from searches that list them differently are never equal.
-- `groupings()` names a grouping exactly when every one of `trees` has it, and `consensus` has just
-  those.
-
-**Setting aside**
-- Each item that you set aside has a place and isn't in the core trees. Each other item is in them,
-  and has no place.
-- No two of `core_trees` are equal. `core_groupings()` names a grouping exactly when every one of
-  them has it, and `core_consensus` has just those. That the core trees really are `trees` with the
-  set-aside items cut off is only tested.
-- In every one of `trees`, a set-aside item joins on a branch that its place allows. That no
-  narrower place would be true, such as `beside` for `among`, is only tested.
-- `suggest_set_aside(n)` gives at most n names, which a search of the same items will accept.
-
-**Histories**
-- A history's score is the sum of its changes, and no other values for the ancestors, or for what's
-  unknown, explain that tree more cheaply.
-- The changes agree with `values_at`. Where a node's value differs from its parent's, its branch has
-  one change, from the parent's value to its own. There are no other changes.
-- An item keeps the values that you gave it. Where its value is unknown, its own branch has no change
-  in that trait. That it adds no change to other branches is only tested.
-- The top ancestor has a trait's original exactly when starting from it costs no more on that tree.
-- `passed_over` names a trait exactly when it has an original that the top ancestor doesn't. Its
-  order and its values are only tested.
-
-**Certainty**
-- With any certainty but `best_found`, no tree of your items is cheaper than `score`.
-- With `all_best_trees`, `trees` has every tree with that score whose ancestors each have three
-  branches.
-- With `all_best_trees` or `lowest_score`, every such tree has each of the groupings, and has each
-  set-aside item where its place says. That it has each core grouping is only tested.
-- The search's fast way of scoring gives a tree its true score, even with the largest costs.
-
-## What's checked on every call
-The search tests these as it runs, and panics rather than return an answer that breaks one. The
-proofs above rely on that, and the checks themselves are proved right.
+The proofs rely on three rules that are **checked on every call.** The search panics rather than
+break one, and the checks themselves are proved right.
 - Each tree is in one piece, every item is a leaf exactly once, and nothing else is a leaf.
 - Each of `trees` really costs `score`, and so does its history. With four or more items, each of
   its ancestors has three branches.
@@ -316,45 +252,50 @@ proofs above rely on that, and the checks themselves are proved right.
 
 ## What's only tested
 Most of these are compared with a slow model that tries every tree, move or assignment, on small
-inputs. test/large.stet also runs searches of up to 1,000 items, test/fragments.stet sets aside
-20 of 200, test/originals.stet names originals for 200, and test/ties.stet checks 675,675 ties of
-ten items.
-- That a search ends, and that none of those checks ever fails.
-- That a trait without prices takes time and memory in step with its values.
-- How long weights, small fragments and trying for certainty take. The programs in slow/ time them,
-  and `stet test` doesn't run those. Build each with `stet build`, and run it on a quiet machine.
-- That branch and bound gives up only at its limits, on the score or on the ties, and that
-  `lowest_score` means that more than `tie_limit` trees tie. A search that always said `best_found`
-  would meet the proofs.
-- That with `all_best_trees` or `lowest_score`, every best tree has each core grouping.
-- Regrafting, so how good a `best_found` tree is. No move improves any of `trees`, if there are at
-  most `tie_limit`. If there are more, that's only sure of the nearest moves, which swap two pieces
-  across one branch. It recovers a known tree of 150 items.
-- That a tie which regrafting drops for being past `tie_limit` breaks no shared grouping, and that no
+inputs.
+
+- **Finishing.** A search ends, and none of those checks fails.
+- **Certainty.** Branch and bound gives up only at its limits, so a search that always said
+  `best_found` would meet the proofs. `lowest_score` means that more than `tie_limit` trees tie.
+  With that or `all_best_trees`, every tie has each core grouping.
+- **Regrafting,** which decides how good a `best_found` tree is, recovers a known tree of 150 items.
+  No move improves any of `trees`, if there are at most `tie_limit`. If there are more, that's only
+  sure of the nearest moves, which swap two pieces across one branch.
+- **Groupings.** Each of `trees` pays for a change on the branch of each grouping, and somewhere
+  along the branch of each core grouping. A tie that regrafting drops breaks no grouping, and no
   dropped tie breaks a core grouping or changes a place.
-- That each of `trees` pays for a change on the branch of each of `groupings()`, and somewhere along
-  the branch of each of `core_groupings()`.
-- That `core_trees` are just what's left of `trees`, and that `places` are in the items' order.
-- That a place has the smallest home, and all the largest groupings that its item stays outside. A
-  search that always said `anywhere` would meet the proofs.
-- That moving a set-aside item to a branch that its place rules out raises the score.
-- Which items are suggested.
-- That a history has the fewest changes of all that cost the same, so that an unknown value adds none
-  on other branches either. Where it starts from an original, it has the fewest of those that do,
-  which may be more.
-- That naming an original changes no score, tree, grouping, place or suggestion, and no other trait's
-  values or changes. Nor does it change its own trait's, on a tree where it's passed over.
-- An ancestor's `alternatives` are just the values that cost no more, and which of those is chosen.
-- `newick()`, `drawing()`, `core_drawing()`, `children()`, `common_ancestor`, `Trait.ordered` and
-  `Item.of_letters`, and what an `InputError` or a `Place` says as text.
+- **Setting aside.** The core trees, the order of `places` and the suggestions are as described
+  above. So are a place's `home` and `outside`, where the proofs would allow `anywhere` every time.
+  On any of `trees`, moving a set-aside item to a branch that its place rules out raises the score,
+  however small `tie_limit` is.
+- **Histories.** A history has the fewest changes of all that cost the same, so an unknown value
+  adds none on any branch. Where it starts from an original, it has the fewest of those that do,
+  which may be more. A node's `alternatives` are just the other values that cost no more, and
+  NOTES.md says which of them all it gets.
+- **Originals.** Naming one changes no score, tree, grouping, place or suggestion, and no other
+  trait's values or changes. Where it's passed over, its own trait's history and the order and
+  values of `passed_over` are as described above.
+- **Speed.** Times are only measured, and so is the memory of a trait without prices.
+- **Everything else** is only tested, including which `InputError` is given, all drawings and text,
+  `children()`, `common_ancestor`, `Trait.ordered` and `Item.of_letters`.
 
-## Where the proofs are
-A module's own lemmas are in core/proofs/. These files in core/ have nothing but proofs:
+## Working on the package
+NOTES.md has the rules that a change has to keep. Check one with `stet prove`, and then
+`stet test --scripts`.
 
-| Files | What they show |
+- core/ has the code, and core/strategy.stet is the place to start. core/model.tests is the slow
+  model. A module's own lemmas are in core/proofs/, and the files in the table below have nothing
+  but proofs.
+- tests/ has tests of what a caller sees, and test/ has programs that run searches of up to 1,000
+  items.
+- slow/ has programs that time weights, small fragments and trying for certainty. `stet test`
+  doesn't run those, so build each with `stet build`, and run it on a quiet machine.
+- support/ has what the programs in test/, slow/ and bench/ share.
+
+| Files in core/ | What they show |
 |-|-|
-| ways | What your prices mean |
-| sameness | There's one standard form for each tree |
-| clades, folding, least | What a subtree costs, and that this agrees with a history's score |
-| shortcuts, lone_states | Packing the traits changes no score |
-| grafts, linking, matching | Adding items one at a time reaches every tree, and never lowers a score |
+| ways | They say what your prices mean. |
+| sameness | There's one standard form for each tree. |
+| clades, columns, folding, least | What a subtree costs agrees with a history's score. |
+| shortcuts, lone_states | Simplifying the traits changes no score. |
+| grafts, linking, matching | Adding items one at a time reaches every tree, and never lowers a score. |
