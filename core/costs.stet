@@ -193,7 +193,7 @@ fn allow_stop(
         }
       }
 
-      // The cheapest way either avoids the new stop, or goes through it once.
+      // The ways to and from the stop don't change in this pass, so those two stay right.
       proof ways.one_more_stop(source, stop, from, to)
       detour = cost_to_stop + costs[stop][to]
       if detour < costs[from][to] {
